@@ -1,0 +1,57 @@
+// What a device can report, and the tests that a rule can put to it.
+
+// A word such as "on" or "away", or a number such as a brightness or a lux reading.
+pub type Value = word(Text) | number(F64)
+
+pub type Test = equals(Value) | differs(Value) | above(F64) | below(F64)
+
+// Reads a number such as "20", "-3.5" or "20%".
+pub fn parse_number(text: Str) -> F64? {
+  number = try text.trim_suffix("%").to_float()
+  if number.is_finite() { number + 0.0 } else { none }  // Adding 0 turns -0 into 0.
+}
+
+pub fn Value.parse(text: Str) -> Value {
+  if parse_number(text) is some(number) { :number(number) } else { :word(text.lower_ascii()) }
+}
+
+pub fn Value.label(self) -> Text {
+  match self {
+    :word(word) => word
+    :number(number) => "{number}"
+  }
+}
+
+// "on" has no level, since it doesn't say how bright.
+fn Value.level(self) -> F64? {
+  match self {
+    :word(word) => if word == "off" { 0.0 } else { none }
+    :number(number) => number
+  }
+}
+
+// Returns whether a device with this value is what a rule calls `wanted`. A dimmer at any level
+// above 0 is "on", and "off" is the same as 0.
+pub fn Value.counts_as(self, wanted: Value) -> Bool {
+  level = @level() else return self == wanted
+  if wanted is :word(word) and word == "on" { level > 0.0 } else { wanted.level() == level }
+}
+
+pub fn Test.accepts(self, value: Value) -> Bool {
+  match self {
+    :equals(wanted) => value.counts_as(wanted)
+    :differs(unwanted) => not value.counts_as(unwanted)
+    :above(limit) => value.level() is some(level) and level > limit
+    :below(limit) => value.level() is some(level) and level < limit
+  }
+}
+
+// Returns the test as it's written in a rule, after the device's name.
+pub fn Test.label(self) -> Text {
+  match self {
+    :equals(wanted) => "is {wanted.label()}"
+    :differs(unwanted) => "is not {unwanted.label()}"
+    :above(limit) => "is above {limit}"
+    :below(limit) => "is below {limit}"
+  }
+}
