@@ -1,0 +1,50 @@
+// The home's wall clock. Rules and people speak in local time, while the log is kept in instants.
+import time
+import zone { Zone }
+
+// A stretch of each day, which includes `from` and leaves out `until`. It may run past midnight.
+pub data Window { from: time.TimeOfDay, until: time.TimeOfDay }
+
+pub type Weekday = mon | tue | wed | thu | fri | sat | sun
+
+// Reads a window such as "22:00-06:00". Ends that are equal could mean always or never, so they're
+// refused.
+pub fn Window.parse(text: Str) -> Window? {
+  (first, second) = text.cut('-')
+  from = try time.TimeOfDay.parse(first)
+  until = try time.TimeOfDay.parse(try second)
+  if from == until { none } else { Window { from, until } }
+}
+
+pub fn Window.has(self, now: time.TimeOfDay) -> Bool {
+  if @from < @until { @from <= now < @until } else { now >= @from or now < @until }
+}
+
+pub fn Window.label(self) -> Text { "{time_label(@from)}-{time_label(@until)}" }
+
+// Leaves out seconds and milliseconds that are 0.
+pub fn time_label(now: time.TimeOfDay) -> Text {
+  var label = "{now.hour.zero_pad(2)}:{now.minute.zero_pad(2)}"
+  if now.second != 0 or now.ms != 0 { label.add(":{now.second.zero_pad(2)}") }
+  if now.ms != 0 { label.add(".{now.ms.zero_pad(3)}") }
+  label
+}
+
+pub fn weekday(local: Zone, at: Moment) -> Weekday {
+  Weekday.all[local.to_local(at).date.weekday() - 1]
+}
+
+// Returns the instants in `from..=to` at which a daily timer for this time goes off. When the
+// clocks change, a time that they show twice goes off twice, and one that they skip doesn't.
+pub fn strikes(local: Zone, alarm: time.TimeOfDay, from: Moment, to: Moment) -> List<Moment> {
+  var found = List<Moment>()
+  for date in local.to_local(from).date.through(local.to_local(to).date) {
+    match local.to_moment(zone.LocalTime { date, time: alarm }) {
+      :unique(at) => found.push(at)
+      :ambiguous(first, second) => found.extend([first, second])
+      :skipped(_, _) => {}
+    }
+  }
+
+  found.filter(at => from <= at <= to)
+}
