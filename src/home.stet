@@ -1,0 +1,51 @@
+// A home's devices and automation rules, as its rules file gives them.
+import time
+import zone { Zone }
+import ./clock
+import ./value { Test, Value }
+
+pub type DeviceId = index of Home.devices
+pub type RuleId = index of Home.rules
+
+pub type Span = Duration where it >= 0s
+
+// Rules can't set an input, so a chain of causes ends there.
+pub table Kind | is_input: Bool {
+  light        | false
+  mode         | false
+  sensor       | true
+  switch       | true
+  button       | true
+}
+
+pub data Device { name: Text, kind: Kind, room: Text, effects: List<Effect> = [] }
+
+// One way for a rule to set a device. Scenes are unfolded as the rules are read, so `route` has
+// the scenes and waits that lead from the rule to the device, and `delay` is the sum of its waits.
+pub data Effect { rule: RuleId, route: List<Step>, delay: Span, value: Value }
+
+pub type Step = scene(Text) | wait(Span)
+
+pub data Rule { name: Text, trigger: Trigger, conditions: List<Condition> }
+
+pub type Trigger = watch(Watch) | timer(time.TimeOfDay)
+
+// Goes off once the device has started to pass the test and has kept passing it for `hold`. With
+// no test, it goes off at any change.
+pub data Watch { device: DeviceId, test: Test?, hold: Span = 0s }
+
+pub type Condition = state(DeviceId, Test) | window(clock.Window) | days(List<clock.Weekday>)
+
+pub data Home {
+  devices: List<Device> = [],
+  rules: List<Rule> = [],
+  // How far from the time that it's due a rule's effect may be logged.
+  tolerance: Span = 2s,
+  // With no zone, the home's clocks never change.
+  zone_name: Text? = none,
+  zone: Zone = Zone.new_utc(),
+}
+
+pub fn Home.find_device(self, name: Str) -> DeviceId? {
+  DeviceId.at(@devices, try @devices.find_where(device => device.name == name))
+}

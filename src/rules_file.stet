@@ -1,0 +1,151 @@
+// Reads a rules file. README.md describes the format.
+import time
+import tzdata
+import ./clock
+import ./home {
+  Condition, Device, DeviceId, Effect, Home, Kind, Rule, RuleId, Span, Trigger, Watch,
+}
+import ./syntax { BadLine, mistake }
+import ./value { Test, Value, parse_number }
+
+data Action { device: DeviceId, value: Value }
+
+// A rule whose lines are being read.
+data Block {
+  name: Text,
+  line: Int,
+  triggers: List<Trigger> = [],
+  conditions: List<Condition> = [],
+  actions: List<Action> = [],
+}
+
+type Reader { home: Home = Home {}, blocks: List<Block> = [], has_tolerance: Bool = false }
+
+pub fn parse(text: Str) -> Home {
+  var reader = Reader {}
+  syntax.each_line(text, (line, words) => reader.read(line, words))
+  for block in reader.blocks { add_rules(edit reader.home, block) }
+  reader.home
+}
+
+fn Reader.read(edit self, line: Int, words: [Str]) {
+  match words {
+    ["zone", name] => {
+      if @home.zone_name is not none { fail mistake("the zone is given twice") }
+      @home.zone = tzdata.load(name) else fail mistake("there's no time zone called {name}")
+      @home.zone_name = name
+    }
+    ["tolerance", length] => {
+      if @has_tolerance { fail mistake("the tolerance is given twice") }
+      (@home.tolerance, @has_tolerance) = (parse_span(length), true)
+    }
+    ["rule", name] => @open(Block { name, line })
+    ["when" | "if" | "set", ..] => {
+      edit block = @blocks.last() else fail mistake("`{words[0]}` belongs in a rule")
+      block.read(@home, words)
+    }
+    else => @declare(words)
+  }
+}
+
+fn Reader.declare(edit self, words: [Str]) {
+  kind = Kind.from_name(words[0])
+    else fail mistake("expected a device, `rule NAME`, `zone NAME` or `tolerance TIME`")
+  [_, name, "in", _, ..] = words else fail mistake("expected `{kind.name} NAME in ROOM`")
+  if name == "time" or name == "day" { fail mistake("a device can't be called {name}") }
+  if @home.find_device(name) is not none { fail mistake("there's already a device called {name}") }
+  @home.devices.push(Device { name, kind, room: words[3..].join(" ") })
+}
+
+fn Reader.open(edit self, take block: Block) {
+  if @blocks.any(other => other.name == block.name) {
+    fail mistake("there's already a rule called {block.name}")
+  }
+
+  @blocks.push(block)
+}
+
+fn Block.read(edit self, known: Home, words: [Str]) {
+  match words {
+    ["when" | "if", ..] if not @actions.is_empty() =>
+      fail mistake("`{words[0]}` has to come before the rule's actions")
+    ["when", ..] => @triggers.push_unique(parse_trigger(known, words[1..]))
+    ["if", ..] => @conditions.push(parse_condition(known, words[1..]))
+    ["set", name, wanted] => {
+      device = find_device(known, name)
+      kind = known.devices[device].kind
+      if kind.is_input { fail mistake("{name} is a {kind.name}, so it can't be set") }
+      @actions.push(Action { device, value: Value.parse(wanted) })
+    }
+    else => fail mistake("expected `set DEVICE VALUE`")
+  }
+}
+
+// A block with several triggers becomes a rule for each.
+fn add_rules(edit built: Home, block: Block) {
+  if block.triggers.is_empty() {
+    fail BadLine { line: block.line, message: "rule {block.name} has no `when`" }
+  }
+
+  for trigger in block.triggers {
+    built.rules.push(Rule { name: block.name, trigger, conditions: block.conditions })
+    rule = RuleId.at(built.rules, built.rules.size - 1)
+    for action in block.actions {
+      effect = Effect { rule, route: [], delay: 0s, value: action.value }
+      built.devices[action.device].effects.push_unique(effect)
+    }
+  }
+}
+
+fn parse_trigger(known: Home, words: [Str]) -> Trigger {
+  match words {
+    ["time", "is", alarm] =>
+      :timer(time.TimeOfDay.parse(alarm) else fail mistake("expected a time such as 06:30"))
+    [name, "changes"] => :watch(Watch { device: find_device(known, name), test: none })
+    [name, "is", ..] => {
+      device = find_device(known, name)
+      rest = words[1..]
+      end = rest.find("for") else return :watch(Watch { device, test: parse_test(rest) })
+      [_, length] = rest[end..] else fail mistake("expected a length of time after `for`")
+      :watch(Watch { device, test: parse_test(rest[..end]), hold: parse_span(length) })
+    }
+    else => fail mistake("expected `DEVICE is VALUE`, `DEVICE changes` or `time is 06:30`")
+  }
+}
+
+fn parse_condition(known: Home, words: [Str]) -> Condition {
+  match words {
+    ["time", "is", window] =>
+      :window(clock.Window.parse(window) else fail mistake("expected a range such as 22:00-06:00"))
+    ["day", "is", _, ..] => :days(words[2..].map(name => parse_weekday(name)))
+    [name, "is", ..] => :state(find_device(known, name), parse_test(words[1..]))
+    else => fail mistake("expected `DEVICE is VALUE`, `time is 22:00-06:00` or `day is sat sun`")
+  }
+}
+
+fn parse_test(words: [Str]) -> Test {
+  match words {
+    ["is", "not", unwanted] => :differs(Value.parse(unwanted))
+    ["is", "above", limit] => :above(parse_limit(limit))
+    ["is", "below", limit] => :below(parse_limit(limit))
+    ["is", wanted] if wanted is not ("not" | "above" | "below") => :equals(Value.parse(wanted))
+    else => fail mistake("expected `is VALUE`, `is not VALUE`, `is above N` or `is below N`")
+  }
+}
+
+fn parse_limit(text: Str) -> F64 {
+  parse_number(text) else fail mistake("{text} isn't a number")
+}
+
+fn parse_weekday(name: Str) -> clock.Weekday {
+  clock.Weekday.from_name(name) else fail mistake("expected a day from mon to sun, not {name}")
+}
+
+fn parse_span(text: Str) -> Span {
+  if time.parse_duration(text) is some(length) and length >= 0s { return length }
+  fail mistake("expected a length of time such as 500ms, 2m or 1h30m, not {text}")
+}
+
+pub fn find_device(known: Home, name: Str) -> DeviceId {
+  known.find_device(name) else fail mistake("no device called {name} has been declared")
+}
