@@ -3,20 +3,25 @@ import time
 import tzdata
 import ./clock
 import ./home {
-  Condition, Device, DeviceId, Effect, Home, Kind, Rule, RuleId, Span, Trigger, Watch,
+  Condition, Device, DeviceId, Effect, Home, Kind, Rule, RuleId, Span, Step, Trigger, Watch,
 }
 import ./syntax { BadLine, mistake }
 import ./value { Test, Value, parse_number }
 
-data Action { device: DeviceId, value: Value }
+data Action { device: DeviceId, value: Value, route: List<Step>, delay: Span }
 
-// A rule whose lines are being read.
+type BlockKind = rule | scene
+
+// A rule or a scene, with the scenes that it runs already unfolded into `actions`.
 data Block {
+  kind: BlockKind,
   name: Text,
   line: Int,
   triggers: List<Trigger> = [],
   conditions: List<Condition> = [],
   actions: List<Action> = [],
+  // How long it has waited so far, which delays each later action.
+  waited: Span = 0s,
 }
 
 type Reader { home: Home = Home {}, blocks: List<Block> = [], has_tolerance: Bool = false }
@@ -24,7 +29,10 @@ type Reader { home: Home = Home {}, blocks: List<Block> = [], has_tolerance: Boo
 pub fn parse(text: Str) -> Home {
   var reader = Reader {}
   syntax.each_line(text, (line, words) => reader.read(line, words))
-  for block in reader.blocks { add_rules(edit reader.home, block) }
+  for block in reader.blocks {
+    if block.kind is :rule { add_rules(edit reader.home, block) }
+  }
+
   reader.home
 }
 
@@ -39,18 +47,21 @@ fn Reader.read(edit self, line: Int, words: [Str]) {
       if @has_tolerance { fail mistake("the tolerance is given twice") }
       (@home.tolerance, @has_tolerance) = (parse_span(length), true)
     }
-    ["rule", name] => @open(Block { name, line })
-    ["when" | "if" | "set", ..] => {
-      edit block = @blocks.last() else fail mistake("`{words[0]}` belongs in a rule")
-      block.read(@home, words)
+    ["rule", name] => @open(Block { kind: :rule, name, line })
+    ["scene", name] => @open(Block { kind: :scene, name, line })
+    ["when" | "if" | "set" | "wait" | "run", ..] => {
+      var block = @blocks.pop() else fail mistake("`{words[0]}` belongs in a rule")
+      block.read(@home, @blocks, words)
+      @blocks.push(block)
     }
     else => @declare(words)
   }
 }
 
 fn Reader.declare(edit self, words: [Str]) {
-  kind = Kind.from_name(words[0])
-    else fail mistake("expected a device, `rule NAME`, `zone NAME` or `tolerance TIME`")
+  kind = Kind.from_name(words[0]) else fail mistake(
+    "expected a device, `rule NAME`, `scene NAME`, `zone NAME` or `tolerance TIME`"
+  )
   [_, name, "in", _, ..] = words else fail mistake("expected `{kind.name} NAME in ROOM`")
   if name == "time" or name == "day" { fail mistake("a device can't be called {name}") }
   if @home.find_device(name) is not none { fail mistake("there's already a device called {name}") }
@@ -58,16 +69,18 @@ fn Reader.declare(edit self, words: [Str]) {
 }
 
 fn Reader.open(edit self, take block: Block) {
-  if @blocks.any(other => other.name == block.name) {
-    fail mistake("there's already a rule called {block.name}")
+  if @blocks.any(other => other.kind == block.kind and other.name == block.name) {
+    fail mistake("there's already a {block.kind.name} called {block.name}")
   }
 
   @blocks.push(block)
 }
 
-fn Block.read(edit self, known: Home, words: [Str]) {
+// A block can run only the scenes in `earlier`, so no scene can lead back to itself.
+fn Block.read(edit self, known: Home, earlier: [Block], words: [Str]) {
   match words {
-    ["when" | "if", ..] if not @actions.is_empty() =>
+    ["when" | "if", ..] if @kind is :scene => fail mistake("`{words[0]}` belongs in a rule")
+    ["when" | "if", ..] if not @actions.is_empty() or @waited > 0s =>
       fail mistake("`{words[0]}` has to come before the rule's actions")
     ["when", ..] => @triggers.push_unique(parse_trigger(known, words[1..]))
     ["if", ..] => @conditions.push(parse_condition(known, words[1..]))
@@ -75,10 +88,32 @@ fn Block.read(edit self, known: Home, words: [Str]) {
       device = find_device(known, name)
       kind = known.devices[device].kind
       if kind.is_input { fail mistake("{name} is a {kind.name}, so it can't be set") }
-      @actions.push(Action { device, value: Value.parse(wanted) })
+      route = @waits()
+      @actions.push(Action { device, value: Value.parse(wanted), route, delay: @waited })
     }
-    else => fail mistake("expected `set DEVICE VALUE`")
+    ["wait", length] => @waited += parse_span(length)
+    ["run", name] => {
+      scene = earlier.first_where(block => block.kind is :scene and block.name == name)
+        else fail mistake("no scene called {name} comes before this {@kind.name}")
+      @run(scene)
+    }
+    else => fail mistake("expected `set DEVICE VALUE`, `wait TIME` or `run SCENE`")
   }
+}
+
+fn Block.run(edit self, scene: Block) {
+  for action in scene.actions {
+    var route = @waits()
+    route.push(:scene(scene.name))
+    route.extend(action.route)
+    @actions.push(Action { ..action, route, delay: @waited + action.delay })
+  }
+
+  @waited += scene.waited
+}
+
+fn Block.waits(self) -> List<Step> {
+  if @waited > 0s { [:wait(@waited)] } else { [] }
 }
 
 // A block with several triggers becomes a rule for each.
@@ -91,7 +126,7 @@ fn add_rules(edit built: Home, block: Block) {
     built.rules.push(Rule { name: block.name, trigger, conditions: block.conditions })
     rule = RuleId.at(built.rules, built.rules.size - 1)
     for action in block.actions {
-      effect = Effect { rule, route: [], delay: 0s, value: action.value }
+      effect = Effect { rule, route: action.route, delay: action.delay, value: action.value }
       built.devices[action.device].effects.push_unique(effect)
     }
   }

@@ -74,3 +74,36 @@ test "any jumble of words is either read or refused at one of its lines" (picks:
 }
 
 expect complaint("light for in Hall\nrule r\nwhen for is on") == "accepted"
+
+test "scenes unfold into effects, and each wait delays all that follows it" {
+  read = parse("""
+    {devices}
+    scene glow
+      wait 1s
+      set lamp 20
+    scene evening
+      run glow
+      wait 5s
+    rule evening
+      when pir is on
+      wait 2m
+      run evening
+      set lamp off
+    """)
+  [glow, off] = read.devices[0].effects else panic("there are two effects")
+  expect glow.value == :number(20.0) and glow.delay == 121s
+  expect glow.route == [:wait(2m), :scene("evening"), :scene("glow"), :wait(1s)]
+  expect off.value == :word("off") and off.delay == 126s and off.route == [:wait(126s)]
+}
+
+test "a scene that no rule runs has no effect" {
+  expect parse("{devices}scene glow\nset lamp 20").devices[0].effects.is_empty()
+}
+
+test "mistakes with scenes and waits are refused" {
+  expect complaint("scene s\nrun s") == "4: no scene called s comes before this scene"
+  expect complaint("scene s\nscene s") == "4: there's already a scene called s"
+  expect complaint("scene s\nif pir is on") == "4: `if` belongs in a rule"
+  expect complaint("rule r\nwait 1s\nif pir is on")
+    == "5: `if` has to come before the rule's actions"
+}
