@@ -1,0 +1,31 @@
+// Small homes and logs for the tests.
+import time
+import ./home { Home }
+import ./log_file
+import ./rules_file
+import ./timeline { Timeline }
+
+pub const devices = """
+  light lamp in Hall
+  light spot in Kitchen
+  mode house in House
+  sensor pir in Hall
+  sensor lux in Hall
+  button bell in Porch
+  """
+
+// A line of the log that begins with a time of day is on Saturday, 9 January 2027.
+pub fn dated(events: Str) -> Text {
+  events.lines().map(line => if line.get(2) == ':' { "2027-01-09 {line}" } else { line }).join("\n")
+}
+
+// Reads these rules, after `devices`, and this log.
+pub fn load(rules: Str, events: Str) -> (Home, Timeline) {
+  known = rules_file.parse("{devices}\n{rules}") catch e { panic("rules: {e.message}") }
+  log = log_file.parse(known, dated(events)) catch e { panic("log: {e.message}") }
+  (known, log)
+}
+
+pub fn saturday(time_of_day: Str) -> Moment {
+  time.parse("2027-01-09T{time_of_day}Z") else panic("that's a time")
+}

@@ -1,0 +1,127 @@
+// When a rule was triggered, and whether its conditions held then.
+import ./clock
+import ./home { Condition, Home, Rule, Trigger, Watch }
+import ./timeline { Timeline }
+
+// One occasion on which a trigger went off. The first `seen` changes had happened by then, and
+// `source` is the one that set it off, unless a daily timer did.
+pub data Triggering { at: Moment, seen: Size, source: Size? }
+
+// The source is a change of the watched device that passes the test, where the value before it
+// didn't. The trigger goes off when the hold is over, if the device has passed the test till then.
+pub spec fn is_set_off(known: Home, log: Timeline, watch: Watch, event: Triggering) -> Bool {
+  source = event.source else return false
+  if source >= log.changes.size { return false }
+  change = log.changes[source]
+  if change.device != watch.device or event.at != change.at + watch.hold { return false }
+  if event.seen != max(source + 1, log.count_before(event.at)) { return false }
+  test = watch.test else return true
+  is_button = known.devices.get(Int(watch.device)) is some(device) and device.kind is :button
+  passed_before = log.state(watch.device, source) is some(before) and test.accepts(before)
+  test.accepts(change.value)
+    and (is_button or not passed_before)
+    and every index, later in log.changes {
+      if source < index < event.seen and later.device == watch.device { test.accepts(later.value) }
+    }
+}
+
+// This doesn't say which instants a daily timer picks, since that's up to the time zone.
+pub spec fn is_triggering(known: Home, log: Timeline, trigger: Trigger, event: Triggering) -> Bool {
+  match trigger {
+    :watch(watch) => is_set_off(known, log, watch, event)
+    :timer(_) => event.source is none and event.seen == log.count_before(event.at)
+  }
+}
+
+// Returns the triggering that the change at `source` led to, if it led to one.
+pub fn set_off_by(known: Home, log: Timeline, watch: Watch, source: Size) -> Triggering? {
+  require source < log.changes.size
+  claim if result is some(event) {
+    event.source == source and is_set_off(known, log, watch, event)
+  }
+
+  claim every event: Triggering {
+    if event.source == source and is_set_off(known, log, watch, event) { result == event }
+  }
+
+  change = log.changes[source]
+  if change.device != watch.device { return none }
+  at = change.at + watch.hold
+  seen = max(source + 1, log.count_before(at))
+  if watch.test is some(test) {
+    if not test.accepts(change.value) { return none }
+    passed_before = log.state(watch.device, source) is some(before) and test.accepts(before)
+    if passed_before and known.devices[watch.device].kind is not :button { return none }
+    for index in source + 1..seen {
+      later = log.changes[index]
+      if later.device == watch.device and not test.accepts(later.value) { return none }
+    }
+  }
+
+  Triggering { at, seen, source }
+}
+
+// Returns each time that the trigger went off in `from..=to`, the earliest first.
+pub fn between(
+  known: Home,
+  log: Timeline,
+  trigger: Trigger,
+  from: Moment,
+  to: Moment,
+) -> List<Triggering> {
+  claim every event in result {
+    from <= event.at <= to and is_triggering(known, log, trigger, event)
+  }
+
+  claim every event: Triggering {
+    if trigger is :watch(watch)
+        and from <= event.at <= to
+        and is_set_off(known, log, watch, event) {
+      result.has(event)
+    }
+  }
+
+  var found = List<Triggering>()
+  match trigger {
+    :watch(watch) => {
+      first = log.changes.partition_point(change => change.at + watch.hold < from)
+      for source in first..log.changes.size {
+        invariant every event: Triggering {
+          if event.source is some(earlier)
+              and earlier < source
+              and event.at >= from
+              and is_set_off(known, log, watch, event) {
+            found.has(event)
+          }
+        }
+
+        if log.changes[source].at + watch.hold > to { break }
+        if set_off_by(known, log, watch, source) is some(event) { found.push(event) }
+      }
+    }
+    :timer(alarm) => for at in clock.strikes(known.zone, alarm, from, to) {
+      found.push(Triggering { at, seen: log.count_before(at), source: none })
+    }
+  }
+
+  found
+}
+
+// A condition on a device whose state isn't known yet doesn't hold, whatever it asks.
+pub fn holds(known: Home, log: Timeline, condition: Condition, event: Triggering) -> Bool {
+  claim if condition is :state(device, test) {
+    result == (log.state(device, event.seen) is some(value) and test.accepts(value))
+  }
+
+  match condition {
+    :state(device, test) => test.accepts(log.state(device, event.seen) else return false)
+    :window(window) => window.has(known.zone.to_local(event.at).time)
+    :days(days) => days.has(clock.weekday(known.zone, event.at))
+  }
+}
+
+pub fn fires(known: Home, log: Timeline, rule: Rule, event: Triggering) -> Bool {
+  claim result == every condition in rule.conditions { holds(known, log, condition, event) }
+
+  rule.conditions.all(condition => holds(known, log, condition, event))
+}
