@@ -1,0 +1,107 @@
+// The rules that could have made a change.
+import ./home { Effect, Home }
+import ./timeline { Timeline }
+import ./triggers { Triggering }
+
+// `effect` is a position among the changed device's effects. The chain goes on from the
+// triggering's source.
+pub data Cause { effect: Size, triggering: Triggering }
+
+// Returns the ways that rules have to set the device of the change at `index`.
+pub fn effects_on(known: Home, log: Timeline, index: Size) -> [Effect] {
+  known.devices[log.changes[index].device].effects
+}
+
+// The trigger came before the change, by the effect's delay, give or take the tolerance.
+pub spec fn is_in_time(
+  known: Home,
+  log: Timeline,
+  index: Size,
+  effect: Effect,
+  event: Triggering,
+) -> Bool {
+  change = log.changes.get(index) else return false
+  event.seen <= index
+    and event.at <= change.at
+    and effect.delay - known.tolerance <= change.at - event.at <= effect.delay + known.tolerance
+}
+
+// The rule was triggered in time, all of its conditions held, and it sets the value that was
+// logged.
+pub spec fn fits(known: Home, log: Timeline, index: Size, cause: Cause) -> Bool {
+  change = log.changes.get(index) else return false
+  device = known.devices.get(Int(change.device)) else return false
+  effect = device.effects.get(cause.effect) else return false
+  rule = known.rules.get(Int(effect.rule)) else return false
+  triggers.is_triggering(known, log, rule.trigger, cause.triggering)
+    and is_in_time(known, log, index, effect, cause.triggering)
+    and triggers.fires(known, log, rule, cause.triggering)
+    and change.value.counts_as(effect.value)
+}
+
+// Returns the times that the effect's rule was triggered in time to have made this change.
+pub fn triggerings_in_time(
+  known: Home,
+  log: Timeline,
+  index: Size,
+  effect: Effect,
+) -> List<Triggering> {
+  require index < log.changes.size, Int(effect.rule) < known.rules.size
+  spec trigger = known.rules[effect.rule].trigger
+  claim every event in result {
+    triggers.is_triggering(known, log, trigger, event)
+      and is_in_time(known, log, index, effect, event)
+  }
+
+  claim every event: Triggering {
+    if event.source is not none
+        and triggers.is_triggering(known, log, trigger, event)
+        and is_in_time(known, log, index, effect, event) {
+      result.has(event)
+    }
+  }
+
+  at = log.changes[index].at
+  shortest = max(effect.delay - known.tolerance, 0s)
+  longest = effect.delay + known.tolerance
+  triggers.between(known, log, known.rules[effect.rule].trigger, at - longest, at - shortest)
+    .filter(event => event.seen <= index and at - event.at >= shortest)
+}
+
+// Returns every cause that fits the change at `index`.
+pub fn causes_of(known: Home, log: Timeline, index: Size) -> List<Cause> {
+  require index < log.changes.size
+  claim every cause in result { fits(known, log, index, cause) }
+
+  // None is left out. This doesn't cover daily timers, which have no source.
+  claim every cause: Cause {
+    if cause.triggering.source is not none and fits(known, log, index, cause) { result.has(cause) }
+  }
+
+  // Nothing is blamed for what had already happened, and no change is its own cause.
+  claim every cause in result {
+    cause.triggering.at <= log.changes[index].at
+      and if cause.triggering.source is some(source) {
+        source < index and log.changes[source].at <= log.changes[index].at
+      }
+  }
+
+  var found = List<Cause>()
+  for position, effect in effects_on(known, log, index) {
+    invariant every cause: Cause {
+      if cause.effect < position
+          and cause.triggering.source is not none
+          and fits(known, log, index, cause) {
+        found.has(cause)
+      }
+    }
+
+    if not log.changes[index].value.counts_as(effect.value) { continue }
+    rule = known.rules[effect.rule]
+    fired = triggerings_in_time(known, log, index, effect)
+      .filter(event => triggers.fires(known, log, rule, event))
+    found.append(fired.map(triggering => Cause { effect: position, triggering }))
+  }
+
+  found
+}

@@ -1,0 +1,151 @@
+import ./helpers { load, saturday }
+
+// Names the rules that are blamed for the log's last change.
+fn blamed(rules: Str, events: Str) -> Text {
+  (known, log) = load(rules, events)
+  last = log.changes.size - 1
+  effects = effects_on(known, log, last)
+  causes_of(known, log, last).map(cause => known.rules[effects[cause.effect].rule].name).join(" ")
+}
+
+const walk = "rule walk\nwhen pir is on\nset lamp on\n"
+const slow = "rule slow\nwhen pir is on\nif house is away\nwait 2m\nset lamp 20\n"
+
+test "a trigger has to come first, even within one second" {
+  expect blamed(walk, "01:00:00 pir on\n01:00:00 lamp on") == "walk"
+  (known, log) = load(walk, "01:00:00 lamp on\n01:00:00 pir on")
+  expect causes_of(known, log, 0).is_empty()
+}
+
+test "the change has to come within the tolerance of when it's due" {
+  expect blamed(walk, "01:00:00 pir on\n01:00:02 lamp on") == "walk"
+  expect blamed(walk, "01:00:00 pir on\n01:00:02.001 lamp on") == ""
+  triggered = "start house away\n01:00:00 pir on\n"
+  expect blamed(slow, "{triggered}{each("01:01:58", "01:02:02")} lamp 20") == "slow"
+  expect blamed(slow, "{triggered}{each("01:01:57.999", "01:02:02.001")} lamp 20") == ""
+}
+
+test "conditions count when the trigger goes off, and not after the wait" {
+  expect blamed(slow, "start house away\n01:00 pir on\n01:01 house home\n01:02 lamp 20") == "slow"
+  expect blamed(slow, "start house home\n01:00 pir on\n01:01 house away\n01:02 lamp 20") == ""
+}
+
+test "a rule isn't blamed for a value that it doesn't set" {
+  expect blamed(walk, "01:00 pir on\n01:00 lamp off") == ""
+}
+
+test "every cause that fits is given" {
+  timer = "rule timer\nwhen time is 01:02\nset lamp on"
+  expect blamed("{slow}{timer}", "start house away\n01:00 pir on\n01:02 lamp 20") == "slow timer"
+  expect blamed(walk, "01:00 pir on\n01:00 pir off\n01:00 pir on\n01:00 lamp on") == "walk walk"
+}
+
+test "a rule that undoes its own trigger doesn't explain that trigger" {
+  expect blamed("rule echo\nwhen lamp changes\nset lamp on", "01:00 lamp on") == ""
+}
+
+test "a wait can reach across midnight, the ends of the calendar and a change of the clocks" {
+  night = "zone Europe/Oslo\nrule night\nwhen time is 23:00\nwait 6h\nset lamp on"
+  expect blamed(night, "2026-10-25 04:00:00 lamp on") == "night"
+  expect blamed(night, "2026-10-25 05:00:00 lamp on") == ""
+  expect blamed(night, "9999-12-31 05:00:00 lamp on") == "night"
+  expect blamed(night, "0000-01-01 00:00:00 lamp on") == ""
+}
+
+// The model below plays a tiny home forward a second at a time, as a hub would, where the program
+// searches backward from a change. It shares no code with the program.
+type Name = lamp | spot | pir
+type Pause = Int where 0 <= it <= 2
+type Sets = Int where 0 <= it <= 1
+
+data ModelRule {
+  when: Name?,
+  turns_on: Bool,
+  hold: Pause,
+  needs: (Name, Bool)?,
+  wait: Pause,
+  sets: Sets,
+}
+
+data Firing { rule: Int, second: Int, seen: Int }
+type ModelRules = List<ModelRule> where it.size <= 6
+type Flips = List<(Pause, Name)> where it.size <= 24
+
+fn on_off(is_on: Bool) -> Str {
+  if is_on { "on" } else { "off" }
+}
+
+// A rule with no `when` has a daily timer. Each sets lamp or spot to what its trigger waits for.
+fn rule_text(number: Int, rule: ModelRule) -> Text {
+  value = on_off(rule.turns_on)
+  trigger = match rule.when {
+    some(name) => "{name.name} is {value} for {rule.hold}s"
+    none => "time is 00:00:0{rule.hold}"
+  }
+
+  condition = if rule.needs is some((name, is_on)) {
+    "if {name.name} is {on_off(is_on)}"
+  } else {
+    ""
+  }
+
+  "rule r{number}\nwhen {trigger}\n{condition}\nwait {rule.wait}s\nset {Name.all[rule.sets].name} {value}\n"
+}
+
+test "the causes are the firings of a simulated hub that fit" (rules: ModelRules, flips: Flips) {
+  var state = Map<Name, Bool>(), firings = List<Firing>(), events = "", now = -1, second = 0
+  var alarms = rules.map(rule => if rule.when is none { Int(rule.hold) } else { -1 })
+  var expected = List<List<Firing>>()
+  for index, (pause, name) in flips {
+    second += pause
+    while now < second {
+      now += 1
+      for number, rule in rules {
+        if alarms[number] == now and is_allowed(rule, state) {
+          firings.push(Firing { rule: number, second: now, seen: index })
+        }
+      }
+    }
+
+    is_on = state.get(name) != true
+    state[name] = is_on
+    events.add("00:00:{now.zero_pad(2)} {name.name} {on_off(is_on)}\n")
+    expected.push(
+      firings
+        .filter(firing => {
+          rule = rules[firing.rule]
+          Name.all[rule.sets] == name
+            and rule.turns_on == is_on
+            and (now - firing.second - rule.wait).abs() <= 1
+        })
+        .sorted_by(firing => firing.rule)
+    )
+
+    for number, rule in rules {
+      if rule.when != name { continue }
+      alarms[number] = if rule.turns_on == is_on { now + rule.hold } else { -1 }
+      if alarms[number] == now and is_allowed(rule, state) {
+        firings.push(Firing { rule: number, second: now, seen: index + 1 })
+      }
+    }
+  }
+
+  var text = "tolerance 1s\n"
+  for number, rule in rules { text.add(rule_text(number, rule)) }
+  (known, log) = load(text, events)
+  expect log.changes.size == flips.size
+  for index in 0..flips.size {
+    found = causes_of(known, log, index).map(cause => Firing {
+      rule: Int(effects_on(known, log, index)[cause.effect].rule),
+      second: (cause.triggering.at - saturday("00:00:00")).seconds(),
+      seen: cause.triggering.seen,
+    })
+
+    expect found == expected[index]
+  }
+}
+
+fn is_allowed(rule: ModelRule, state: Map<Name, Bool>) -> Bool {
+  (name, is_on) = rule.needs else return true
+  state.get(name) == is_on
+}
