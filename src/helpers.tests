@@ -1,5 +1,6 @@
 // Small homes and logs for the tests.
 import time
+import ./analysis { Analysis }
 import ./home { Home }
 import ./log_file
 import ./rules_file
@@ -28,4 +29,9 @@ pub fn load(rules: Str, events: Str) -> (Home, Timeline) {
 
 pub fn saturday(time_of_day: Str) -> Moment {
   time.parse("2027-01-09T{time_of_day}Z") else panic("that's a time")
+}
+
+pub fn analyze(rules: Str, events: Str) -> Analysis {
+  (known, log) = load(rules, events)
+  Analysis.new(known, log)
 }

@@ -1,0 +1,107 @@
+import ./causes
+import ./helpers { analyze }
+
+const rules = """
+  rule walk
+    when pir is on
+    set spot on
+  rule ring
+    when bell is pressed
+    set spot on
+  rule follow
+    when spot is on
+    set lamp on
+  rule echo
+    when lamp is off
+    set spot off
+  rule back
+    when spot is off
+    set lamp off
+  """
+
+// Lists the lines of the log that are in each group of changes to lights.
+fn lines_by_group(events: Str) -> List<List<Int>> {
+  study = analyze(rules, events)
+  lights = List
+    .filled_by(study.log.changes.size, index => Size(index))
+    .filter(index => not study.is_input(index))
+  fold(study, lights).map(group => group.members.map(index => study.log.changes[index].line))
+}
+
+expect lines_by_group("").is_empty()
+
+test "incidents fold only if their chains match all the way back" {
+  expect lines_by_group("""
+    01:00 pir on
+    01:00 spot 10
+    01:00 lamp 10
+    02:00 bell pressed
+    02:00 spot off
+    02:00 spot 20
+    02:00 lamp 20
+    03:00 pir off
+    03:00 spot off
+    03:10 pir on
+    03:10 spot 30
+    03:10 lamp 30
+    """)
+    == [[2, 11], [3, 12], [5, 9], [6], [7]]
+}
+
+test "unexplained changes share one group, whatever their devices" {
+  expect lines_by_group("01:00 lamp on\n02:00 spot on\n03:00 house away") == [[1, 2, 3]]
+}
+
+test "an incident with two causes is in one group, apart from those with just one of them" {
+  expect lines_by_group("""
+    01:00 pir on
+    01:00 bell pressed
+    01:00 spot 10
+    02:00 bell pressed
+    02:00 spot 20
+    """)
+    == [[3], [5]]
+}
+
+// Spells out a change's whole chain, with no ids.
+fn spelled_out(study: Analysis, index: Size) -> Text {
+  var parts = causes.causes_of(study.home, study.log, index).map(cause => {
+    source = if cause.triggering.source is some(earlier) { spelled_out(study, earlier) } else { "" }
+    "{cause.effect}:{source}"
+  })
+
+  parts.sort()
+  parts.dedup()
+  "{Int(study.log.changes[index].device)}({parts.join(",")})"
+}
+
+type Name = lamp | spot | pir | bell
+type Flips = List<(Bool, Name)> where it.size <= 20
+
+test "two changes share a group just when their chains read the same" (flips: Flips) {
+  var events = "", minute = 0, lit = Set<Name>()
+  for (is_later, name) in flips {
+    if is_later { minute += 1 }
+    if lit.has(name) { _ = lit.swap_remove(name) } else { lit.add(name) }
+    reported = if name is :bell { "pressed" } else if lit.has(name) { "on" } else { "off" }
+    events.add("00:{minute.zero_pad(2)} {name.name} {reported}\n")
+  }
+
+  study = analyze(rules, events)
+  every_change = List.filled_by(flips.size, index => Size(index))
+  groups = fold(study, every_change)
+  expect groups.flat_map(group => group.members).sorted() == every_change
+  readings = every_change.map(index => {
+    spelled = spelled_out(study, index)
+    if flips[index].1 is :lamp | :spot and spelled.ends_with("()") {
+      "unexplained"
+    } else {
+      spelled
+    }
+  })
+
+  for group in groups {
+    expect group.members
+      == every_change.filter(index => readings[index] == readings[group.members[0]])
+  }
+}
