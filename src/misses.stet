@@ -1,0 +1,82 @@
+// The rules that can set a device but didn't make one of its changes, and why not.
+import ./causes
+import ./home { Effect, Home, RuleId }
+import ./timeline { Timeline }
+import ./triggers { Triggering }
+
+pub type Why =
+  // It was triggered in time, but a condition didn't hold.
+  | stopped(Triggering)
+  // It fired in time, but sets another value.
+  | sets_other(Triggering)
+  // This triggering came closest, and was too early or too late.
+  | mistimed(Triggering)
+  | untriggered
+
+pub data Miss { effect: Effect, why: Why }
+
+// How far back to look for a triggering that's worth a mention.
+pub const look_back = 24h
+
+// Returns a miss for each rule that isn't a cause of the change at `index`, if it can set that
+// value or was triggered in time to set another. The nearest misses come first.
+pub fn misses_of(known: Home, log: Timeline, index: Size) -> List<Miss> {
+  effects = causes.effects_on(known, log, index)
+  blamed =
+    causes.causes_of(known, log, index).map(cause => known.rules[effects[cause.effect].rule].name)
+  var found = List<Miss>()
+  for effect in effects {
+    if blamed.has(known.rules[effect.rule].name) { continue }
+    if why_not(known, log, index, effect) is some(why) { found.push(Miss { effect, why }) }
+  }
+
+  found.sort_by(miss => (rank(miss.why), distance(log, index, miss)))
+  var told = Set<RuleId>()
+  found.filter(miss => told.add(miss.effect.rule))
+}
+
+table rank(why: Why) -> Int {
+  :stopped(_)    => 0
+  :sets_other(_) => 1
+  :mistimed(_)   => 2
+  :untriggered   => 3
+}
+
+fn distance(log: Timeline, index: Size, miss: Miss) -> Duration {
+  :mistimed(event) = miss.why else return 0s
+  timing_error(log.changes[index].at, miss.effect, event)
+}
+
+fn timing_error(at: Moment, effect: Effect, event: Triggering) -> Duration {
+  error = at - event.at - effect.delay
+  max(error, -error)
+}
+
+// Says why an effect that isn't a cause of the change isn't, or returns none if it's beside the
+// point.
+fn why_not(known: Home, log: Timeline, index: Size, effect: Effect) -> Why? {
+  require index < log.changes.size, Int(effect.rule) < known.rules.size
+
+  // A rule is called stopped only if it was triggered in time, and a condition failed then.
+  claim if result is some(:stopped(event)) {
+    triggers.is_triggering(known, log, known.rules[effect.rule].trigger, event)
+      and causes.is_in_time(known, log, index, effect, event)
+      and any condition in known.rules[effect.rule].conditions {
+        not triggers.holds(known, log, condition, event)
+      }
+  }
+
+  change = log.changes[index]
+  rule = known.rules[effect.rule]
+  in_time = causes.triggerings_in_time(known, log, index, effect)
+  if in_time.last_where(event => triggers.fires(known, log, rule, event)) is some(event) {
+    return :sets_other(event)
+  }
+
+  if in_time.last() is some(event) { return :stopped(event) }
+  if not change.value.counts_as(effect.value) { return none }
+  from = change.at - effect.delay - look_back
+  nearby = triggers.between(known, log, rule.trigger, from, change.at + known.tolerance)
+  nearest = nearby.min_by(event => timing_error(change.at, effect, event)) else return :untriggered
+  :mistimed(nearest)
+}

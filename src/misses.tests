@@ -1,0 +1,49 @@
+import time
+import ./helpers { load }
+
+// Says why each rule didn't make the log's last change to the lamp.
+fn excuses(rules: Str, events: Str) -> Text {
+  (known, log) = load(rules, events)
+  index = log.changes.find_last_where(change => Int(change.device) == 0) else panic("it changes")
+  misses_of(known, log, index)
+    .map(miss => {
+      why = match miss.why {
+        :stopped(event) => "stopped at {time.time_of_day(event.at)}"
+        :sets_other(_) => "sets {miss.effect.value.label()}"
+        :mistimed(event) => "mistimed at {time.time_of_day(event.at)}"
+        :untriggered => "untriggered"
+      }
+
+      "{known.rules[miss.effect.rule].name} {why}"
+    })
+    .join(", ")
+}
+
+const walk = "rule walk\nwhen pir is on\nif house is away\nset lamp on\nwait 2m\nset lamp off\n"
+const ring = "rule ring\nwhen bell is pressed\nset lamp 50\n"
+
+test "a rule that a condition stopped comes before one that wasn't triggered" {
+  expect excuses("{ring}{walk}", "start house home\n01:00 pir on\n01:00:01 lamp 50")
+    == "walk stopped at 01:00:00, ring untriggered"
+  expect excuses(walk, "start house home\n01:00 pir on\n01:02 lamp off")
+    == "walk stopped at 01:00:00"
+}
+
+test "a cause isn't also a miss, even by another of its triggers or effects" {
+  expect excuses(walk, "start house away\n01:00 pir on\n01:00 lamp on") == ""
+  either = "rule either\nwhen pir is on\nwhen bell is pressed\nset lamp on"
+  expect excuses(either, "01:00 pir on\n01:00 lamp on") == ""
+}
+
+test "a rule for another value is mentioned only if it was triggered in time" {
+  expect excuses(ring, "01:00 bell pressed\n01:00 lamp 20") == "ring sets 50"
+  expect excuses(ring, "00:30 bell pressed\n01:00 lamp 20") == ""
+}
+
+test "the nearest trigger is given if none was in time, even one that came just after" {
+  expect excuses(ring, "00:10 bell pressed\n00:30 bell pressed\n01:00 lamp 50")
+    == "ring mistimed at 00:30:00"
+  expect excuses(ring, "00:30 bell pressed\n01:00 lamp 50\n01:00:01 bell pressed")
+    == "ring mistimed at 01:00:01"
+  expect excuses(ring, "2027-01-07 00:30 bell pressed\n01:00 lamp 50") == "ring untriggered"
+}
