@@ -1,0 +1,78 @@
+// Puts rules and chains into words.
+import ./analysis { Analysis, ChainId, Link }
+import ./clock
+import ./home { DeviceId, Effect, Home, Step, Trigger }
+
+// How many rules back a one-line summary of a chain goes.
+const summary_rules = 4
+
+// Leaves out the units that are 0, as in 2m and 1h30s.
+pub fn span(length: Duration) -> Text {
+  var text = "", rest = length
+  for (unit, letter) in [(24h, "d"), (1h, "h"), (1m, "m")] {
+    if rest >= unit { text.add("{rest / unit}{letter}") }
+    rest = rest % unit
+  }
+
+  if rest > 0s or text.is_empty() { text.add("{rest}") }
+  text
+}
+
+pub fn date_and_time(known: Home, at: Moment) -> Text { known.zone.format("%a %F %T", at) }
+
+pub fn trigger(known: Home, when: Trigger) -> Text {
+  match when {
+    :timer(alarm) => "time is {clock.time_label(alarm)}"
+    :watch(watch) => {
+      test = watch.test?.label() else "changes"
+      hold = if watch.hold > 0s { " for {span(watch.hold)}" } else { "" }
+      "{known.devices[watch.device].name} {test}{hold}"
+    }
+  }
+}
+
+fn step(next: Step) -> Text {
+  match next {
+    :scene(name) => "scene {name}"
+    :wait(length) => "wait {span(length)}"
+  }
+}
+
+// The rule, and then the scenes and waits on the way to its effect.
+pub fn route(known: Home, effect: Effect) -> Text {
+  var text = "rule {known.rules[effect.rule].name}"
+  for next in effect.route { text.add(" → {step(next)}") }
+  text
+}
+
+// The device at the end of a chain, and what the chain sets it to.
+pub fn outcome(study: Analysis, id: ChainId) -> Text {
+  chain = study.chains[id]
+  device = study.home.devices[chain.device]
+  if chain.links.is_empty() { return device.name }
+  values = Set.of(chain.links.map(link => device.effects[link.effect].value.label()))
+  "{device.name} → {values.keys().join(" or ")}"
+}
+
+// Returns a line for each way that the chain reaches its device, reading from cause to effect.
+pub fn summaries(study: Analysis, id: ChainId) -> List<Text> {
+  chain = study.chains[id]
+  chain.links.map(link => summary(study, chain.device, link, summary_rules))
+}
+
+fn summary(study: Analysis, device: DeviceId, link: Link, rules_left: Int) -> Text {
+  known = study.home
+  effect = known.devices[device].effects[link.effect]
+  own = "{trigger(known, known.rules[effect.rule].trigger)} → {route(known, effect)}"
+  source = study.chains[link.source else return own]
+  watched = known.devices[source.device]
+  match source.links {
+    [] => if watched.kind.is_input { own } else { "unexplained → {own}" }
+    [only] if rules_left > 1 => "{summary(study, source.device, only, rules_left - 1)} → {own}"
+    [_] => "… → {own}"
+    else => {
+      names = Set.of(source.links.map(each => known.rules[watched.effects[each.effect].rule].name))
+      "{source.links.size} causes ({names.keys().join(", ")}) → {own}"
+    }
+  }
+}

@@ -1,0 +1,52 @@
+import ./helpers { analyze }
+
+test span {
+  0s           => "0s"
+  250ms        => "250ms"
+  2m           => "2m"
+  3630s        => "1h30s"
+  25h + 1500ms => "1d1h1.5s"
+}
+
+const rules = """
+  scene glow
+    wait 2s
+    set lamp 20
+  rule walk
+    when pir is off for 1m
+    set spot on
+  rule alarm
+    when time is 06:30
+    set spot on
+  rule follow
+    when spot changes
+    run glow
+  """
+
+// Sums up the chain of the log's last change.
+fn summed_up(text: Str, events: Str) -> List<Text> {
+  study = analyze(text, events)
+  summaries(study, study.chain_of[study.chain_of.size - 1])
+}
+
+test "a summary reads from the first cause to the last rule" {
+  tail = "spot changes → rule follow → scene glow → wait 2s"
+  expect summed_up(rules, "01:00 pir off\n01:01 spot on\n01:01:02 lamp 20")
+    == ["pir is off for 1m → rule walk → {tail}"]
+  expect summed_up(rules, "01:01 spot on\n01:01:02 lamp 20") == ["unexplained → {tail}"]
+  expect summed_up(rules, "06:29 pir off\n06:30 spot on\n06:30:02 lamp 20")
+    == ["2 causes (walk, alarm) → {tail}"]
+}
+
+test "each cause has a line" {
+  expect summed_up(rules, "06:29 pir off\n06:30 spot on")
+    == ["pir is off for 1m → rule walk", "time is 06:30 → rule alarm"]
+}
+
+test "the summary of a long chain says that it leaves out the start" {
+  flashing = "rule a\nwhen lamp is on\nset lamp off\nrule b\nwhen lamp is off\nset lamp on"
+  events =
+    List.filled_by(9, second => "01:00:{(second * 2).zero_pad(2)} lamp {["on", "off"][second % 2]}")
+  expect summed_up(flashing, events.join("\n"))
+    == ["…{" → lamp is on → rule a → lamp is off → rule b".repeat(2)}"]
+}
