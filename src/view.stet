@@ -3,6 +3,7 @@ import extra/term_ui as ui
 import extra/tui { Style }
 import ./analysis { Analysis }
 import ./app { App }
+import ./filter_view
 import ./groups { Group }
 import ./wording
 
@@ -12,6 +13,7 @@ const warning = Style { color: :yellow, bold: true }
 
 // This runs again after every key, so change the state only inside a handler.
 pub fn show(edit app: App) {
+  filter_view.show(edit app)
   groups_page(edit app)
   if ui.is_pressed(:char('q'), help: "quit") { ui.quit() }
   ui.key_help()
@@ -21,6 +23,7 @@ fn groups_page(edit app: App) {
   folded = app.groups.value
   changes = folded.sum(group => group.members.size).with_noun("change", "changes")
   ui.panel("{changes} in {folded.size.with_noun("group", "groups")}", height: :fill, () => {
+    if folded.is_empty() { ui.text("No changes here.") }
     app.selected_group = ui.list("groups", folded.size, app.selected_group, position => {
       group_item(app.study.value, folded[position])
     })

@@ -28,3 +28,21 @@ test "the first screen has each chain, and the unexplained" {
   expect screen.contains("cat_flap is open → rule back_door → kitchen_light is on → rule follow_")
   expect screen.contains("2× Unexplained")
 }
+
+test "narrowing to the hall at night keeps the causes that are in other rooms" {
+  screen = screen_after("rrn")
+  expect screen.contains("Room Hall") and screen.contains("Hours 22:00-06:00")
+  expect screen.contains("5× hall_light → 20") and screen.contains("cat_flap is open")
+  expect not screen.contains("porch_light") and not screen.contains("rule hall_walk")
+}
+
+test "an hour can be picked, and a goes back to everything" {
+  expect screen_after("rrhhh").contains("8 changes in 2 groups")
+  expect screen_after("h").contains("No changes here.")
+  expect screen_after("rrn+Ha") == screen_after("")
+}
+
+test "with the sensors shown, the groups hold every change in the log" {
+  expect screen_after("s").contains("{demo().study.log.changes.size} changes in")
+  expect screen_after("s").contains("reported by the sensor itself")
+}
