@@ -1,7 +1,10 @@
 // What the installer is looking at, and the ways to move around. It knows nothing of the screen.
 import ./analysis { Analysis }
 import ./filter { Filter }
-import ./groups { Group }
+import ./groups { Group, Reason }
+
+// The changes that pass the filter, in order of time: one group's, or with no reason, all of them.
+pub data Listing { reason: Reason?, changes: Frozen<List<Size>>, selected: Size = 0 }
 
 // The event loop copies this at each key, so whatever grows with the log is Frozen.
 pub type App {
@@ -10,6 +13,8 @@ pub type App {
   pub readonly count_by_hour: [Int; 24] = [0; 24],
   pub readonly groups: Frozen<List<Group>> = Frozen.of([]),
   pub selected_group: Size = 0,
+  // While there's a listing, it covers the groups.
+  pub listing: Listing? = none,
 }
 
 pub fn App.new(take study: Analysis) -> App {
@@ -18,9 +23,22 @@ pub fn App.new(take study: Analysis) -> App {
   app
 }
 
+// Selects the group that's open, if any of it is left, and otherwise the largest.
 pub fn App.narrow(edit self, take wanted: Filter) {
   @groups = Frozen.of(groups.fold(@study.value, wanted.apply(@study.value)))
   @count_by_hour = wanted.count_by_hour(@study.value)
   @filter = wanted
-  @selected_group = 0
+  @selected_group = @groups.value.find_where(group => group.reason == @listing?.reason) else 0
+  if @listing is some(open) { @list(open.reason) }
 }
+
+pub fn App.list(edit self, reason: Reason?) {
+  var changes = @filter.apply(@study.value)
+  if reason is some(only) {
+    changes.retain(index => groups.reason_for(@study.value, index) == only)
+  }
+
+  @listing = Listing { reason, changes: Frozen.of(changes) }
+}
+
+pub fn App.go_back(edit self) { @listing = none }

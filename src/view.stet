@@ -2,32 +2,45 @@
 import extra/term_ui as ui
 import extra/tui { Style }
 import ./analysis { Analysis }
-import ./app { App }
+import ./app { App, Listing }
 import ./filter_view
-import ./groups { Group }
+import ./groups { Group, Reason }
 import ./wording
 
 const bold = Style { bold: true }
 const dim = Style { dim: true }
 const warning = Style { color: :yellow, bold: true }
 
+const listing_columns = [
+  ui.TableColumn { title: "Time", width: :fit },
+  ui.TableColumn { title: "Room", width: :at_most(12) },
+  ui.TableColumn { title: "Change", width: :weighted(3) },
+  ui.TableColumn { title: "Cause", width: :weighted(2) },
+]
+
 // This runs again after every key, so change the state only inside a handler.
 pub fn show(edit app: App) {
   filter_view.show(edit app)
-  groups_page(edit app)
+  if app.listing is some(listing) { listing_page(edit app, listing) } else { groups_page(edit app) }
   if ui.is_pressed(:char('q'), help: "quit") { ui.quit() }
   ui.key_help()
 }
 
 fn groups_page(edit app: App) {
-  folded = app.groups.value
-  changes = folded.sum(group => group.members.size).with_noun("change", "changes")
-  ui.panel("{changes} in {folded.size.with_noun("group", "groups")}", height: :fill, () => {
-    if folded.is_empty() { ui.text("No changes here.") }
-    app.selected_group = ui.list("groups", folded.size, app.selected_group, position => {
-      group_item(app.study.value, folded[position])
+  folded = app.groups
+  changes = folded.value.sum(group => group.members.size).with_noun("change", "changes")
+  ui.panel("{changes} in {folded.value.size.with_noun("group", "groups")}", height: :fill, () => {
+    if folded.value.is_empty() { ui.text("No changes here.") }
+    app.selected_group = ui.list("groups", folded.value.size, app.selected_group, position => {
+      group_item(app.study.value, folded.value[position])
     })
   })
+
+  if folded.value.get(app.selected_group) is some(group) and ui.is_pressed(:enter, help: "open") {
+    app.list(group.reason)
+  }
+
+  if ui.is_pressed(:char('l'), help: "list by time") { app.list(none) }
 }
 
 fn group_item(study: Analysis, group: Group) {
@@ -36,11 +49,8 @@ fn group_item(study: Analysis, group: Group) {
     ui.label("{group.members.size}×".pad_start(5), style: bold)
     ui.column(width: :fill, () => {
       ui.row(gap: 1, () => {
-        match group.reason {
-          :chain(id) => ui.label(wording.outcome(study, id), style: bold, width: :fill)
-          :unexplained => ui.label("Unexplained", style: warning, width: :fill)
-        }
-
+        style = if group.reason is :unexplained { warning } else { bold }
+        ui.label(group_title(study, group.reason), style: style, width: :fill)
         ui.label("last {wording.date_and_time(study.home, last.at)}", style: dim)
       })
 
@@ -51,9 +61,46 @@ fn group_item(study: Analysis, group: Group) {
   })
 }
 
+fn group_title(study: Analysis, reason: Reason) -> Text {
+  match reason {
+    :chain(id) => wording.outcome(study, id)
+    :unexplained => "Unexplained"
+  }
+}
+
 fn group_causes(study: Analysis, group: Group) -> List<Text> {
   :chain(id) = group.reason else return ["no rule fits these changes"]
   device = study.home.devices[study.chains[id].device]
   if device.kind.is_input { return ["reported by the {device.kind.name} itself"] }
   wording.summaries(study, id)
+}
+
+fn listing_page(edit app: App, listing: Listing) {
+  changes = listing.changes.value
+  title = if listing.reason is some(reason) { group_title(app.study.value, reason) } else { "Log" }
+  ui.panel("{title}: {changes.size.with_noun("change", "changes")}", height: :fill, () => {
+    selected = ui.table_list(
+      "changes",
+      listing_columns,
+      changes.size,
+      listing.selected,
+      (row, column) => { listing_cell(app.study.value, changes[row], column) },
+    )
+    app.listing = Listing { ..listing, selected }
+  })
+
+  if ui.is_pressed(:escape, help: "back") { app.go_back() }
+}
+
+fn listing_cell(study: Analysis, index: Size, column: Size) {
+  change = study.log.changes[index]
+  match column {
+    0 => ui.label(wording.date_and_time(study.home, change.at))
+    1 => ui.label(study.home.devices[change.device].room)
+    2 => ui.label(wording.change(study, index))
+    else => {
+      style = if study.is_unexplained(index) { warning } else { Style {} }
+      ui.label(wording.culprits(study, study.chain_of[index]), style: style)
+    }
+  }
 }

@@ -46,3 +46,23 @@ test "with the sensors shown, the groups hold every change in the log" {
   expect screen_after("s").contains("{demo().study.log.changes.size} changes in")
   expect screen_after("s").contains("reported by the sensor itself")
 }
+
+const down = "\x1b[B"
+const escape = "\x1b"
+
+test "Enter lists a group's incidents, which can be narrowed further" {
+  screen = screen_after("rrn\r")
+  expect screen.contains("hall_light → 20: 5 changes")
+  expect screen.count("hall_light off → 20") == 5 and screen.count("follow_kitchen") == 5
+  expect screen_after("rrn\rahhh").contains("hall_light → 20: 4 changes")
+  expect screen_after("rrn\r{escape}") == screen_after("rrn")
+}
+
+test "l lists the changes of every group by time" {
+  screen = screen_after("rrhhhhhl")
+  expect screen.contains("Log: 4 changes") and screen.count("unexplained") == 2
+}
+
+test "the open group stays selected as the filter changes" {
+  expect screen_after("{down}{down}\rs{escape}\r") == screen_after("{down}{down}\rs")
+}

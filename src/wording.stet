@@ -20,6 +20,25 @@ pub fn span(length: Duration) -> Text {
 
 pub fn date_and_time(known: Home, at: Moment) -> Text { known.zone.format("%a %F %T", at) }
 
+// The value before a device's first report isn't known, and a button has none between presses.
+pub fn change(study: Analysis, index: Size) -> Text {
+  logged = study.log.changes[index]
+  device = study.home.devices[logged.device]
+  if device.kind is :button { return "{device.name} {logged.value.label()}" }
+  before = study.log.state(logged.device, index)?.label() else "?"
+  "{device.name} {before} → {logged.value.label()}"
+}
+
+// Names the rules that could have made a change.
+pub fn culprits(study: Analysis, id: ChainId) -> Text {
+  chain = study.chains[id]
+  device = study.home.devices[chain.device]
+  if device.kind.is_input { return "({device.kind.name})" }
+  if chain.links.is_empty() { return "unexplained" }
+  names = chain.links.map(link => study.home.rules[device.effects[link.effect].rule].name)
+  Set.of(names).keys().join(" or ")
+}
+
 pub fn trigger(known: Home, when: Trigger) -> Text {
   match when {
     :timer(alarm) => "time is {clock.time_label(alarm)}"
@@ -64,15 +83,12 @@ fn summary(study: Analysis, device: DeviceId, link: Link, rules_left: Int) -> Te
   known = study.home
   effect = known.devices[device].effects[link.effect]
   own = "{trigger(known, known.rules[effect.rule].trigger)} → {route(known, effect)}"
-  source = study.chains[link.source else return own]
-  watched = known.devices[source.device]
+  id = link.source else return own
+  source = study.chains[id]
   match source.links {
-    [] => if watched.kind.is_input { own } else { "unexplained → {own}" }
+    [] => if known.devices[source.device].kind.is_input { own } else { "unexplained → {own}" }
     [only] if rules_left > 1 => "{summary(study, source.device, only, rules_left - 1)} → {own}"
     [_] => "… → {own}"
-    else => {
-      names = Set.of(source.links.map(each => known.rules[watched.effects[each.effect].rule].name))
-      "{source.links.size} causes ({names.keys().join(", ")}) → {own}"
-    }
+    else => "{source.links.size} causes ({culprits(study, id)}) → {own}"
   }
 }

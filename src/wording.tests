@@ -35,7 +35,7 @@ test "a summary reads from the first cause to the last rule" {
     == ["pir is off for 1m → rule walk → {tail}"]
   expect summed_up(rules, "01:01 spot on\n01:01:02 lamp 20") == ["unexplained → {tail}"]
   expect summed_up(rules, "06:29 pir off\n06:30 spot on\n06:30:02 lamp 20")
-    == ["2 causes (walk, alarm) → {tail}"]
+    == ["2 causes (walk or alarm) → {tail}"]
 }
 
 test "each cause has a line" {
@@ -49,4 +49,10 @@ test "the summary of a long chain says that it leaves out the start" {
     List.filled_by(9, second => "01:00:{(second * 2).zero_pad(2)} lamp {["on", "off"][second % 2]}")
   expect summed_up(flashing, events.join("\n"))
     == ["…{" → lamp is on → rule a → lamp is off → rule b".repeat(2)}"]
+}
+
+test "a change shows the value before it, if there was one" {
+  study = analyze("", "01:00 lamp on\n01:01 lamp 20\n01:02 bell pressed")
+  expect [0, 1, 2].map(index => change(study, index))
+    == ["lamp ? → on", "lamp on → 20", "bell pressed"]
 }
