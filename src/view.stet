@@ -5,6 +5,7 @@ import ./analysis { Analysis }
 import ./app { App, Listing }
 import ./filter_view
 import ./groups { Group, Reason }
+import ./story_view
 import ./wording
 
 const bold = Style { bold: true }
@@ -20,8 +21,17 @@ const listing_columns = [
 
 // This runs again after every key, so change the state only inside a handler.
 pub fn show(edit app: App) {
-  filter_view.show(edit app)
-  if app.listing is some(listing) { listing_page(edit app, listing) } else { groups_page(edit app) }
+  if app.trail.last() is some(opened) {
+    story_view.show(edit app, opened)
+  } else {
+    filter_view.show(edit app)
+    if app.listing is some(listing) {
+      listing_page(edit app, listing)
+    } else {
+      groups_page(edit app)
+    }
+  }
+
   if ui.is_pressed(:char('q'), help: "quit") { ui.quit() }
   ui.key_help()
 }
@@ -89,6 +99,7 @@ fn listing_page(edit app: App, listing: Listing) {
     app.listing = Listing { ..listing, selected }
   })
 
+  if ui.is_pressed(:enter, help: "open") { app.open_listed(0) }
   if ui.is_pressed(:escape, help: "back") { app.go_back() }
 }
 

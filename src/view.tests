@@ -66,3 +66,24 @@ test "l lists the changes of every group by time" {
 test "the open group stays selected as the filter changes" {
   expect screen_after("{down}{down}\rs{escape}\r") == screen_after("{down}{down}\rs")
 }
+
+const right = "\x1b[C"
+const left = "\x1b[D"
+
+test "an incident opens into its chain, and the arrows go to the others" {
+  screen = screen_after("rrn\r\r")
+  expect screen.contains("1 of 5 · Mon 2027-01-04 02:")
+  expect screen.contains("rule follow_kitchen → wait 2s → scene night_path → set 20")
+  expect screen.contains("cat_flap closed → open (sensor, Kitchen)")
+  expect screen_after("rrn\r\r{right}").contains("2 of 5 · Tue")
+  expect screen_after("rrn\r\r{right.repeat(9)}").contains("5 of 5 · Thu")
+  expect screen_after("rrn\r\r{right}{left}{left}") == screen
+}
+
+test "a line of the chain opens its own change, and Esc comes back to that line" {
+  to_trigger = "rrn\r\r{down.repeat(3)}"
+  expect not screen_after("{to_trigger}\r").contains("hall_light off → 20")
+  expect screen_after("{to_trigger}\r").contains("rule back_door → set on")
+  expect screen_after("{to_trigger}\r{escape}") == screen_after(to_trigger)
+  expect screen_after("{to_trigger}\r{escape.repeat(3)}") == screen_after("rrn")
+}

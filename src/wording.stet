@@ -1,7 +1,7 @@
 // Puts rules and chains into words.
 import ./analysis { Analysis, ChainId, Link }
 import ./clock
-import ./home { DeviceId, Effect, Home, Step, Trigger }
+import ./home { Condition, DeviceId, Effect, Home, Step, Trigger }
 
 // How many rules back a one-line summary of a chain goes.
 const summary_rules = 4
@@ -47,6 +47,14 @@ pub fn trigger(known: Home, when: Trigger) -> Text {
       hold = if watch.hold > 0s { " for {span(watch.hold)}" } else { "" }
       "{known.devices[watch.device].name} {test}{hold}"
     }
+  }
+}
+
+pub fn condition(known: Home, needed: Condition) -> Text {
+  match needed {
+    :state(device, test) => "{known.devices[device].name} {test.label()}"
+    :window(window) => "time is {window.label()}"
+    :days(days) => "day is {days.map(day => day.name).join(" ")}"
   }
 }
 
