@@ -1,8 +1,10 @@
-// The page for one change, as lines of text.
+// The page for one change, as lines of text: its chain of causes, the rules that didn't make it,
+// the rules that it triggered and the state of the home.
 import ./analysis { Analysis }
 import ./causes { Cause }
 import ./clock
-import ./home { Condition }
+import ./home { Condition, DeviceId, Rule }
+import ./misses { Miss }
 import ./triggers { Triggering }
 import ./wording
 
@@ -32,9 +34,17 @@ type Story {
 
 pub fn tell(study: Analysis, index: Size) -> List<Line> {
   var story = Story { study }
-  story.lines.push(Line { text: "What could have caused it", tone: :heading })
+  story.add_heading("What could have caused it")
   story.add_change(index, "", "", drawn_rules)
+  story.add_misses(index)
+  story.add_triggered(index)
+  story.add_states(index)
   story.lines
+}
+
+fn Story.add_heading(edit self, text: Str) {
+  if not @lines.is_empty() { @lines.push(Line { text: "" }) }
+  @lines.push(Line { text, tone: :heading })
 }
 
 // `lead` goes before the change's own line, and `indent` before those under it.
@@ -86,6 +96,89 @@ fn Story.add_trigger(edit self, index: Size, cause: Cause, indent: Str, rules_le
     @add_change(source, "{indent}└ ", "{indent}  ", rules_left)
   } else {
     @lines.push(Line { text: "{text} (daily timer)", tone: :change, time, branches: "{indent}└ " })
+  }
+}
+
+fn Story.add_misses(edit self, index: Size) {
+  found = misses.misses_of(@study.home, @study.log, index)
+  if not found.is_empty() { @add_heading("Rules that didn't cause it") }
+  for miss in found {
+    rule = @study.home.rules[miss.effect.rule]
+    verdict = @excuse(miss, @study.log.changes[index].at)
+    match miss.why {
+      :stopped(event) | :sets_other(event) | :mistimed(event) =>
+        @add_attempt(rule, event, verdict, event.source)
+      :untriggered => {
+        @lines.push(Line { text: "rule {rule.name} {verdict}", tone: :rule })
+        @lines.push(Line {
+          text: "when {wording.trigger(@study.home, rule.trigger)}",
+          branches: "  ",
+        })
+      }
+    }
+  }
+}
+
+fn Story.excuse(self, miss: Miss, at: Moment) -> Text {
+  match miss.why {
+    :stopped(_) => "was stopped by a condition"
+    :sets_other(_) => "fired, but sets it to {miss.effect.value.label()}"
+    :mistimed(event) => {
+      gap = at - event.at
+      if gap < 0s { return "was triggered {wording.span(-gap)} after the change" }
+      if gap == 0s and miss.effect.delay <= @study.home.tolerance {
+        return "was triggered just after the change"
+      }
+
+      waits = if miss.effect.delay > 0s {
+        ", and waits {wording.span(miss.effect.delay)}"
+      } else {
+        ""
+      }
+
+      "was triggered {wording.span(gap)} before the change{waits}"
+    }
+    :untriggered => "wasn't triggered in time, or in the {wording.span(misses.look_back)} before"
+  }
+}
+
+fn Story.add_triggered(edit self, index: Size) {
+  (known, log) = (@study.home, @study.log)
+  var has_heading = false
+  for rule in known.rules {
+    :watch(watch) = rule.trigger else continue
+    event = triggers.set_off_by(known, log, watch, index) else continue
+    if not has_heading { @add_heading("Rules that it triggered") }
+    has_heading = true
+    if event.at > log.changes[log.changes.size - 1].at {
+      @lines.push(Line { text: "rule {rule.name} is still waiting when the log ends", tone: :rule })
+    } else {
+      fired = triggers.fires(known, log, rule, event)
+      @add_attempt(rule, event, if fired { "fired" } else { "was stopped by a condition" }, none)
+    }
+  }
+}
+
+// A rule that was triggered, with how each of its conditions came out.
+fn Story.add_attempt(edit self, rule: Rule, event: Triggering, verdict: Str, opens: Size?) {
+  @lines.push(Line { text: "rule {rule.name} {verdict}", tone: :rule, opens })
+  for condition in rule.conditions { @add_condition(condition, event, "  ") }
+  text = "when {wording.trigger(@study.home, rule.trigger)}"
+  @lines.push(Line { text, time: @time(event.at), branches: "  ", opens })
+}
+
+fn Story.add_states(edit self, index: Size) {
+  (known, log) = (@study.home, @study.log)
+  @add_heading("The home just before it")
+  for id: DeviceId, device in known.devices {
+    last = log.last_change(id, index)
+    state = log.state(id, index)?.label() else "not yet reported"
+    age = match last {
+      some(earlier) => ", {wording.span(log.changes[index].at - log.changes[earlier].at)} before"
+      none => ""
+    }
+
+    @lines.push(Line { text: "{device.room}: {device.name} {state}{age}", opens: last })
   }
 }
 

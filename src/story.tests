@@ -63,3 +63,59 @@ test "chains that join are drawn once, and a long one can be followed further" {
   lines = tell(analyze(twice, events.join("\n")), 7)
   expect lines.first_where(line => line.text.starts_with("the chain goes on"))?.opens == 1
 }
+
+fn not_causes(rules: Str, events: Str) -> Text {
+  section("Rules that didn't cause it", rules, events)
+}
+
+test "a rule that didn't fire shows which of its conditions stopped it" {
+  expect not_causes(home_rules, "start house home\n03:00 pir on\n03:00:01 spot on") == """
+    rule walk was stopped by a condition
+      ✗ if house is away (was home)
+      ✓ if time is 22:00-06:00 (was 03:00:00)
+      when pir is on
+    rule alarm was triggered 2h1s before the change
+      ✓ if day is sat sun (was sat)
+      when time is 01:00
+    """
+  expect not_causes(home_rules, "03:00 pir on\n03:00:01 spot on")
+    .contains("✗ if house is away (was not yet reported)")
+}
+
+test "the other reasons that a rule isn't a cause are told apart" {
+  expect not_causes(home_rules, "03:00 spot on\n03:00:02 lamp 50")
+    .starts_with("rule follow fired, but sets it to 20")
+  expect not_causes(home_rules, "03:00 spot on\n03:01 lamp 20")
+    .starts_with("rule follow was triggered 1m before the change, and waits 2s")
+  expect not_causes(home_rules, "03:00 lamp 20").starts_with("rule follow wasn't triggered")
+}
+
+test "a trigger that's logged after the change is shown as too late" {
+  for (late, gap) in [("03:00:00", "just"), ("03:00:00.300", "300ms")] {
+    lines = tell(analyze(home_rules, "03:00 spot on\n{late} pir on"), 0)
+    expect lines.any(line => line.text == "rule walk was triggered {gap} after the change")
+  }
+}
+
+test "a sensor's change shows what came of the rules that it triggered" {
+  heading = "Rules that it triggered"
+  expect section(heading, home_rules, "start house away\n03:00 pir on")
+    .starts_with("rule walk fired")
+  expect section(heading, home_rules, "start house away\n12:00 pir on")
+    .contains("✗ if time is 22:00-06:00 (was 12:00:00)")
+  expect section(heading, home_rules, "12:00 pir off") == "no such section"
+  expect section(heading, "rule idle\nwhen pir is off for 2m", "12:00 pir off")
+    == "rule idle is still waiting when the log ends"
+}
+
+test "the home is shown as it was before the change" {
+  events = "start house home\n01:00 lamp 20\n01:30 lux 7\n02:00 lamp off"
+  expect section("The home just before it", "", events) == """
+    Hall: lamp 20, 1h before
+    Kitchen: spot not yet reported
+    House: house home
+    Hall: pir not yet reported
+    Hall: lux 7, 30m before
+    Porch: bell not yet reported
+    """
+}
