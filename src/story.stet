@@ -1,5 +1,6 @@
 // The page for one change, as lines of text: its chain of causes, the rules that didn't make it,
 // the rules that it triggered and the state of the home.
+import unicode
 import ./analysis { Analysis }
 import ./causes { Cause }
 import ./clock
@@ -24,6 +25,8 @@ pub data Line {
 // drawn carries on from there.
 const drawn_rules = 6
 
+const time_columns = 17
+
 type Story {
   study: read Analysis,
   lines: List<Line> = [],
@@ -36,6 +39,9 @@ pub fn tell(study: Analysis, index: Size) -> List<Line> {
   var story = Story { study }
   story.add_heading("What could have caused it")
   story.add_change(index, "", "", drawn_rules)
+
+  // Only the chain has a column of times.
+  for edit line in story.lines[1..] { line.time = line.time.pad_end(time_columns) }
   story.add_misses(index)
   story.add_triggered(index)
   story.add_states(index)
@@ -125,7 +131,10 @@ fn Story.excuse(self, miss: Miss, at: Moment) -> Text {
     :sets_other(_) => "fired, but sets it to {miss.effect.value.label()}"
     :mistimed(event) => {
       gap = at - event.at
-      if gap < 0s { return "was triggered {wording.span(-gap)} after the change" }
+      if gap < 0s {
+        return "was triggered {wording.rough_span(-gap)} after the change"
+      }
+
       if gap == 0s and miss.effect.delay <= @study.home.tolerance {
         return "was triggered just after the change"
       }
@@ -136,7 +145,7 @@ fn Story.excuse(self, miss: Miss, at: Moment) -> Text {
         ""
       }
 
-      "was triggered {wording.span(gap)} before the change{waits}"
+      "was triggered {wording.rough_span(gap)} before the change{waits}"
     }
     :untriggered => "wasn't triggered in time, or in the {wording.span(misses.look_back)} before"
   }
@@ -163,22 +172,29 @@ fn Story.add_triggered(edit self, index: Size) {
 fn Story.add_attempt(edit self, rule: Rule, event: Triggering, verdict: Str, opens: Size?) {
   @lines.push(Line { text: "rule {rule.name} {verdict}", tone: :rule, opens })
   for condition in rule.conditions { @add_condition(condition, event, "  ") }
-  text = "when {wording.trigger(@study.home, rule.trigger)}"
-  @lines.push(Line { text, time: @time(event.at), branches: "  ", opens })
+  text = "when {wording.trigger(@study.home, rule.trigger)} ({@time(event.at)})"
+  @lines.push(Line { text, branches: "  ", opens })
 }
 
 fn Story.add_states(edit self, index: Size) {
   (known, log) = (@study.home, @study.log)
   @add_heading("The home just before it")
+  var rows = List<List<Text>>(), sources = List<Size?>()
   for id: DeviceId, device in known.devices {
     last = log.last_change(id, index)
     state = log.state(id, index)?.label() else "not yet reported"
-    age = match last {
-      some(earlier) => ", {wording.span(log.changes[index].at - log.changes[earlier].at)} before"
-      none => ""
-    }
+    age = last.map(earlier => wording.rough_span(log.changes[index].at - log.changes[earlier].at))
+    rows.push([
+      device.room,
+      device.name,
+      state,
+      if age is some(length) { "{length} before" } else { "" },
+    ])
+    sources.push(last)
+  }
 
-    @lines.push(Line { text: "{device.room}: {device.name} {state}{age}", opens: last })
+  for row, text in unicode.format_table(rows, []).lines() {
+    @lines.push(Line { text: text.trim_end(), opens: sources[row] })
   }
 }
 

@@ -73,10 +73,10 @@ test "a rule that didn't fire shows which of its conditions stopped it" {
     rule walk was stopped by a condition
       ✗ if house is away (was home)
       ✓ if time is 22:00-06:00 (was 03:00:00)
-      when pir is on
+      when pir is on (Sat 03:00:00.000)
     rule alarm was triggered 2h1s before the change
       ✓ if day is sat sun (was sat)
-      when time is 01:00
+      when time is 01:00 (Sat 01:00:00.000)
     """
   expect not_causes(home_rules, "03:00 pir on\n03:00:01 spot on")
     .contains("✗ if house is away (was not yet reported)")
@@ -111,11 +111,11 @@ test "a sensor's change shows what came of the rules that it triggered" {
 test "the home is shown as it was before the change" {
   events = "start house home\n01:00 lamp 20\n01:30 lux 7\n02:00 lamp off"
   expect section("The home just before it", "", events) == """
-    Hall: lamp 20, 1h before
-    Kitchen: spot not yet reported
-    House: house home
-    Hall: pir not yet reported
-    Hall: lux 7, 30m before
-    Porch: bell not yet reported
+    Hall     lamp   20                1h before
+    Kitchen  spot   not yet reported
+    House    house  home
+    Hall     pir    not yet reported
+    Hall     lux    7                 30m before
+    Porch    bell   not yet reported
     """
 }

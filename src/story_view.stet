@@ -48,10 +48,8 @@ fn title(app: App, opened: Opened) -> Text {
 }
 
 fn line_item(line: Line) {
-  if line.tone is :heading { return ui.label(line.text, style: style_of(line.tone)) }
   ui.row(() => {
-    ui.label(line.time, style: dim, width: :fixed(17))
-    ui.label(line.branches, style: dim)
+    ui.label("{line.time}{line.branches}", style: dim)
     ui.text(line.text, style: style_of(line.tone), width: :fill)
   })
 }

@@ -18,6 +18,11 @@ pub fn span(length: Duration) -> Text {
   text
 }
 
+// Drops the fraction of a second from a minute or more.
+pub fn rough_span(length: Duration) -> Text {
+  span(if length >= 1m { length - length % 1s } else { length })
+}
+
 pub fn date_and_time(known: Home, at: Moment) -> Text { known.zone.format("%a %F %T", at) }
 
 // The value before a device's first report isn't known, and a button has none between presses.

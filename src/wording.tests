@@ -8,6 +8,8 @@ test span {
   25h + 1500ms => "1d1h1.5s"
 }
 
+expect rough_span(2169ms) == "2.169s" and rough_span(61500ms) == "1m1s"
+
 const rules = """
   scene glow
     wait 2s
