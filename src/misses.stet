@@ -5,7 +5,7 @@ import ./timeline { Timeline }
 import ./triggers { Triggering }
 
 pub type Why =
-  // It was triggered in time, but a condition didn't hold.
+  // It was triggered in time, but a condition didn't hold, or isn't known to have.
   | stopped(Triggering)
   // It fired in time, but sets another value.
   | sets_other(Triggering)
@@ -57,7 +57,7 @@ fn timing_error(at: Moment, effect: Effect, event: Triggering) -> Duration {
 fn why_not(known: Home, log: Timeline, index: Size, effect: Effect) -> Why? {
   require index < log.changes.size, Int(effect.rule) < known.rules.size
 
-  // A rule is called stopped only if it was triggered in time, and a condition failed then.
+  // A rule is called stopped only if it was triggered in time, and a condition wasn't met.
   claim if result is some(:stopped(event)) {
     triggers.is_triggering(known, log, known.rules[effect.rule].trigger, event)
       and causes.is_in_time(known, log, index, effect, event)

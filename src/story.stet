@@ -127,7 +127,7 @@ fn Story.add_misses(edit self, index: Size) {
 
 fn Story.excuse(self, miss: Miss, at: Moment) -> Text {
   match miss.why {
-    :stopped(_) => "was stopped by a condition"
+    :stopped(event) => @outcome(@study.home.rules[miss.effect.rule], event)
     :sets_other(_) => "fired, but sets it to {miss.effect.value.label()}"
     :mistimed(event) => {
       gap = at - event.at
@@ -162,10 +162,18 @@ fn Story.add_triggered(edit self, index: Size) {
     if event.at > log.changes[log.changes.size - 1].at {
       @lines.push(Line { text: "rule {rule.name} is still waiting when the log ends", tone: :rule })
     } else {
-      fired = triggers.fires(known, log, rule, event)
-      @add_attempt(rule, event, if fired { "fired" } else { "was stopped by a condition" }, none)
+      @add_attempt(rule, event, @outcome(rule, event), none)
     }
   }
+}
+
+fn Story.outcome(self, rule: Rule, event: Triggering) -> Text {
+  if triggers.is_stopped(@study.home, @study.log, rule, event) {
+    return "was stopped by a condition"
+  }
+
+  if triggers.fires(@study.home, @study.log, rule, event) { return "fired" }
+  "may have fired, but the log doesn't say if its conditions held"
 }
 
 // A rule that was triggered, with how each of its conditions came out.
@@ -207,10 +215,17 @@ fn Story.add_condition(edit self, condition: Condition, event: Triggering, branc
     :days(_) => "{clock.weekday(known.zone, event.at).name}"
   }
 
-  holds = triggers.holds(known, @study.log, condition, event)
+  (mark, tone) = if triggers.holds(known, @study.log, condition, event) {
+    ("✓", Tone.held)
+  } else if triggers.is_known(@study.log, condition, event) {
+    ("✗", Tone.failed)
+  } else {
+    ("?", Tone.unexplained)
+  }
+
   @lines.push(Line {
-    text: "{if holds { "✓" } else { "✗" }} if {wording.condition(known, condition)} (was {found})",
-    tone: if holds { :held } else { :failed },
+    text: "{mark} if {wording.condition(known, condition)} (was {found})",
+    tone,
     branches,
     opens: if condition is :state(device, _) {
       @study.log.last_change(device, event.seen)

@@ -78,8 +78,14 @@ test "a rule that didn't fire shows which of its conditions stopped it" {
       ✓ if day is sat sun (was sat)
       when time is 01:00 (Sat 01:00:00.000)
     """
-  expect not_causes(home_rules, "03:00 pir on\n03:00:01 spot on")
-    .contains("✗ if house is away (was not yet reported)")
+}
+
+test "a condition that can't be checked isn't said to have stopped a rule" {
+  told = not_causes(home_rules, "03:00 pir on\n03:00:01 spot on")
+  expect told.starts_with("rule walk may have fired")
+  expect told.contains("? if house is away (was not yet reported)")
+  expect not_causes(home_rules, "12:00 pir on\n12:00:01 spot on")
+    .starts_with("rule walk was stopped")
 }
 
 test "the other reasons that a rule isn't a cause are told apart" {

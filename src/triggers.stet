@@ -125,3 +125,25 @@ pub fn fires(known: Home, log: Timeline, rule: Rule, event: Triggering) -> Bool 
 
   rule.conditions.all(condition => holds(known, log, condition, event))
 }
+
+// Returns false for a condition on a device that the log has said nothing of so far.
+pub fn is_known(log: Timeline, condition: Condition, event: Triggering) -> Bool {
+  :state(device, _) = condition else return true
+  log.state(device, event.seen) is not none
+}
+
+// A rule with a condition that isn't known may neither fire nor be stopped.
+pub fn is_stopped(known: Home, log: Timeline, rule: Rule, event: Triggering) -> Bool {
+  claim if result { not fires(known, log, rule, event) }
+  claim result == any condition in rule.conditions {
+    match condition {
+      :state(device, test) =>
+        log.state(device, event.seen) is some(value) and not test.accepts(value)
+      else => not holds(known, log, condition, event)
+    }
+  }
+
+  rule.conditions.any(
+    condition => is_known(log, condition, event) and not holds(known, log, condition, event)
+  )
+}
