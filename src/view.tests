@@ -87,3 +87,30 @@ test "a line of the chain opens its own change, and Esc comes back to that line"
   expect screen_after("{to_trigger}\r{escape}") == screen_after(to_trigger)
   expect screen_after("{to_trigger}\r{escape.repeat(3)}") == screen_after("rrn")
 }
+
+type Choices = List<u8> where it.size <= 40
+type Side = Int where 1 <= it <= 100
+
+test "no keys break any screen, at any size" (choices: Choices, columns: Side, rows: Side) {
+  var app = demo(), session = ui.Session.new((columns, rows))
+  _ = render(edit session, edit app)
+  for choice in choices {
+    events = session.active_events().filter(event => event is not :key(:char('q'), _))
+    session.send_event(
+      if choice % 4 == 0 { :key(:enter, :plain) } else { events[choice / 4 % events.size] }
+    )
+    _ = render(edit session, edit app)
+    expect app.groups.value.flat_map(group => group.members).sorted()
+      == app.filter.apply(app.study.value)
+  }
+}
+
+test "an empty home can be looked at" {
+  known = rules_file.parse("")
+  var app = App.new(Analysis.new(known, log_file.parse(known, "")))
+  var session = ui.Session.new((80, 24))
+  session.send_keys("rRhn\r")
+  expect render(edit session, edit app).text().contains("No changes here.")
+  session.send_keys("l\r{down}{right}")
+  expect render(edit session, edit app).text().contains("Log: 0 changes")
+}

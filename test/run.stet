@@ -35,7 +35,9 @@ fn main() {
     exec.start("{program} home.rules events.log", options) else panic("it didn't start")
   terminal = Exec.stream(child, :input) else panic("it has no terminal")
   var screen = tui.Pane.new(80, 24, 0)
-  wait_for(terminal, edit screen, "groups")
+  wait_for(terminal, edit screen, "70 changes in 20 groups")
+  terminal.add("rrn\r\r".bytes)
+  wait_for(terminal, edit screen, "cat_flap closed → open")
   terminal.add("q".bytes)
 
   // Read to the end, since it can't end while the terminal's buffer is full.
