@@ -107,3 +107,10 @@ test "mistakes with scenes and waits are refused" {
   expect complaint("rule r\nwait 1s\nif pir is on")
     == "5: `if` has to come before the rule's actions"
 }
+
+test "a line that has the wrong shape says what was expected" {
+  expect complaint("lamp on").starts_with("3: expected a device, `rule NAME`")
+  expect complaint("rule r\nset lamp").starts_with("4: expected `set DEVICE VALUE`")
+  expect complaint("rule r\nif time is 22:00") == "4: expected a range such as 22:00-06:00"
+  expect complaint("rule r\nif dark").starts_with("4: expected `DEVICE is VALUE`")
+}

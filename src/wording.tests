@@ -58,3 +58,10 @@ test "a change shows the value before it, if there was one" {
   expect [0, 1, 2].map(index => change(study, index))
     == ["lamp ? → on", "lamp on → 20", "bell pressed"]
 }
+
+test "triggers and conditions are shown as they were written" {
+  test = each("is on", "is not away", "is above 2.5", "is below -3")
+  known = analyze("rule r\nwhen lux {test} for 1m30s\nif lux {test}", "").home
+  expect trigger(known, known.rules[0].trigger) == "lux {test} for 1m30s"
+  expect condition(known, known.rules[0].conditions[0]) == "lux {test}"
+}
