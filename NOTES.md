@@ -14,3 +14,27 @@
 5. When I'm told that a condition stopped a rule, that condition really didn't hold.
 6. A device's state at any moment is the last thing that the log said about it, never a later one.
 7. Narrowing by room and hour hides just the changes outside them, and never alters a chain.
+
+## Other rules that a user would notice
+- Lines with the same time keep the log's order, so a trigger has to be above the change that it
+  causes. A timer goes off before any change that's logged at its own instant.
+- A report that repeats a device's value isn't a change, except from a button.
+- A device's first report is a change, and can trigger rules, unless a `start` line has that value.
+- A condition on a device that hasn't reported yet doesn't hold. The rule isn't blamed, and is shown
+  as one that may have fired.
+- Nothing cancels a `wait`, not even another trigger of its rule. `for` is the timer that restarts.
+- `run` waits for its scene to finish before the next action.
+- One firing can be a cause of several changes that fit it, as when a dimmer ramps up.
+- A sensor's, a switch's or a button's changes are one group for each device, and aren't unexplained.
+- A change that a rule made is explained even if that rule's trigger isn't.
+- A chain's times and exact levels don't count in folding. Its length does, so rules that trigger
+  each other in a circle make a group for each turn.
+- A chain is drawn six rules back, and opening its last line goes on from there. A group's summary
+  goes four back.
+- A rule that didn't cause a change is listed if it can set that value, or was triggered in time to
+  set another. Its nearest trigger is looked for in the day before it would have been needed.
+- When the clocks go back, a time with no offset is taken as the earlier one, until the log itself
+  jumps back by over a minute. A daily timer in that hour goes off twice.
+- When the clocks go forward, a daily timer in the skipped hour doesn't go off, and a log line in it
+  is refused.
+- It exits with 1 if a file can't be read or has a mistake, or if there's no terminal.
