@@ -85,14 +85,14 @@ the program with the line's number. A million lines load in about a second, in u
   time, and it sets that value at that delay, give or take the tolerance. No change causes itself.
 - Every cause that fits and that a device triggered is found. Daily timers are only tested, both
   for being found and for going off at the right time.
-- Each change that passes the filter is in exactly one group, and the changes that are given the
-  same chain, or none, are never split between groups.
+- Each change that passes the filter is in exactly one group. A group has all of those changes that
+  were given its chain, or that were marked as unexplained, and no others.
 - A device's state at a point in the log is its last change before that point, or else its starting
   value.
 - A rule counts as stopped only if one of its conditions is known to have failed.
 
 These rest on parts that are only tested: reading the two files, unfolding scenes, comparing a value
-with a test, local time, and which room and hour a change is in. Linking causes into chains, choosing
-which other rules to mention and all that's drawn on the screen are only tested too. The tests also
-compare the causes with those of a simulated hub, and the groups with chains that are spelled out in
-full.
+with a test, local time, and which room and hour a change is in. Giving each change its chain or
+marking it as unexplained, choosing which other rules to mention and all that's drawn on the screen
+are only tested too. The tests also compare the causes with those of a simulated hub, and the groups
+with chains that are spelled out in full.

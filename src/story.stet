@@ -147,7 +147,7 @@ fn Story.excuse(self, miss: Miss, at: Moment) -> Text {
 
       "was triggered {wording.rough_span(gap)} before the change{waits}"
     }
-    :untriggered => "wasn't triggered in time, or in the {wording.span(misses.look_back)} before"
+    :untriggered => "wasn't triggered in time, or in the {misses.look_back / 1h} hours before"
   }
 }
 
