@@ -3,7 +3,7 @@ import time
 import zone { Zone }
 
 // A stretch of each day, which includes `from` and leaves out `until`. It may run past midnight.
-pub data Window { from: time.TimeOfDay, until: time.TimeOfDay }
+pub data Window { from: time.TimeOfDay, until: time.TimeOfDay } where from != until
 
 pub type Weekday = mon | tue | wed | thu | fri | sat | sun
 
@@ -16,7 +16,14 @@ pub fn Window.parse(text: Str) -> Window? {
   if from == until { none } else { Window { from, until } }
 }
 
+// How long it is from `from` until a clock next shows `until`.
+spec fn ms_until(from: time.TimeOfDay, until: time.TimeOfDay) -> Int {
+  (until.ms_since_midnight() - from.ms_since_midnight()).floor_mod(86_400_000)
+}
+
 pub fn Window.has(self, now: time.TimeOfDay) -> Bool {
+  claim result == (ms_until(@from, now) < ms_until(@from, @until))
+
   if @from < @until { @from <= now < @until } else { now >= @from or now < @until }
 }
 

@@ -20,6 +20,7 @@ test is_inside {
 }
 
 expect time_label(time_of("06:30")) == "06:30" and time_label(time_of("06:30:05")) == "06:30:05"
+expect time_label(time_of("06:30:00.050")) == "06:30:00.050"
 
 test "the day of the week is the home's" {
   expect weekday(oslo(), instant("2027-01-09T22:59:59Z")) == :sat

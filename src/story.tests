@@ -125,3 +125,22 @@ test "the home is shown as it was before the change" {
     Porch    bell   not yet reported
     """
 }
+
+test "in summer, a rule is blamed or stopped by the home's clock, and shows that clock" {
+  rules = "zone Europe/London\n{home_rules}"
+  evening = "start house away\n2027-07-03 22:30 pir on\n2027-07-03 22:30:01 spot on"
+  expect chain(rules, evening).contains("✓ if time is 22:00-06:00 (was 22:30:00)")
+  morning = "start house away\n2027-07-03 06:30 pir on\n2027-07-03 06:30:01 spot on"
+  expect chain(rules, morning).ends_with("unexplained: no rule fits")
+  expect not_causes(rules, morning).starts_with("""
+    rule walk was stopped by a condition
+      ✓ if house is away (was away)
+      ✗ if time is 22:00-06:00 (was 06:30:00)
+      when pir is on (Sat 06:30:00.000)
+    """)
+
+  // It's still Friday in UTC.
+  weekend = "zone Europe/London\nrule r\nwhen pir is on\nif day is sat\nset spot on"
+  expect chain(weekend, "2027-07-03 00:30 pir on\n2027-07-03 00:30 spot on")
+    .contains("✓ if day is sat (was sat)")
+}

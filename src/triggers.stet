@@ -109,8 +109,12 @@ pub fn between(
 
 // A condition on a device whose state isn't known yet doesn't hold, whatever it asks.
 pub fn holds(known: Home, log: Timeline, condition: Condition, event: Triggering) -> Bool {
-  claim if condition is :state(device, test) {
-    result == (log.state(device, event.seen) is some(value) and test.accepts(value))
+  // Times and days are those on the home's clock when the trigger went off.
+  spec wall = known.zone.to_local(event.at)
+  claim result == match condition {
+    :state(device, test) => log.state(device, event.seen) is some(value) and test.accepts(value)
+    :window(window) => window.has(wall.time)
+    :days(days) => any day in days { Int(day) + 1 == wall.date.weekday() }
   }
 
   match condition {

@@ -49,3 +49,26 @@ test holds_at_bell {
   "day is sat sun", "01:00 bell pressed"                                    => true
   "day is fri", "01:00 bell pressed"                                        => false
 }
+
+// Returns whether the condition holds when the bell rings at this time, in a home in this zone.
+fn holds_in(zone_name: Str, condition: Str, stamp: Str) -> Bool {
+  rules = "zone {zone_name}\nrule r\nwhen bell is pressed\nif {condition}"
+  (known, log) = load(rules, "{stamp} bell pressed")
+  fires(known, log, known.rules[0], Triggering { at: log.changes[0].at, seen: 1, source: 0 })
+}
+
+// London keeps UTC in winter, and is an hour ahead in summer. 3 July 2027 is a Saturday.
+test holds_in {
+  "Europe/London", "time is 22:00-06:00", "2027-07-03 21:59:59"       => false
+  "Europe/London", "time is 22:00-06:00", "2027-07-03 22:00:00"       => true
+  "Europe/London", "time is 22:00-06:00", "2027-07-03 05:59:59"       => true
+  "Europe/London", "time is 22:00-06:00", "2027-07-03 06:00:00"       => false
+  "Europe/London", "time is 22:00-06:00", "2027-01-09 21:59:59"       => false
+  "Europe/London", "time is 22:00-06:00", "2027-01-09 05:59:59"       => true
+  "Europe/London", "time is 01:00-02:00", "2026-10-25T01:30:00+01:00" => true
+  "Europe/London", "time is 01:00-02:00", "2026-10-25T01:30:00+00:00" => true
+  "Europe/London", "day is sat", "2027-07-03 00:00:00"                => true
+  "Europe/London", "day is sat", "2027-07-04 00:00:00"                => false
+  "America/Denver", "time is 22:00-06:00", "2027-07-03 18:00:00"      => false
+  "America/Denver", "day is sat", "2027-07-03 23:59:59"               => true
+}
