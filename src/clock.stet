@@ -41,17 +41,40 @@ pub fn weekday(local: Zone, at: Moment) -> Weekday {
   Weekday.all[local.to_local(at).date.weekday() - 1]
 }
 
-// Returns the instants in `from..=to` at which a daily timer for this time goes off. When the
-// clocks change, a time that they show twice goes off twice, and one that they skip doesn't.
+// The home's clocks show exactly this time at this instant. When they change, a time that they show
+// twice goes off twice, and one that they skip doesn't.
+pub spec fn is_strike(local: Zone, alarm: time.TimeOfDay, at: Moment) -> Bool {
+  shown = at.micros() + 1_000_000 * local.offset_at(at).seconds
+  shown.floor_mod(86_400_000_000) == 1000 * alarm.ms_since_midnight()
+}
+
+// Returns the instants in `from..=to` at which a daily timer for this time goes off, the earliest
+// first. It can't go a date at a time, since clocks have been put back across midnight.
 pub fn strikes(local: Zone, alarm: time.TimeOfDay, from: Moment, to: Moment) -> List<Moment> {
-  var found = List<Moment>()
-  for date in local.to_local(from).date.through(local.to_local(to).date) {
-    match local.to_moment(zone.LocalTime { date, time: alarm }) {
-      :unique(at) => found.push(at)
-      :ambiguous(first, second) => found.extend([first, second])
-      :skipped(_, _) => {}
+  claim every at: Moment {
+    result.has(at) == (from <= at <= to and is_strike(local, alarm, at))
+  }
+
+  claim every j in 0..result.size {
+    every i in 0..j { result[i] < result[j] }
+  }
+
+  var found = List<Moment>(), cursor = from.micros()
+  while Moment.checked_from_micros(cursor) is some(now) and now <= to {
+    invariant from.micros() <= cursor
+    invariant every at: Moment {
+      found.has(at) == (from <= at <= to and at.micros() < cursor and is_strike(local, alarm, at))
+    }
+
+    shown = cursor + 1_000_000 * local.offset_at(now).seconds
+    due = cursor + (1000 * alarm.ms_since_midnight() - shown).floor_mod(24h.micros())
+    if local.next_change(now) is some(change) and change.micros() <= due {
+      cursor = change.micros()
+    } else {
+      if Moment.checked_from_micros(due) is some(at) and at <= to { found.push(at) }
+      cursor = due + 1
     }
   }
 
-  found.filter(at => from <= at <= to)
+  found
 }

@@ -42,3 +42,27 @@ test "a timer follows the clocks when they change" {
   expect strikes_in_oslo("02:30", "2026-10-25T00:00:00Z", "2026-10-25T12:00:00Z")
     == [instant("2026-10-25T00:30:00Z"), instant("2026-10-25T01:30:00Z")]
 }
+
+// At 00:01 on that Sunday, Newfoundland's clocks went back to 23:01 on Saturday.
+test "a timer is found when the clocks go back across midnight" {
+  local = tzdata.load("America/St_Johns") else panic("that's a zone")
+  midnight = instant("2010-11-07T02:30:00Z")
+  expect strikes(local, time_of("00:00"), midnight - 1m, midnight + 2m) == [midnight]
+  expect strikes(local, time_of("23:30"), midnight, midnight + 2h) == [midnight + 30m]
+}
+
+test "a timer goes off at just the quarter hours when the clock reads its time" {
+  (zone_name, start) = each(
+    ("Europe/Oslo", "2026-03-28T00:00:00Z"),
+    ("Europe/Oslo", "2026-10-24T00:00:00Z"),
+    ("Australia/Lord_Howe", "2026-04-03T12:00:00Z"),  // Its clocks move by half an hour.
+    ("Pacific/Apia", "2011-12-29T00:00:00Z"),         // It skipped 30 December.
+    ("America/Denver", "1969-12-30T12:00:00Z"),
+    ("Asia/Kathmandu", "9999-12-28T00:00:00Z"),
+  )
+  local = tzdata.load(zone_name) else panic("that's a zone")
+  alarm = each("00:00", "01:30", "02:00", "03:00", "23:45")
+  quarters = List.filled_by(3 * 96 + 1, step => instant(start) + 15m * step)
+  expect strikes(local, time_of(alarm), instant(start), instant(start) + 72h)
+    == quarters.filter(at => local.format("%R", at) == alarm)
+}
