@@ -54,8 +54,7 @@ pub fn triggerings_in_time(
   }
 
   claim every event: Triggering {
-    if event.source is not none
-        and triggers.is_triggering(known, log, trigger, event)
+    if triggers.is_triggering(known, log, trigger, event)
         and is_in_time(known, log, index, effect, event) {
       result.has(event)
     }
@@ -73,9 +72,9 @@ pub fn causes_of(known: Home, log: Timeline, index: Size) -> List<Cause> {
   require index < log.changes.size
   claim every cause in result { fits(known, log, index, cause) }
 
-  // None is left out. This doesn't cover daily timers, which have no source.
+  // None is left out.
   claim every cause: Cause {
-    if cause.triggering.source is not none and fits(known, log, index, cause) { result.has(cause) }
+    if fits(known, log, index, cause) { result.has(cause) }
   }
 
   // Nothing is blamed for what had already happened, and no change is its own cause.
@@ -89,11 +88,7 @@ pub fn causes_of(known: Home, log: Timeline, index: Size) -> List<Cause> {
   var found = List<Cause>()
   for position, effect in effects_on(known, log, index) {
     invariant every cause: Cause {
-      if cause.effect < position
-          and cause.triggering.source is not none
-          and fits(known, log, index, cause) {
-        found.has(cause)
-      }
+      if cause.effect < position and fits(known, log, index, cause) { found.has(cause) }
     }
 
     if not log.changes[index].value.counts_as(effect.value) { continue }

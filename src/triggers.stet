@@ -25,11 +25,13 @@ pub spec fn is_set_off(known: Home, log: Timeline, watch: Watch, event: Triggeri
     }
 }
 
-// This doesn't say which instants a daily timer picks, since that's up to the time zone.
+// A daily timer goes off before any change that's logged at its own instant.
 pub spec fn is_triggering(known: Home, log: Timeline, trigger: Trigger, event: Triggering) -> Bool {
   match trigger {
     :watch(watch) => is_set_off(known, log, watch, event)
-    :timer(_) => event.source is none and event.seen == log.count_before(event.at)
+    :timer(alarm) => clock.is_strike(known.zone, alarm, event.at)
+      and event.source is none
+      and event.seen == log.count_before(event.at)
   }
 }
 
@@ -74,11 +76,7 @@ pub fn between(
   }
 
   claim every event: Triggering {
-    if trigger is :watch(watch)
-        and from <= event.at <= to
-        and is_set_off(known, log, watch, event) {
-      result.has(event)
-    }
+    if from <= event.at <= to and is_triggering(known, log, trigger, event) { result.has(event) }
   }
 
   var found = List<Triggering>()
@@ -99,8 +97,9 @@ pub fn between(
         if set_off_by(known, log, watch, source) is some(event) { found.push(event) }
       }
     }
-    :timer(alarm) => for at in clock.strikes(known.zone, alarm, from, to) {
-      found.push(Triggering { at, seen: log.count_before(at), source: none })
+    :timer(alarm) => {
+      instants = clock.strikes(known.zone, alarm, from, to)
+      found = instants.map(at => Triggering { at, seen: log.count_before(at), source: none })
     }
   }
 
