@@ -1,5 +1,5 @@
 // A home and its log, with the chain of causes behind each change.
-import ./causes
+import ./causes { Cause }
 import ./home { DeviceId, Home }
 import ./timeline { Timeline }
 
@@ -20,12 +20,54 @@ pub type Analysis {
   // The chain of each change in the log.
   pub readonly chain_of: List<ChainId> = [],
 }
+  claim @chain_of.size <= @log.changes.size
+  claim every index, id in @chain_of {
+    Int(id) < @chains.size and is_chain_of(@home, @log, @chain_of, index, @chains[id])
+  }
+
+// The link has the cause's effect, and the chain of the change that triggered it.
+pub spec fn is_link_for(chain_of: [ChainId], cause: Cause, link: Link) -> Bool {
+  link.effect == cause.effect and match cause.triggering.source {
+    some(source) => source < chain_of.size and link.source == chain_of[source]
+    none => link.source is none
+  }
+}
+
+// The chain has a link for each cause that fits the change, and no others.
+pub spec fn is_chain_of(
+  known: Home,
+  log: Timeline,
+  chain_of: [ChainId],
+  index: Size,
+  chain: Chain,
+) -> Bool {
+  index < log.changes.size
+    and chain.device == log.changes[index].device
+    and (every cause: Cause {
+      if causes.fits(known, log, index, cause) {
+        any link in chain.links { is_link_for(chain_of, cause, link) }
+      }
+    })
+    and every link in chain.links {
+      any cause: Cause {
+        causes.fits(known, log, index, cause) and is_link_for(chain_of, cause, link)
+      }
+    }
+}
 
 // A cause's source always comes earlier in the log, so one pass is enough, even if rules trigger
 // each other in a circle.
 pub fn Analysis.new(take known: Home, take log: Timeline) -> Analysis {
+  claim identical(result.home, known) and identical(result.log, log)
+  claim result.chain_of.size == log.changes.size
+
   var analysis = Analysis { home: known, log }, ids = Map<Chain, ChainId>()
   for index in 0..analysis.log.changes.size {
+    invariant analysis.chain_of.size == index
+    invariant every chain, id in ids {
+      Int(id) < analysis.chains.size and analysis.chains[id] == chain
+    }
+
     chain = analysis.next_chain(index)
     id = ids.get_or_insert_by(chain, () => {
       analysis.chains.push(chain)
@@ -40,6 +82,9 @@ pub fn Analysis.new(take known: Home, take log: Timeline) -> Analysis {
 
 // A sensor that flickers can trigger a rule twice in the same way, which is still one link.
 fn Analysis.next_chain(self, index: Size) -> Chain {
+  require index < @log.changes.size
+  claim is_chain_of(@home, @log, @chain_of, index, result)
+
   var links = causes.causes_of(@home, @log, index).map(cause => Link {
     effect: cause.effect,
     source: cause.triggering.source.map(source => @chain_of[source]),
@@ -55,5 +100,8 @@ pub fn Analysis.is_input(self, index: Size) -> Bool {
 }
 
 pub fn Analysis.is_unexplained(self, index: Size) -> Bool {
+  claim result
+    == (not @is_input(index) and every cause: Cause { not causes.fits(@home, @log, index, cause) })
+
   @chains[@chain_of[index]].links.is_empty() and not @is_input(index)
 }
