@@ -25,6 +25,20 @@ pub type Analysis {
     Int(id) < @chains.size and is_chain_of(@home, @log, @chain_of, index, @chains[id])
   }
 
+  // A chain can be written in only one way, and is stored once.
+  claim every chain in @chains { is_in_order(chain.links) }
+  claim every j in 0..@chains.size {
+    every i in 0..j { @chains[i] != @chains[j] }
+  }
+
+fn Link.key(self) -> (Size, Int) { (@effect, @source.map(id => Int(id)) else -1) }
+
+spec fn is_in_order(links: [Link]) -> Bool {
+  every j in 0..links.size {
+    every i in 0..j { links[i].key() < links[j].key() }
+  }
+}
+
 // The link has the cause's effect, and the chain of the change that triggered it.
 pub spec fn is_link_for(chain_of: [ChainId], cause: Cause, link: Link) -> Bool {
   link.effect == cause.effect and match cause.triggering.source {
@@ -68,6 +82,8 @@ pub fn Analysis.new(take known: Home, take log: Timeline) -> Analysis {
       Int(id) < analysis.chains.size and analysis.chains[id] == chain
     }
 
+    invariant every chain in analysis.chains { ids.has(chain) }
+
     chain = analysis.next_chain(index)
     id = ids.get_or_insert_by(chain, () => {
       analysis.chains.push(chain)
@@ -84,15 +100,44 @@ pub fn Analysis.new(take known: Home, take log: Timeline) -> Analysis {
 fn Analysis.next_chain(self, index: Size) -> Chain {
   require index < @log.changes.size
   claim is_chain_of(@home, @log, @chain_of, index, result)
+  claim is_in_order(result.links)
 
   var links = causes.causes_of(@home, @log, index).map(cause => Link {
     effect: cause.effect,
     source: cause.triggering.source.map(source => @chain_of[source]),
   })
 
-  links.sort_by(link => (link.effect, link.source.map(id => Int(id)) else -1))
+  links.sort_by(link => link.key())
   links.dedup()
   Chain { device: @log.changes[index].device, links }
+}
+
+// A cause that fits the change at `index` has this link.
+pub spec fn Analysis.has_link(self, index: Size, link: Link) -> Bool {
+  any cause: Cause {
+    causes.fits(@home, @log, index, cause) and is_link_for(@chain_of, cause, link)
+  }
+}
+
+// Two changes are of one device, and have the same causes but for their times and their order.
+pub spec fn Analysis.are_alike(self, a: Size, b: Size) -> Bool {
+  a < @log.changes.size
+    and b < @log.changes.size
+    and @log.changes[a].device == @log.changes[b].device
+    and every link: Link { @has_link(a, link) == @has_link(b, link) }
+}
+
+pub proof fn alike_changes_share_a_chain(study: Analysis, a: Size, b: Size) {
+  require a < study.chain_of.size, b < study.chain_of.size
+  claim (study.chain_of[a] == study.chain_of[b]) == study.are_alike(a, b)
+
+  first = study.chains[study.chain_of[a]].links
+  second = study.chains[study.chain_of[b]].links
+  prove every link: Link { first.has(link) == study.has_link(a, link) }
+  prove every link: Link { second.has(link) == study.has_link(b, link) }
+  if study.are_alike(a, b) {
+    same_members_sorted(first, second, (x, y) => x.key() < y.key())
+  }
 }
 
 pub fn Analysis.is_input(self, index: Size) -> Bool {

@@ -63,6 +63,41 @@ test "an incident with two causes is in one group, apart from those with just on
     == [[3], [5]]
 }
 
+const either_order = """
+  rule walk
+    when pir is on
+    set spot 10
+  rule ring
+    when bell is pressed
+    set spot 20
+  rule follow
+    when spot changes
+    set lamp on
+  """
+
+// The lamp has two causes by one rule each time: the spot's change for the sensor, and for the
+// bell.
+test "incidents fold whichever of their triggers came first, and however often each did" {
+  study = analyze(either_order, """
+    01:00 pir on
+    01:00 bell pressed
+    01:00 spot 10
+    01:00 spot 20
+    01:00 lamp 1
+    01:30 pir off
+    01:30 spot off
+    02:00 pir on
+    02:00 bell pressed
+    02:00 spot 20
+    02:00 spot 10
+    02:00 lamp 2
+    02:00 spot 20
+    02:00 lamp 3
+    """)
+  expect [4, 11, 13].map(index => causes.causes_of(study.home, study.log, index).size) == [2, 2, 3]
+  expect fold(study, [4, 11, 13]).map(group => group.members) == [[4, 11, 13]]
+}
+
 // Spells out a change's whole chain, with no ids.
 fn spelled_out(study: Analysis, index: Size) -> Text {
   var parts = causes.causes_of(study.home, study.log, index).map(cause => {
