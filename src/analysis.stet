@@ -128,7 +128,10 @@ pub spec fn Analysis.are_alike(self, a: Size, b: Size) -> Bool {
 }
 
 pub proof fn alike_changes_share_a_chain(study: Analysis, a: Size, b: Size) {
+  about study.are_alike(a, b)
+
   require a < study.chain_of.size, b < study.chain_of.size
+
   claim (study.chain_of[a] == study.chain_of[b]) == study.are_alike(a, b)
 
   first = study.chains[study.chain_of[a]].links
@@ -144,9 +147,16 @@ pub fn Analysis.is_input(self, index: Size) -> Bool {
   @home.devices[@log.changes[index].device].kind.is_input
 }
 
+// The change is one that rules can make, and none of them fits it.
+pub spec fn Analysis.lacks_a_cause(self, index: Size) -> Bool {
+  change = @log.changes.get(index) else return false
+  device = @home.devices.get(Int(change.device)) else return false
+  device.kind is :light | :mode
+    and every cause: Cause { not causes.fits(@home, @log, index, cause) }
+}
+
 pub fn Analysis.is_unexplained(self, index: Size) -> Bool {
-  claim result
-    == (not @is_input(index) and every cause: Cause { not causes.fits(@home, @log, index, cause) })
+  claim result == @lacks_a_cause(index)
 
   @chains[@chain_of[index]].links.is_empty() and not @is_input(index)
 }

@@ -6,7 +6,25 @@ pub type Reason = chain(ChainId) | unexplained
 // `members` are positions in the log, the earliest first.
 pub data Group { reason: Reason, members: List<Size> }
 
+// The two changes have the same chain all the way back, or nothing explains either.
+pub spec fn belong_together(study: Analysis, a: Size, b: Size) -> Bool {
+  if study.lacks_a_cause(a) or study.lacks_a_cause(b) {
+    study.lacks_a_cause(a) and study.lacks_a_cause(b)
+  } else {
+    study.are_alike(a, b)
+  }
+}
+
+pub spec fn has_reason(study: Analysis, index: Size, reason: Reason) -> Bool {
+  index < study.chain_of.size and match reason {
+    :chain(id) => id == study.chain_of[index] and not study.lacks_a_cause(index)
+    :unexplained => study.lacks_a_cause(index)
+  }
+}
+
 pub fn reason_for(study: Analysis, index: Size) -> Reason {
+  claim has_reason(study, index, result)
+
   if study.is_unexplained(index) { :unexplained } else { :chain(study.chain_of[index]) }
 }
 
@@ -33,8 +51,34 @@ pub fn fold(study: Analysis, shown: [Size]) -> List<Group> {
     every i in 0..j { result[i].reason != result[j].reason }
   }
 
+  // The same, in terms of the causes themselves.
+  claim every group in result {
+    every member in group.members {
+      (group.reason is :unexplained) == study.lacks_a_cause(member) and every other in shown {
+        group.members.has(other) == belong_together(study, member, other)
+      }
+    }
+  }
+
+  claim every i in 1..result.size { result[i - 1].members.size >= result[i].members.size }
+
   by_reason = shown.group_by(index => reason_for(study, index))
+  prove every index in shown { reason_for(study, index) returns _ }
+  prove every reason, members in by_reason {
+    every index in members { has_reason(study, index, reason) }
+  }
+
   var groups = by_reason.map((reason, members) => Group { reason, members })
   groups.sort_by(group => -group.members.size)
+  prove every group in groups {
+    every index in group.members { has_reason(study, index, group.reason) }
+  }
+
+  prove every group in groups {
+    every index in shown {
+      group.members.has(index) == has_reason(study, index, group.reason)
+    }
+  }
+
   groups
 }
