@@ -48,11 +48,22 @@ fn hour_of(study: Analysis, index: Size) -> Hour {
   study.home.zone.to_local(study.log.changes[index].at).time.hour
 }
 
+// The change is in the room, at one of the hours on the home's clock, and isn't a hidden input's.
+pub spec fn Filter.passes(self, study: Analysis, index: Size) -> Bool {
+  change = study.log.changes.get(index) else return false
+  device = study.home.devices.get(Int(change.device)) else return false
+  (if @room is some(room) { device.room == room })
+    and (@shows_inputs or device.kind is :light | :mode)
+    and @hours.has(study.home.zone.to_local(change.at).time.hour)
+}
+
 // Returns the positions of the changes that pass, in order.
 pub fn Filter.apply(self, study: Analysis) -> List<Size> {
   claim every index in result { index < study.log.changes.size }
-  claim every index in 0..study.log.changes.size {
-    result.has(index) == (@shows_device(study, index) and @hours.has(hour_of(study, index)))
+  claim every index in 0..study.log.changes.size { result.has(index) == @passes(study, index) }
+
+  claim every j in 0..result.size {
+    every i in 0..j { result[i] < result[j] }
   }
 
   List

@@ -37,3 +37,17 @@ test "the rooms go round in the order of the rules file" {
   expect Filter {}.next_room(study, 1) == "Hall" and Filter {}.next_room(study, -1) == "Porch"
   expect Filter { room: "Porch" }.next_room(study, 1) is none
 }
+
+test "the hours follow the home's clock into summer time" {
+  study = analyze(
+    "zone Europe/Oslo",
+    """
+      2027-07-03 21:59:59 lamp 1
+      2027-07-03 22:00:00 lamp 2
+      2027-07-04 05:59:59 house away
+      2027-07-04 06:00:00 lamp 3
+      """,
+  )
+  expect Filter { hours: night }.apply(study) == [1, 2]
+  expect [21, 22, 5, 6].all(hour => Filter {}.count_by_hour(study)[hour] == 1)
+}
