@@ -13,38 +13,98 @@ pub data Opened { change: Size, lines: Frozen<List<Line>>, selected: Size }
 // The event loop copies this at each key, so whatever grows with the log is Frozen.
 pub type App {
   pub readonly study: Frozen<Analysis>,
-  pub readonly filter: Filter = Filter {},
-  pub readonly count_by_hour: [Int; 24] = [0; 24],
-  pub readonly groups: Frozen<List<Group>> = Frozen.of([]),
+  pub readonly filter: Filter,
+  pub readonly count_by_hour: [Int; 24],
+  pub readonly groups: Frozen<List<Group>>,
   pub selected_group: Size = 0,
   // While there's a listing, it covers the groups.
-  pub listing: Listing? = none,
+  pub readonly listing: Listing? = none,
   // The changes that were opened one from another. The last one covers everything else.
   pub trail: List<Opened> = [],
 }
+  // The groups and the listing are always those of the filter that's shown.
+  claim are_groups_for(@study.value, @filter, @groups.value)
+  claim if @listing is some(listing) {
+    is_list_for(@study.value, @filter, listing.reason, listing.changes.value)
+  }
+
+  // Nothing that the installer does alters a chain.
+  claim every method { identical(@study, old @study) }
+
+// It has each change that passes the filter and has the reason, once and in order, and no others.
+spec fn is_list_for(study: Analysis, wanted: Filter, reason: Reason?, changes: [Size]) -> Bool {
+  groups.is_ascending(changes) and every index: Size {
+    changes.has(index)
+      == (wanted.passes(study, index)
+        and if reason is some(only) { groups.has_reason(study, index, only) })
+  }
+}
+
+// Each change that passes the filter is in a group, and each group is the only one for its reason.
+spec fn are_groups_for(study: Analysis, wanted: Filter, folded: [Group]) -> Bool {
+  (every index: Size {
+    if wanted.passes(study, index) {
+      any group in folded { group.members.has(index) }
+    }
+  })
+    and (every group in folded {
+      group.members.size > 0 and is_list_for(study, wanted, group.reason, group.members)
+    })
+    and every j in 0..folded.size {
+      every i in 0..j { folded[i].reason != folded[j].reason }
+    }
+}
+
+fn groups_for(study: Analysis, wanted: Filter) -> Frozen<List<Group>> {
+  claim are_groups_for(study, wanted, result.value)
+
+  Frozen.of(groups.fold(study, wanted.apply(study)))
+}
 
 pub fn App.new(take study: Analysis) -> App {
-  var app = App { study: Frozen.of(study) }
-  app.narrow(Filter {})
-  app
+  claim identical(result.study.value, study)
+
+  filter = Filter {}
+  folded = groups_for(study, filter)
+  count_by_hour = filter.count_by_hour(study)
+  App { study: Frozen.of(study), filter, count_by_hour, groups: folded }
 }
 
 // Selects the group that's open, if any of it is left, and otherwise the largest.
 pub fn App.narrow(edit self, take wanted: Filter) {
-  @groups = Frozen.of(groups.fold(@study.value, wanted.apply(@study.value)))
+  claim @filter == wanted
+
+  open = @listing.take()
+  @groups = groups_for(@study.value, wanted)
   @count_by_hour = wanted.count_by_hour(@study.value)
   @filter = wanted
-  @selected_group = @groups.value.find_where(group => group.reason == @listing?.reason) else 0
-  if @listing is some(open) { @list(open.reason) }
+  @selected_group = @groups.value.find_where(group => group.reason == open?.reason) else 0
+  if open is some(listing) { @list(listing.reason) }
 }
 
+// The filter may have hidden the whole of the group.
 pub fn App.list(edit self, reason: Reason?) {
-  var changes = @filter.apply(@study.value)
-  if reason is some(only) {
-    changes.retain(index => groups.reason_for(@study.value, index) == only)
+  claim @listing is some(listing) and listing.reason == reason
+  claim every group in @groups.value {
+    if reason == group.reason {
+      @listing is some(listing) and listing.changes.value == group.members
+    }
+  }
+
+  changes: List<Size> = match reason {
+    some(only) => if @groups.value.first_where(group => group.reason == only) is some(group) {
+      group.members
+    } else {
+      []
+    }
+    none => @filter.apply(@study.value)
   }
 
   @listing = Listing { reason, changes: Frozen.of(changes) }
+}
+
+pub fn App.select_listed(edit self, selected: Size) {
+  if edit @listing is some(listing) { listing.selected = selected }
 }
 
 pub fn App.open(edit self, change: Size) {

@@ -6,6 +6,12 @@ pub type Reason = chain(ChainId) | unexplained
 // `members` are positions in the log, the earliest first.
 pub data Group { reason: Reason, members: List<Size> }
 
+pub spec fn is_ascending(changes: [Size]) -> Bool {
+  every j in 0..changes.size {
+    every i in 0..j { changes[i] < changes[j] }
+  }
+}
+
 // The two changes have the same chain all the way back, or nothing explains either.
 pub spec fn belong_together(study: Analysis, a: Size, b: Size) -> Bool {
   if study.lacks_a_cause(a) or study.lacks_a_cause(b) {
@@ -51,6 +57,12 @@ pub fn fold(study: Analysis, shown: [Size]) -> List<Group> {
     every i in 0..j { result[i].reason != result[j].reason }
   }
 
+  claim every group in result {
+    every index: Size {
+      group.members.has(index) == (shown.has(index) and has_reason(study, index, group.reason))
+    }
+  }
+
   // The same, in terms of the causes themselves.
   claim every group in result {
     every member in group.members {
@@ -58,6 +70,10 @@ pub fn fold(study: Analysis, shown: [Size]) -> List<Group> {
         group.members.has(other) == belong_together(study, member, other)
       }
     }
+  }
+
+  claim if is_ascending(shown) {
+    every group in result { is_ascending(group.members) }
   }
 
   claim every i in 1..result.size { result[i - 1].members.size >= result[i].members.size }

@@ -96,7 +96,7 @@ fn listing_page(edit app: App, listing: Listing) {
       listing.selected,
       (row, column) => { listing_cell(app.study.value, changes[row], column) },
     )
-    app.listing = Listing { ..listing, selected }
+    app.select_listed(selected)
   })
 
   if ui.is_pressed(:enter, help: "open") { app.open_listed(0) }

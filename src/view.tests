@@ -114,3 +114,8 @@ test "an empty home can be looked at" {
   session.send_keys("l\r{down}{right}")
   expect render(edit session, edit app).text().contains("Log: 0 changes")
 }
+
+test "narrowing can hide the whole of the open group, and bring it back" {
+  expect screen_after("rrn\rr").contains("hall_light → 20: 0 changes")
+  expect screen_after("rrn\rrR") == screen_after("rrn\r")
+}
