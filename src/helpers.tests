@@ -35,3 +35,9 @@ pub fn analyze(rules: Str, events: Str) -> Analysis {
   (known, log) = load(rules, events)
   Analysis.new(known, log)
 }
+
+// Rules r0, r1 and so on each turn the spot on when the bell rings, and the lamp follows the spot.
+pub fn rivals(count: Size) -> Text {
+  rules = List.filled_by(count, number => "rule r{number}\nwhen bell is pressed\nset spot on\n")
+  "{rules.join("")}rule follow\nwhen spot is on\nset lamp on"
+}

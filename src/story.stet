@@ -35,7 +35,22 @@ type Story {
   explained: Set<Size> = Set(),
 }
 
+// One line has the cause's rule, and another has its trigger and opens the change that set it off.
+spec fn is_drawn(study: Analysis, lines: [Line], index: Size, cause: Cause) -> Bool {
+  (any line in lines { line.text.ends_with(route_text(study, index, cause)) })
+    and any line in lines {
+      line.text == trigger_text(study, index, cause) and line.opens == cause.triggering.source
+    }
+}
+
 pub fn tell(study: Analysis, index: Size) -> List<Line> {
+  // Every cause that fits is on the page.
+  claim every cause: Cause {
+    if not study.is_input(index) and causes.fits(study.home, study.log, index, cause) {
+      is_drawn(study, result, index, cause)
+    }
+  }
+
   var story = Story { study }
   story.add_heading("What could have caused it")
   story.add_change(index, "", "", drawn_rules)
@@ -55,6 +70,15 @@ fn Story.add_heading(edit self, text: Str) {
 
 // `lead` goes before the change's own line, and `indent` before those under it.
 fn Story.add_change(edit self, index: Size, lead: Str, indent: Str, rules_left: Int) {
+  claim identical(@study, old @study) and (old @lines).is_prefix_of(@lines)
+  claim if rules_left != 0 and not (old @explained).has(index) and not @study.is_input(index) {
+    every cause: Cause {
+      if causes.fits(@study.home, @study.log, index, cause) {
+        is_drawn(@study, @lines, index, cause)
+      }
+    }
+  }
+
   change = @study.log.changes[index]
   device = @study.home.devices[change.device]
   text = "{wording.change(@study, index)} ({device.kind.name}, {device.room})"
@@ -72,6 +96,9 @@ fn Story.add_change(edit self, index: Size, lead: Str, indent: Str, rules_left: 
   } else {
     @explained.add(index)
     for position, cause in found {
+      invariant identical(@study, old @study) and (old @lines).is_prefix_of(@lines)
+      invariant every drawn in found[..position] { is_drawn(@study, @lines, index, drawn) }
+
       is_last = position == found.size - 1
       @add_route(
         index,
@@ -84,24 +111,40 @@ fn Story.add_change(edit self, index: Size, lead: Str, indent: Str, rules_left: 
   }
 }
 
+fn route_text(study: Analysis, index: Size, cause: Cause) -> Text {
+  effect = causes.effects_on(study.home, study.log, index)[cause.effect]
+  "{wording.route(study.home, effect)} → set {effect.value.label()}"
+}
+
+fn trigger_text(study: Analysis, index: Size, cause: Cause) -> Text {
+  effect = causes.effects_on(study.home, study.log, index)[cause.effect]
+  trigger = study.home.rules[effect.rule].trigger
+  text = "when {wording.trigger(study.home, trigger)}"
+  if trigger is :timer(_) { "{text} (daily timer)" } else { text }
+}
+
 fn Story.add_route(edit self, index: Size, cause: Cause, prefix: Str, branches: Str) {
-  effect = causes.effects_on(@study.home, @study.log, index)[cause.effect]
-  text = "{prefix}{wording.route(@study.home, effect)} → set {effect.value.label()}"
+  text = "{prefix}{route_text(@study, index, cause)}"
   @lines.push(Line { text, tone: :rule, branches })
 }
 
 fn Story.add_trigger(edit self, index: Size, cause: Cause, indent: Str, rules_left: Int) {
+  claim identical(@study, old @study) and (old @lines).is_prefix_of(@lines)
+  claim any line in @lines {
+    line.text == trigger_text(@study, index, cause) and line.opens == cause.triggering.source
+  }
+
   effect = causes.effects_on(@study.home, @study.log, index)[cause.effect]
   rule = @study.home.rules[effect.rule]
   event = cause.triggering
   for condition in rule.conditions { @add_condition(condition, event, "{indent}│ ") }
-  text = "when {wording.trigger(@study.home, rule.trigger)}"
+  text = trigger_text(@study, index, cause)
   time = @time(event.at)
   if event.source is some(source) {
     @lines.push(Line { text, time, branches: "{indent}│ ", opens: source })
     @add_change(source, "{indent}└ ", "{indent}  ", rules_left)
   } else {
-    @lines.push(Line { text: "{text} (daily timer)", tone: :change, time, branches: "{indent}└ " })
+    @lines.push(Line { text, tone: :change, time, branches: "{indent}└ " })
   }
 }
 

@@ -1,4 +1,4 @@
-import ./helpers { analyze }
+import ./helpers { analyze, rivals }
 
 // Returns the part of the story of the log's last change that's under this heading, without times.
 fn section(heading: Str, rules: Str, events: Str) -> Text {
@@ -46,6 +46,15 @@ test "a chain goes back through waits, scenes and rules to each sensor or timer 
             │ ✓ if day is sat sun (was sat)
             └ when time is 01:00 (daily timer)
       """
+}
+
+test "every cause is drawn, however many there are, and at any depth" {
+  count = each(1, 3, 40)
+  events = "01:00 bell pressed\n01:00 bell pressed\n01:00 spot on{each("", "\n01:00 lamp on")}"
+  drawn = chain(rivals(count), events)
+  for number in 0..count { expect drawn.count("rule r{number} → set on") == 2 }
+  expect drawn.count("bell pressed (button, Porch)") == 2 * count
+  expect drawn.count("or rule") == 2 * count - 1
 }
 
 test "a chain that starts from an unexplained change says so" {

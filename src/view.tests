@@ -1,4 +1,5 @@
 // A Session runs the view with no terminal, on the demo's home.
+import ./helpers { analyze, rivals }
 import ./log_file
 import ./rules_file
 
@@ -16,8 +17,10 @@ fn render(edit session: ui.Session, edit app: App) -> tui.Frame {
 }
 
 // Returns the text on the screen after these keys are typed.
-fn screen_after(keys: Str) -> Text {
-  var app = demo(), session = ui.Session.new((160, 70))
+fn screen_after(keys: Str) -> Text { screen_of(demo(), keys) }
+
+fn screen_of(take app: App, keys: Str, size: (Int, Int) = (160, 70)) -> Text {
+  var session = ui.Session.new(size)
   session.send_keys(keys, uses_alt: false)
   render(edit session, edit app).text()
 }
@@ -86,6 +89,26 @@ test "a line of the chain opens its own change, and Esc comes back to that line"
   expect screen_after("{to_trigger}\r").contains("rule back_door → set on")
   expect screen_after("{to_trigger}\r{escape}") == screen_after(to_trigger)
   expect screen_after("{to_trigger}\r{escape.repeat(3)}") == screen_after("rrn")
+}
+
+fn spot_with_causes(count: Size) -> App {
+  App.new(analyze(rivals(count), "01:00 bell pressed\n01:00 spot on"))
+}
+
+test "every cause is under its group, in the list and on its change's page" {
+  app = spot_with_causes(7)
+  names = List.filled_by(7, number => "r{number}")
+  expect names.all(name => screen_of(app, "").contains("bell is pressed → rule {name}"))
+  expect screen_of(app, "\r").contains(names.join(" or "))
+  expect names.all(name => screen_of(app, "\r\r").contains("rule {name} → set on"))
+}
+
+test "on a small screen, a change's page scrolls to each of its causes" {
+  app = spot_with_causes(12)
+  for number in 0..12 {
+    screen = screen_of(app, "\r\r{down.repeat(1 + 3 * number)}", (60, 10))
+    expect screen.contains("rule r{number} → set on")
+  }
 }
 
 type Choices = List<u8> where it.size <= 40

@@ -88,6 +88,12 @@ pub fn outcome(study: Analysis, id: ChainId) -> Text {
 
 // Returns a line for each way that the chain reaches its device, reading from cause to effect.
 pub fn summaries(study: Analysis, id: ChainId) -> List<Text> {
+  spec shape = study.chains[id]
+  claim result.size == shape.links.size
+  claim every position, link in shape.links {
+    result[position] == summary(study, shape.device, link, summary_rules)
+  }
+
   chain = study.chains[id]
   chain.links.map(link => summary(study, chain.device, link, summary_rules))
 }

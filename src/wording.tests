@@ -1,4 +1,4 @@
-import ./helpers { analyze }
+import ./helpers { analyze, rivals }
 
 test span {
   0s           => "0s"
@@ -43,6 +43,22 @@ test "a summary reads from the first cause to the last rule" {
 test "each cause has a line" {
   expect summed_up(rules, "06:29 pir off\n06:30 spot on")
     == ["pir is off for 1m → rule walk", "time is 06:30 → rule alarm"]
+}
+
+test "a summary names every cause, however many there are" {
+  names = List.filled_by(each(3, 40), number => "r{number}")
+  events = "01:00 bell pressed\n01:00 spot on"
+  expect summed_up(rivals(names.size), events) == names.map(name => "bell is pressed → rule {name}")
+  expect summed_up(rivals(names.size), "{events}\n01:00 lamp on")
+    == ["{names.size} causes ({names.join(" or ")}) → spot is on → rule follow"]
+}
+
+test "a group's title has each value that its causes set" {
+  levels = ["on", "20", "on"].map(level => "when bell is pressed\nset lamp {level}")
+  text = List.filled_by(3, number => "rule r{number}\n{levels[number]}").join("\n")
+  study = analyze(text, "01:00 bell pressed\n01:00 lamp 20")
+  expect study.chain_of.map(id => outcome(study, id)) == ["bell", "lamp → on or 20"]
+  expect study.chain_of.map(id => culprits(study, id)) == ["(button)", "r0 or r1 or r2"]
 }
 
 test "the summary of a long chain says that it leaves out the start" {
