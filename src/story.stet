@@ -137,7 +137,7 @@ fn Story.add_trigger(edit self, index: Size, cause: Cause, indent: Str, rules_le
   effect = causes.effects_on(@study.home, @study.log, index)[cause.effect]
   rule = @study.home.rules[effect.rule]
   event = cause.triggering
-  for condition in rule.conditions { @add_condition(condition, event, "{indent}│ ") }
+  for condition in rule.conditions { @lines.push(@condition_line(condition, event, "{indent}│ ")) }
   text = trigger_text(@study, index, cause)
   time = @time(event.at)
   if event.source is some(source) {
@@ -211,6 +211,11 @@ fn Story.add_triggered(edit self, index: Size) {
 }
 
 fn Story.outcome(self, rule: Rule, event: Triggering) -> Text {
+  claim (result == "fired") == triggers.fires(@study.home, @study.log, rule, event)
+  claim (result == "was stopped by a condition") == any condition in rule.conditions {
+    triggers.is_broken(@study.home, @study.log, condition, event)
+  }
+
   if triggers.is_stopped(@study.home, @study.log, rule, event) {
     return "was stopped by a condition"
   }
@@ -222,7 +227,7 @@ fn Story.outcome(self, rule: Rule, event: Triggering) -> Text {
 // A rule that was triggered, with how each of its conditions came out.
 fn Story.add_attempt(edit self, rule: Rule, event: Triggering, verdict: Str, opens: Size?) {
   @lines.push(Line { text: "rule {rule.name} {verdict}", tone: :rule, opens })
-  for condition in rule.conditions { @add_condition(condition, event, "  ") }
+  for condition in rule.conditions { @lines.push(@condition_line(condition, event, "  ")) }
   text = "when {wording.trigger(@study.home, rule.trigger)} ({@time(event.at)})"
   @lines.push(Line { text, branches: "  ", opens })
 }
@@ -250,7 +255,20 @@ fn Story.add_states(edit self, index: Size) {
 }
 
 // Says whether the condition held, and what it found. It opens the change that made that so.
-fn Story.add_condition(edit self, condition: Condition, event: Triggering, branches: Str) {
+fn Story.condition_line(self, condition: Condition, event: Triggering, branches: Str) -> Line {
+  claim result.text.starts_with("✓") == triggers.holds(@study.home, @study.log, condition, event)
+  claim result.text.starts_with("✗")
+    == triggers.is_broken(@study.home, @study.log, condition, event)
+
+  // The value is the one that the condition was judged by.
+  claim if condition is :state(device, _) {
+    result.opens == @study.log.last_change(device, event.seen)
+      and match @study.log.state(device, event.seen) {
+        some(value) => result.text.ends_with(" (was {value.label()})")
+        none => result.text.ends_with(" (was not yet reported)")
+      }
+  }
+
   known = @study.home
   found = match condition {
     :state(device, _) => @study.log.state(device, event.seen)?.label() else "not yet reported"
@@ -266,7 +284,7 @@ fn Story.add_condition(edit self, condition: Condition, event: Triggering, branc
     ("?", Tone.unexplained)
   }
 
-  @lines.push(Line {
+  Line {
     text: "{mark} if {wording.condition(known, condition)} (was {found})",
     tone,
     branches,
@@ -275,7 +293,7 @@ fn Story.add_condition(edit self, condition: Condition, event: Triggering, branc
     } else {
       none
     },
-  })
+  }
 }
 
 fn Story.time(self, at: Moment) -> Text {

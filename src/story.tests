@@ -89,6 +89,28 @@ test "a rule that didn't fire shows which of its conditions stopped it" {
     """
 }
 
+test "a condition shows the value at the trigger, and not one from just before or after it" {
+  held = "start house home\n03:00 house away\n03:00 pir on\n03:00 house home\n03:00 spot on"
+  expect chain(home_rules, held).contains("✓ if house is away (was away)")
+  failed = "start house away\n03:00 house home\n03:00 pir on\n03:00 house away\n03:00 spot on"
+  expect not_causes(home_rules, failed).contains("✗ if house is away (was home)")
+  expect not_causes(home_rules, "03:00 pir on\n03:00 house away\n03:00 spot on")
+    .contains("? if house is away (was not yet reported)")
+}
+
+test "a condition on the device that triggers its rule shows the new value" {
+  rules = "rule dark\nwhen lux changes\nif lux is below 10\nset lamp on"
+  expect chain(rules, "start lux 40\n03:00 lux 5\n03:00 lux 50\n03:00 lamp on")
+    .contains("✓ if lux is below 10 (was 5)")
+}
+
+test "after a hold, a condition shows the value at the end of the hold" {
+  rules = "rule idle\nwhen pir is off for 2m\nif house is away\nwait 1m\nset lamp off"
+  events = "03:00 pir off\n03:01 house away\n03:02 house home\n03:03 lamp off"
+  lines = tell(analyze(rules, events), 3)
+  expect lines.first_where(line => line.text == "✓ if house is away (was away)")?.opens == 1
+}
+
 test "a condition that can't be checked isn't said to have stopped a rule" {
   told = not_causes(home_rules, "03:00 pir on\n03:00:01 spot on")
   expect told.starts_with("rule walk may have fired")

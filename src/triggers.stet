@@ -135,16 +135,18 @@ pub fn is_known(log: Timeline, condition: Condition, event: Triggering) -> Bool 
   log.state(device, event.seen) is not none
 }
 
+// The condition is known not to have held.
+pub spec fn is_broken(known: Home, log: Timeline, condition: Condition, event: Triggering) -> Bool {
+  match condition {
+    :state(device, test) => log.state(device, event.seen) is some(value) and not test.accepts(value)
+    else => not holds(known, log, condition, event)
+  }
+}
+
 // A rule with a condition that isn't known may neither fire nor be stopped.
 pub fn is_stopped(known: Home, log: Timeline, rule: Rule, event: Triggering) -> Bool {
   claim if result { not fires(known, log, rule, event) }
-  claim result == any condition in rule.conditions {
-    match condition {
-      :state(device, test) =>
-        log.state(device, event.seen) is some(value) and not test.accepts(value)
-      else => not holds(known, log, condition, event)
-    }
-  }
+  claim result == any condition in rule.conditions { is_broken(known, log, condition, event) }
 
   rule.conditions.any(
     condition => is_known(log, condition, event) and not holds(known, log, condition, event)
