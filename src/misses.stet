@@ -1,5 +1,5 @@
 // The rules that can set a device but didn't make one of its changes, and why not.
-import ./causes
+import ./causes { Cause }
 import ./home { Effect, Home, RuleId }
 import ./timeline { Timeline }
 import ./triggers { Triggering }
@@ -18,15 +18,64 @@ pub data Miss { effect: Effect, why: Why }
 // How far back to look for a triggering that's worth a mention.
 pub const look_back = 24h
 
+// The effect's rule was triggered then, in time to have made the change.
+spec fn is_chance(
+  known: Home,
+  log: Timeline,
+  index: Size,
+  effect: Effect,
+  event: Triggering,
+) -> Bool {
+  rule = known.rules.get(Int(effect.rule)) else return false
+  triggers.is_triggering(known, log, rule.trigger, event)
+    and causes.is_in_time(known, log, index, effect, event)
+}
+
+// What the miss says about the rule is so.
+spec fn is_true(known: Home, log: Timeline, index: Size, effect: Effect, why: Why) -> Bool {
+  change = log.changes.get(index) else return false
+  rule = known.rules.get(Int(effect.rule)) else return false
+  match why {
+    :stopped(event) =>
+      is_chance(known, log, index, effect, event) and not triggers.fires(known, log, rule, event)
+    :sets_other(event) => is_chance(known, log, index, effect, event)
+      and triggers.fires(known, log, rule, event)
+      and not change.value.counts_as(effect.value)
+    :mistimed(event) => triggers.is_triggering(known, log, rule.trigger, event)
+      and every other: Triggering { not is_chance(known, log, index, effect, other) }
+    :untriggered => every event: Triggering {
+      if change.at - effect.delay - look_back <= event.at <= change.at {
+        not triggers.is_triggering(known, log, rule.trigger, event)
+      }
+    }
+  }
+}
+
 // Returns a miss for each rule that isn't a cause of the change at `index`, if it can set that
 // value or was triggered in time to set another. The nearest misses come first.
 pub fn misses_of(known: Home, log: Timeline, index: Size) -> List<Miss> {
+  claim every miss in result { is_true(known, log, index, miss.effect, miss.why) }
+
   effects = causes.effects_on(known, log, index)
   blamed =
     causes.causes_of(known, log, index).map(cause => known.rules[effects[cause.effect].rule].name)
   var found = List<Miss>()
-  for effect in effects {
+  for position, effect in effects {
+    invariant every miss in found { is_true(known, log, index, miss.effect, miss.why) }
+
     if blamed.has(known.rules[effect.rule].name) { continue }
+    prove every event: Triggering {
+      not causes.fits(known, log, index, Cause { effect: position, triggering: event })
+    }
+
+    prove every event: Triggering {
+      if is_chance(known, log, index, effect, event)
+          and triggers.fires(known, log, known.rules[effect.rule], event)
+          and log.changes[index].value.counts_as(effect.value) {
+        causes.fits(known, log, index, Cause { effect: position, triggering: event })
+      }
+    }
+
     if why_not(known, log, index, effect) is some(why) { found.push(Miss { effect, why }) }
   }
 
@@ -56,6 +105,17 @@ fn timing_error(at: Moment, effect: Effect, event: Triggering) -> Duration {
 // point.
 fn why_not(known: Home, log: Timeline, index: Size, effect: Effect) -> Why? {
   require index < log.changes.size, Int(effect.rule) < known.rules.size
+  proved require if log.changes[index].value.counts_as(effect.value) {
+    every event: Triggering {
+      not (is_chance(known, log, index, effect, event)
+        and triggers.fires(known, log, known.rules[effect.rule], event))
+    }
+  }
+
+  claim if result is some(why) { is_true(known, log, index, effect, why) }
+  claim (result is none)
+    == (not log.changes[index].value.counts_as(effect.value)
+      and every event: Triggering { not is_chance(known, log, index, effect, event) })
 
   // A rule is called stopped only if it was triggered in time, and a condition wasn't met.
   claim if result is some(:stopped(event)) {
