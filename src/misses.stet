@@ -51,10 +51,36 @@ spec fn is_true(known: Home, log: Timeline, index: Size, effect: Effect, why: Wh
   }
 }
 
+// A cause that fits the change is a rule of the same name, though maybe by another of its triggers.
+spec fn is_blamed(known: Home, log: Timeline, index: Size, effect: Effect) -> Bool {
+  change = log.changes.get(index) else return false
+  device = known.devices.get(Int(change.device)) else return false
+  rule = known.rules.get(Int(effect.rule)) else return false
+  any cause: Cause {
+    causes.fits(known, log, index, cause)
+      and known.rules[device.effects[cause.effect].rule].name == rule.name
+  }
+}
+
+// The effect sets the value that was logged, or its rule was triggered in time.
+spec fn is_relevant(known: Home, log: Timeline, index: Size, effect: Effect) -> Bool {
+  change = log.changes.get(index) else return false
+  change.value.counts_as(effect.value)
+    or any event: Triggering { is_chance(known, log, index, effect, event) }
+}
+
 // Returns a miss for each rule that isn't a cause of the change at `index`, if it can set that
 // value or was triggered in time to set another. The nearest misses come first.
 pub fn misses_of(known: Home, log: Timeline, index: Size) -> List<Miss> {
   claim every miss in result { is_true(known, log, index, miss.effect, miss.why) }
+  claim every miss in result { not is_blamed(known, log, index, miss.effect) }
+
+  // No rule is passed over.
+  claim every effect in causes.effects_on(known, log, index) {
+    if is_relevant(known, log, index, effect) and not is_blamed(known, log, index, effect) {
+      any miss in result { miss.effect.rule == effect.rule }
+    }
+  }
 
   effects = causes.effects_on(known, log, index)
   blamed =
@@ -62,6 +88,12 @@ pub fn misses_of(known: Home, log: Timeline, index: Size) -> List<Miss> {
   var found = List<Miss>()
   for position, effect in effects {
     invariant every miss in found { is_true(known, log, index, miss.effect, miss.why) }
+    invariant every miss in found { not is_blamed(known, log, index, miss.effect) }
+    invariant every earlier in effects[..position] {
+      if is_relevant(known, log, index, earlier) and not is_blamed(known, log, index, earlier) {
+        any miss in found { miss.effect.rule == earlier.rule }
+      }
+    }
 
     if blamed.has(known.rules[effect.rule].name) { continue }
     prove every event: Triggering {
@@ -80,6 +112,18 @@ pub fn misses_of(known: Home, log: Timeline, index: Size) -> List<Miss> {
   }
 
   found.sort_by(miss => (rank(miss.why), distance(log, index, miss)))
+  first_of_each_rule(found)
+}
+
+fn first_of_each_rule(found: [Miss]) -> List<Miss> {
+  claim every miss in result {
+    any other in found { identical(miss, other) }
+  }
+
+  claim every miss in found {
+    any kept in result { kept.effect.rule == miss.effect.rule }
+  }
+
   var told = Set<RuleId>()
   found.filter(miss => told.add(miss.effect.rule))
 }
@@ -113,9 +157,7 @@ fn why_not(known: Home, log: Timeline, index: Size, effect: Effect) -> Why? {
   }
 
   claim if result is some(why) { is_true(known, log, index, effect, why) }
-  claim (result is none)
-    == (not log.changes[index].value.counts_as(effect.value)
-      and every event: Triggering { not is_chance(known, log, index, effect, event) })
+  claim (result is not none) == is_relevant(known, log, index, effect)
 
   // A rule is called stopped only if it was triggered in time, and a condition wasn't met.
   claim if result is some(:stopped(event)) {

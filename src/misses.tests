@@ -47,3 +47,38 @@ test "the nearest trigger is given if none was in time, even one that came just 
     == "ring mistimed at 01:00:01"
   expect excuses(ring, "2027-01-07 00:30 bell pressed\n01:00 lamp 50") == "ring untriggered"
 }
+
+test "the misses go from the nearest to the furthest, whatever the order of the rules" {
+  rules = """
+    rule never
+      when house is home
+      set lamp on
+    rule far
+      when time is 00:10
+      set lamp on
+    rule near
+      when time is 00:50
+      set lamp on
+    rule other
+      when pir is on
+      set lamp off
+    {walk}
+    """
+  expect excuses(rules, "start house night\n01:00 pir on\n01:00 lamp on").split_text(", ").list()
+    == [
+      "walk stopped at 01:00:00",
+      "other sets off",
+      "near mistimed at 00:50:00",
+      "far mistimed at 00:10:00",
+      "never untriggered",
+    ]
+}
+
+test "a trigger is looked for up to a day before it would have been needed" {
+  slow = "rule slow\nwhen bell is pressed\nwait 2h\nset lamp on"
+  expect excuses(slow, "2027-01-08 01:00 bell pressed\n03:00 lamp on")
+    == "slow mistimed at 01:00:00"
+  expect excuses(slow, "2027-01-08 00:59:59 bell pressed\n03:00 lamp on") == "slow untriggered"
+  expect excuses(slow, "00:50 bell pressed\n02:59 bell pressed\n03:00 lamp on")
+    == "slow mistimed at 00:50:00"
+}
