@@ -33,8 +33,10 @@
   goes four back.
 - A rule that didn't cause a change is listed if it can set that value, or was triggered in time to
   set another. Its nearest trigger is looked for in the day before it would have been needed.
-- When the clocks go back, a time with no offset is taken as the earlier one, until the log itself
-  jumps back by over a minute. A daily timer in that hour goes off twice.
+- When the clocks go back, a time with no offset is taken as the earlier one, unless that would put
+  it over a minute before the line above it, and the later one wouldn't. A daily timer in that hour
+  goes off twice.
+- A trigger or an action that a rule repeats exactly is still one cause.
 - When the clocks go forward, a daily timer in the skipped hour doesn't go off, and a log line in it
   is refused.
 - It exits with 1 if a file can't be read or has a mistake, or if there's no terminal.

@@ -50,6 +50,58 @@ test "the hour that the clocks show twice stays in order" {
   ) == "00:10:00 lamp 1, 00:10:05 lamp 2, 00:50:00 lamp 3, 01:05:00 lamp 4, 01:55:00 lamp 5"
 }
 
+// Returns the time in UTC of the last of these lines, from the night that Oslo's clocks went back.
+fn last_in_utc(times: [Str]) -> Text {
+  known = rules_file.parse("zone Europe/Oslo\n{devices}") catch _ { panic("those rules are valid") }
+  text = times.map(stamp => "2026-10-25 {stamp} bell pressed").join("\n")
+  log = parse(known, text) catch _ { panic("that log is valid") }
+  last = log.changes.max_by(change => change.line) else panic("there's a line")
+  "{time.time_of_day(last.at)}"
+}
+
+test last_in_utc {
+  ["02:30:00"]                         => "00:30:00"
+  ["02:31:00", "02:30:00"]             => "00:30:00"
+  ["02:31:01", "02:30:00"]             => "01:30:00"
+  ["02:50:00", "02:31:00", "02:30:00"] => "01:30:00"
+  ["02:50:00", "02:00:05", "02:59:50"] => "00:59:50"
+  ["03:00:30", "02:59:30"]             => "01:59:30"
+  ["03:00:31", "02:59:30"]             => "00:59:30"
+}
+
+type Name = lamp | pir | bell
+type Pick = Int where 0 <= it <= 3
+type Reports = List<(Pick, Name, Pick)> where it.size <= 20
+
+test "a device's state is the last thing that the log said of it, in any order of lines" (
+  start: Pick?,
+  reports: Reports,
+) {
+  var text = ""
+  for (second, name, level) in reports {
+    text.add("2027-01-09 02:00:0{second} {name.name} {level + 1}\n")
+  }
+
+  if start is some(level) { text.add("start lamp {level + 1}") }
+  known = rules_file.parse(devices)
+  log = parse(known, text)
+  var said = Map<Name, Int>(), changed_at = List<Int>()
+  if start is some(level) { said[:lamp] = level + 1 }
+  for now in 0..=3 {
+    for row, (second, name, level) in reports {
+      if second != now { continue }
+      if name is :bell or said.get(name) != level + 1 { changed_at.push(row + 1) }
+      said[name] = level + 1
+      for device in Name.all {
+        state = log.state(rules_file.find_device(known, device.name), changed_at.size)
+        expect state?.label() == said.get(device).map(number => "{number}")
+      }
+    }
+  }
+
+  expect log.changes.map(change => change.line) == changed_at
+}
+
 test "an offset is used, but only if the home's zone is known" {
   line = "2026-10-25T02:10:00+01:00 lamp on"
   expect changes(line, "zone Europe/Oslo") == "01:10:00 lamp on"

@@ -114,3 +114,58 @@ test "a line that has the wrong shape says what was expected" {
   expect complaint("rule r\nif time is 22:00") == "4: expected a range such as 22:00-06:00"
   expect complaint("rule r\nif dark").starts_with("4: expected `DEVICE is VALUE`")
 }
+
+test "a trigger or an action that's repeated isn't a second cause" {
+  read = parse("{devices}rule r\nwhen pir is on\nwhen pir is on\nset lamp on\nset lamp on")
+  expect read.rules.size == 1 and read.devices[0].effects.size == 1
+}
+
+type Pick = Int where 0 <= it <= 2
+type Command = set(Pick) | wait(Pick) | run(Pick)
+type Script = List<Command> where it.size <= 4
+
+// Carries out a script as a hub would, and notes each level that it sets, when, and in which
+// scenes.
+fn play(scripts: [Script], which: Size, path: Str, edit now: Int, edit sets: Set<Text>) {
+  for command in scripts[which] {
+    match command {
+      :set(level) => _ = sets.add("{level} at {now}{path}")
+      :wait(seconds) => now += seconds
+      :run(scene) => if scene < which {
+        play(scripts, scene, "{path} s{scene}", edit now, edit sets)
+      }
+    }
+  }
+}
+
+// The last script is the rule's, and the others are scenes.
+test "a rule's effects are what playing it and its scenes does" (scripts: [Script; 4]) {
+  var text: Text = devices
+  for which, script in scripts {
+    text.add(if which < 3 { "scene s{which}\n" } else { "rule r\nwhen pir is on\n" })
+    for command in script {
+      match command {
+        :set(level) => text.add("set lamp {level}\n")
+        :wait(seconds) => text.add("wait {seconds}s\n")
+        :run(scene) => if scene < which { text.add("run s{scene}\n") }
+      }
+    }
+  }
+
+  var now = 0, expected = Set<Text>(), found = Set<Text>()
+  play(scripts, 3, "", edit now, edit expected)
+  for effect in parse(text).devices[0].effects {
+    var path = "", waited = 0s
+    for step in effect.route {
+      match step {
+        :scene(name) => path.add(" {name}")
+        :wait(length) => waited += length
+      }
+    }
+
+    expect waited == effect.delay
+    found.add("{effect.value.label()} at {effect.delay.seconds()}{path}")
+  }
+
+  expect found == expected
+}
