@@ -82,3 +82,8 @@ test "a trigger is looked for up to a day before it would have been needed" {
   expect excuses(slow, "00:50 bell pressed\n02:59 bell pressed\n03:00 lamp on")
     == "slow mistimed at 00:50:00"
 }
+
+test "a rule that was stopped twice shows the later time" {
+  events = "start house home\n01:00 pir on\n01:00 pir off\n01:00:01 pir on\n01:00:01 lamp on"
+  expect excuses(walk, events) == "walk stopped at 01:00:01"
+}

@@ -134,6 +134,11 @@ test "a trigger that's logged after the change is shown as too late" {
   }
 }
 
+test "a trigger that's just after the change is too late even if the wait is within the tolerance" {
+  lines = tell(analyze(home_rules, "03:00 lamp 20\n03:00 spot on"), 0)
+  expect lines.any(line => line.text == "rule follow was triggered just after the change")
+}
+
 test "a sensor's change shows what came of the rules that it triggered" {
   heading = "Rules that it triggered"
   expect section(heading, home_rules, "start house away\n03:00 pir on")

@@ -111,6 +111,92 @@ test "on a small screen, a change's page scrolls to each of its causes" {
   }
 }
 
+// It's summer, so the home's clock is an hour ahead of UTC, where two of these are on Friday.
+fn summer_home() -> App {
+  rules = """
+    zone Europe/London
+    rule walk
+      when pir is on
+      set lamp on
+    rule ring
+      when bell is pressed
+      set lamp on
+    """
+  App.new(analyze(rules, """
+    2027-07-03 00:10:00.250 pir on
+    2027-07-03 00:10:00.500 bell pressed
+    2027-07-03 00:10:01 lamp on
+    2027-07-03 00:20:00 lamp off
+    2027-07-03 02:00:00 spot on
+    """))
+}
+
+// Returns the screen down to the last of its panel's text, without most of the frame.
+fn summer_screen(keys: Str) -> Text {
+  screen = screen_of(summer_home(), keys, (76, 24)).replace("─", "")
+  lines = screen.cut_text("╰").0.lines()
+  lines.map(line => line.trim_prefix("│").trim_suffix("│").trim_end()).join("\n").trim_end()
+}
+
+test "the groups are drawn under a chart of the day, on the home's clock" {
+  expect summer_screen("") == """
+     Room all r/R   Hours all day h/H +/- n   Sensors hidden s
+     ██    ▄▄
+     00 01 02 03 04 05 06 07 08 09 10 11 12 13 14 15 16 17 18 19 20 21 22 23
+    ╭ 3 changes in 2 groups ╮
+       2× Unexplained                            last Sat 2027-07-03 02:00:00
+          no rule fits these changes
+       1× lamp → on                              last Sat 2027-07-03 00:10:01
+          pir is on → rule walk
+          or bell is pressed → rule ring
+    """
+  expect screen_after("").contains("enter open  l list by time  q quit")
+}
+
+test "the chart follows the room" {
+  expect summer_screen("rn-").lines()[..2]
+    == [" Room Hall r/R   Hours 22:00-05:00 h/H +/- n   Sensors hidden s", " ██"]
+}
+
+test "the list gives each change's time, room and causes" {
+  expect summer_screen("l").ends_with("""
+    ╭ Log: 3 changes ╮
+    Time                    Room    Change                   Cause
+    Sat 2027-07-03 00:10:01 Hall    lamp ? → on              walk or ring
+    Sat 2027-07-03 00:20:00 Hall    lamp on → off            unexplained
+    Sat 2027-07-03 02:00:00 Kitchen spot ? → on              unexplained
+    """)
+}
+
+test "a change's page gives the time of each step in its chain" {
+  expect summer_screen("l\r") == """
+    ╭ 1 of 3 · Sat 2027-07-03 00:10:01 · line 3 of the log ╮
+    What could have caused it
+    Sat 00:10:01.000 lamp ? → on (light, Hall)
+                     ├ rule walk → set on
+    Sat 00:10:00.250 │ │ when pir is on
+    Sat 00:10:00.250 │ └ pir ? → on (sensor, Hall)
+                     └ or rule ring → set on
+    Sat 00:10:00.500   │ when bell is pressed
+    Sat 00:10:00.500   └ bell pressed (button, Porch)
+
+    The home just before it
+    Hall     lamp   not yet reported
+    Kitchen  spot   not yet reported
+    House    house  not yet reported
+    Hall     pir    on                750ms before
+    Hall     lux    not yet reported
+    Porch    bell   pressed           500ms before
+    """
+}
+
+test "Enter opens the group, the incident or the device's change that's selected" {
+  expect summer_screen("{down}\r").contains("lamp → on: 1 change")
+  expect summer_screen("\r{down}\r").starts_with("╭ 2 of 2 · Sat 2027-07-03 02:00:00 · line 5 ")
+  expect summer_screen("l{down}\r").starts_with("╭ 2 of 3 · Sat 2027-07-03 00:20:00 · line 4 ")
+  expect summer_screen("l\r{down.repeat(12)}\r").starts_with("╭ Sat 2027-07-03 00:10:00 · line 1 ")
+}
+
 type Choices = List<u8> where it.size <= 40
 type Side = Int where 1 <= it <= 100
 
