@@ -134,10 +134,9 @@ pub proof fn alike_changes_share_a_chain(study: Analysis, a: Size, b: Size) {
 
   claim (study.chain_of[a] == study.chain_of[b]) == study.are_alike(a, b)
 
+  // Alike changes have the same links, and there's only one way to put those in order.
   first = study.chains[study.chain_of[a]].links
   second = study.chains[study.chain_of[b]].links
-  prove every link: Link { first.has(link) == study.has_link(a, link) }
-  prove every link: Link { second.has(link) == study.has_link(b, link) }
   if study.are_alike(a, b) {
     same_members_sorted(first, second, (x, y) => x.key() < y.key())
   }

@@ -84,6 +84,11 @@ pub fn fold(study: Analysis, shown: [Size]) -> List<Group> {
     every index in members { has_reason(study, index, reason) }
   }
 
+  // Each group keeps the order of `shown`. Without this step, the proof takes a long search.
+  prove every _, members in by_reason {
+    if is_ascending(shown) { is_ascending(members) }
+  }
+
   var groups = by_reason.map((reason, members) => Group { reason, members })
   groups.sort_by(group => -group.members.size)
   prove every group in groups {

@@ -96,16 +96,10 @@ pub fn misses_of(known: Home, log: Timeline, index: Size) -> List<Miss> {
     }
 
     if blamed.has(known.rules[effect.rule].name) { continue }
+
+    // The rule isn't blamed, so none of its firings fits the change.
     prove every event: Triggering {
       not causes.fits(known, log, index, Cause { effect: position, triggering: event })
-    }
-
-    prove every event: Triggering {
-      if is_chance(known, log, index, effect, event)
-          and triggers.fires(known, log, known.rules[effect.rule], event)
-          and log.changes[index].value.counts_as(effect.value) {
-        causes.fits(known, log, index, Cause { effect: position, triggering: event })
-      }
     }
 
     if why_not(known, log, index, effect) is some(why) { found.push(Miss { effect, why }) }

@@ -96,7 +96,6 @@ fn Story.add_change(edit self, index: Size, lead: Str, indent: Str, rules_left: 
   } else {
     @explained.add(index)
     for position, cause in found {
-      invariant identical(@study, old @study) and (old @lines).is_prefix_of(@lines)
       invariant every drawn in found[..position] { is_drawn(@study, @lines, index, drawn) }
 
       is_last = position == found.size - 1
