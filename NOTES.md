@@ -31,6 +31,8 @@
   each other in a circle make a group for each turn.
 - A chain is drawn six rules back, and opening its last line goes on from there. A group's summary
   goes four back.
+- A group that's taller than the screen, or a list's Cause column, is cut short. The change's own
+  page scrolls to every cause.
 - A rule that didn't cause a change is listed if it can set that value, or was triggered in time to
   set another. Its nearest trigger is looked for in the day before it would have been needed.
 - When the clocks go back, a time with no offset is taken as the earlier one, unless that would put

@@ -81,18 +81,41 @@ Times are the home's local time. If the rules give a zone, they may also have a 
 the program with the line's number. A million lines load in about a second, in under 300 MB.
 
 ## What's proved
-- A rule is found to be a cause only if its trigger came first, its conditions held at the trigger's
-  time, and it sets that value at that delay, give or take the tolerance. No change causes itself.
-- Every cause that fits and that a device triggered is found. Daily timers are only tested, both
-  for being found and for going off at the right time.
-- Each change that passes the filter is in exactly one group. A group has all of those changes that
-  were given its chain, or that were marked as unexplained, and no others.
-- A device's state at a point in the log is its last change before that point, or else its starting
-  value.
-- A rule counts as stopped only if one of its conditions is known to have failed.
+The proofs begin once the two files have been read, and end at the lists and lines that are handed
+to the screen. They hold for any home and log, but don't rule out a panic.
 
-These rest on parts that are only tested: reading the two files, unfolding scenes, comparing a value
-with a test, local time, and which room and hour a change is in. Giving each change its chain or
-marking it as unexplained, choosing which other rules to mention and all that's drawn on the screen
-are only tested too. The tests also compare the causes with those of a simulated hub, and the groups
-with chains that are spelled out in full.
+- **Causes.** A rule is found to be a cause just when its trigger came first, its conditions held at
+  the trigger's time, and it sets that value at that delay, give or take the tolerance. So none is
+  missed, and no change causes itself.
+- **Local time.** A daily timer goes off at just the instants when the home's clock shows its time.
+  `if time is` and `if day is` go by that clock too. The time zone's own data is trusted.
+- **Chains.** A change's chain has a link for each of its causes, and no others. A light's or a
+  mode's change is unexplained just when no cause fits it.
+- **Groups.** Each change that passes the filter is in exactly one group. Two are in the same group
+  just when both are unexplained, or they're of one device and have the same causes all the way
+  back, in whatever order those were triggered.
+- **Narrowing.** The filter passes just the changes in its room and hours, apart from hidden inputs,
+  and alters no chain. The groups and the open list always match it, and a group's list is its
+  members, each once and in order.
+- **Every cause is shown.** The page of a light's or a mode's change has the rule and the trigger of
+  each of its causes, and a group's summary has a line for each link of its chain. That the page
+  blames no other rule, and how it draws the chain further back, are only tested.
+- **Other rules.** Each rule that isn't a cause is found, if it sets that value or was triggered in
+  time, and the reason that's found for it is true. Putting those on the page is only tested.
+- **Conditions.** For a given trigger, a condition is marked ✓ just when it held, and ✗ just when
+  it's known to have failed. A device's "(was …)" is the value that it was judged by. A rule is said
+  to be stopped just when one of its conditions is known to have failed.
+- **States.** A device's state at a point in the log is its last change before that point, or else
+  its starting value.
+
+## What's only tested
+- Reading the log, with its order, its repeats and its local times, and reading the rules, with
+  their scenes and waits. The log's order and the scenes are also compared with plain models.
+- Comparing a value with a test, as when a level of 20 counts as `on`. The proofs use that as it is.
+- The words for rules, times and summaries, the chart of the day, the order of the rules that didn't
+  cause a change, and which time that a rule was triggered is shown there.
+- The rules that a change triggered, and the table of states on its page.
+- The keys, and all that's drawn on the screen.
+
+The tests also compare the causes with those of a simulated hub, and the groups with chains that are
+spelled out in full.
