@@ -180,3 +180,25 @@ test "in summer, a rule is blamed or stopped by the home's clock, and shows that
   expect chain(weekend, "2027-07-03 00:30 pir on\n2027-07-03 00:30 spot on")
     .contains("✓ if day is sat (was sat)")
 }
+
+test "a light that's logged as on is above 0, and no other level is held for or against it" {
+  events = "00:30 spot on\n01:00 pir on\n01:00 lamp on"
+  rule = "rule r\nwhen pir is on\nif spot is"
+  expect chain("{rule} above 0\nset lamp on", events).contains("✓ if spot is above 0 (was on)")
+  test = each("below 50", "not 20")
+  expect not_causes("{rule} {test}\nset lamp on", events).starts_with("""
+    rule r may have fired, but the log doesn't say if its conditions held
+      ? if spot is {test} (was on)
+    """)
+}
+
+test "a rule that sets a level explains a light that's logged as on" {
+  expect chain("rule r\nwhen pir is on\nset lamp 20", "01:00 pir on\n01:00 lamp on")
+    .contains("└ rule r → set 20")
+}
+
+test "a light goes above 0 when it's logged as on, and not when its level follows" {
+  rules = "rule r\nwhen spot is above 0\nset lamp on"
+  expect chain(rules, "01:00 spot on\n01:00 lamp on").contains("└ rule r → set on")
+  expect chain(rules, "00:30 spot on\n01:00 spot 50\n01:00 lamp on").ends_with("no rule fits")
+}
