@@ -202,3 +202,49 @@ test "a light goes above 0 when it's logged as on, and not when its level follow
   expect chain(rules, "01:00 spot on\n01:00 lamp on").contains("└ rule r → set on")
   expect chain(rules, "00:30 spot on\n01:00 spot 50\n01:00 lamp on").ends_with("no rule fits")
 }
+
+// These lie on and around each number that's drawn below, so they stand for every level above 0.
+const lit_levels: List<Text> = ["0.5", "1", "1.5", "2", "2.5"]
+
+type Operand = number(Limit) | on | off | away
+type Limit = Int where -1 <= it <= 2
+type Comparison = equals(Operand) | differs(Operand) | above(Limit) | below(Limit)
+
+fn Operand.written(self) -> Text {
+  match self {
+    :number(limit) => "{limit}"
+    else => "{self}"
+  }
+}
+
+fn Comparison.written(self) -> Text {
+  match self {
+    :equals(operand) => "is {operand.written()}"
+    :differs(operand) => "is not {operand.written()}"
+    :above(limit) => "is above {limit}"
+    :below(limit) => "is below {limit}"
+  }
+}
+
+// Returns how a rule's condition on the spot is marked, when the spot was logged with this value.
+fn mark_for(comparison: Comparison, logged: Str) -> Text {
+  rules = "rule r\nwhen pir is on\nif spot {comparison.written()}"
+  told = section("Rules that it triggered", rules, "00:30 spot {logged}\n01:00 pir on")
+  told.lines()[1].trim().cut(' ').0
+}
+
+test "a condition on a light that's on is settled just when every level would settle it alike" (
+  comparison: Comparison,
+) {
+  marks = Set.of(lit_levels.map(level => mark_for(comparison, level))).keys()
+  expect mark_for(comparison, "on") == if marks is [agreed] { agreed } else { "?" }
+}
+
+fn is_explained(set: Operand, logged: Str) -> Bool {
+  rules = "rule r\nwhen pir is on\nset lamp {set.written()}"
+  chain(rules, "01:00 pir on\n01:00 lamp {logged}").contains("rule r")
+}
+
+test "a rule explains a light that's on just when it would explain some level" (set: Operand) {
+  expect is_explained(set, "on") == lit_levels.any(level => is_explained(set, level))
+}
