@@ -22,6 +22,9 @@
 - A device's first report is a change, and can trigger rules, unless a `start` line has that value.
 - A condition on a device that hasn't reported yet doesn't hold. The rule isn't blamed, and is shown
   as one that may have fired.
+- A device that's logged as `on` is at some level above 0. A rule that sets any such level fits it.
+  A test that depends on which level it is doesn't pass: as a condition it's marked `?`, like one on
+  a device that hasn't reported, and as a trigger it doesn't go off until a level passes it.
 - Nothing cancels a `wait`, not even another trigger of its rule. `for` is the timer that restarts.
 - `run` waits for its scene to finish before the next action.
 - One firing can be a cause of several changes that fit it, as when a dimmer ramps up.

@@ -36,7 +36,7 @@ pub spec fn fits(known: Home, log: Timeline, index: Size, cause: Cause) -> Bool 
   triggers.is_triggering(known, log, rule.trigger, cause.triggering)
     and is_in_time(known, log, index, effect, cause.triggering)
     and triggers.fires(known, log, rule, cause.triggering)
-    and change.value.counts_as(effect.value)
+    and change.value.may_be(effect.value)
 }
 
 // Returns the times that the effect's rule was triggered in time to have made this change.
@@ -91,7 +91,7 @@ pub fn causes_of(known: Home, log: Timeline, index: Size) -> List<Cause> {
       if cause.effect < position and fits(known, log, index, cause) { found.has(cause) }
     }
 
-    if not log.changes[index].value.counts_as(effect.value) { continue }
+    if not log.changes[index].value.may_be(effect.value) { continue }
     rule = known.rules[effect.rule]
     fired = triggerings_in_time(known, log, index, effect)
       .filter(event => triggers.fires(known, log, rule, event))

@@ -40,7 +40,7 @@ spec fn is_true(known: Home, log: Timeline, index: Size, effect: Effect, why: Wh
       is_chance(known, log, index, effect, event) and not triggers.fires(known, log, rule, event)
     :sets_other(event) => is_chance(known, log, index, effect, event)
       and triggers.fires(known, log, rule, event)
-      and not change.value.counts_as(effect.value)
+      and not change.value.may_be(effect.value)
     :mistimed(event) => triggers.is_triggering(known, log, rule.trigger, event)
       and every other: Triggering { not is_chance(known, log, index, effect, other) }
     :untriggered => every event: Triggering {
@@ -65,7 +65,7 @@ spec fn is_blamed(known: Home, log: Timeline, index: Size, effect: Effect) -> Bo
 // The effect sets the value that was logged, or its rule was triggered in time.
 spec fn is_relevant(known: Home, log: Timeline, index: Size, effect: Effect) -> Bool {
   change = log.changes.get(index) else return false
-  change.value.counts_as(effect.value)
+  change.value.may_be(effect.value)
     or any event: Triggering { is_chance(known, log, index, effect, event) }
 }
 
@@ -143,7 +143,7 @@ fn timing_error(at: Moment, effect: Effect, event: Triggering) -> Duration {
 // point.
 fn why_not(known: Home, log: Timeline, index: Size, effect: Effect) -> Why? {
   require index < log.changes.size, Int(effect.rule) < known.rules.size
-  proved require if log.changes[index].value.counts_as(effect.value) {
+  proved require if log.changes[index].value.may_be(effect.value) {
     every event: Triggering {
       not (is_chance(known, log, index, effect, event)
         and triggers.fires(known, log, known.rules[effect.rule], event))
@@ -170,7 +170,7 @@ fn why_not(known: Home, log: Timeline, index: Size, effect: Effect) -> Why? {
   }
 
   if in_time.last() is some(event) { return :stopped(event) }
-  if not change.value.counts_as(effect.value) { return none }
+  if not change.value.may_be(effect.value) { return none }
   from = change.at - effect.delay - look_back
   nearby = triggers.between(known, log, rule.trigger, from, change.at + known.tolerance)
   nearest = nearby.min_by(event => timing_error(change.at, effect, event)) else return :untriggered

@@ -129,16 +129,17 @@ pub fn fires(known: Home, log: Timeline, rule: Rule, event: Triggering) -> Bool 
   rule.conditions.all(condition => holds(known, log, condition, event))
 }
 
-// Returns false for a condition on a device that the log has said nothing of so far.
+// Returns false for a condition on a device that the log has said nothing of so far, or too little.
 pub fn is_known(log: Timeline, condition: Condition, event: Triggering) -> Bool {
-  :state(device, _) = condition else return true
-  log.state(device, event.seen) is not none
+  :state(device, test) = condition else return true
+  log.state(device, event.seen) is some(value) and test.judge(value) is not none
 }
 
 // The condition is known not to have held.
 pub spec fn is_broken(known: Home, log: Timeline, condition: Condition, event: Triggering) -> Bool {
   match condition {
-    :state(device, test) => log.state(device, event.seen) is some(value) and not test.accepts(value)
+    :state(device, test) =>
+      log.state(device, event.seen) is some(value) and test.judge(value) == false
     else => not holds(known, log, condition, event)
   }
 }

@@ -30,21 +30,36 @@ fn Value.level(self) -> F64? {
   }
 }
 
-// Returns whether a device with this value is what a rule calls `wanted`. A dimmer at any level
-// above 0 is "on", and "off" is the same as 0.
-pub fn Value.counts_as(self, wanted: Value) -> Bool {
+fn Value.is_on(self) -> Bool { self is :word(word) and word == "on" }
+
+// Returns whether a device with this value is what a rule calls `wanted`, or none if that depends
+// on how bright "on" is. A dimmer at any level above 0 is "on", and "off" is the same as 0.
+fn Value.counts_as(self, wanted: Value) -> Bool? {
+  if @is_on() and wanted.level() is some(level) and level > 0.0 { return none }
   level = @level() else return self == wanted
-  if wanted is :word(word) and word == "on" { level > 0.0 } else { wanted.level() == level }
+  if wanted.is_on() { level > 0.0 } else { wanted.level() == level }
 }
 
-pub fn Test.accepts(self, value: Value) -> Bool {
+// Returns whether a device that was set to `wanted` could report this value.
+pub fn Value.may_be(self, wanted: Value) -> Bool { @counts_as(wanted) != false }
+
+// Returns whether the value passes, or none if that depends on how bright "on" is.
+pub fn Test.judge(self, value: Value) -> Bool? {
   match self {
     :equals(wanted) => value.counts_as(wanted)
-    :differs(unwanted) => not value.counts_as(unwanted)
+    :differs(unwanted) => value.counts_as(unwanted).map(is_same => not is_same)
+    :above(limit) | :below(limit) if value.is_on() => if limit > 0.0 {
+      none
+    } else {
+      self is :above(_)
+    }
     :above(limit) => value.level() is some(level) and level > limit
     :below(limit) => value.level() is some(level) and level < limit
   }
 }
+
+// Returns whether the value is known to pass.
+pub fn Test.accepts(self, value: Value) -> Bool { @judge(value) == true }
 
 // Returns the test as it's written in a rule, after the device's name.
 pub fn Test.label(self) -> Text {

@@ -3,7 +3,7 @@ expect Value.parse("20%") == :number(20.0)
 expect Value.parse("-0").label() == "0"
 expect Value.parse("NaN") == :word("nan") and Value.parse("inf") == :word("inf")
 
-fn counts(actual: Str, wanted: Str) -> Bool { Value.parse(actual).counts_as(Value.parse(wanted)) }
+fn counts(actual: Str, wanted: Str) -> Bool? { Value.parse(actual).counts_as(Value.parse(wanted)) }
 
 test counts {
   "on", "on"           => true
@@ -15,7 +15,7 @@ test counts {
   "off", "0"           => true
   "20", "off"          => false
   "unavailable", "off" => false
-  "on", "20"           => false
+  "on", "20"           => none
   "20.0", "20"         => true
   "21", "20"           => false
   "away", "away"       => true
