@@ -26,6 +26,12 @@ test "a hold starts again if it's broken" {
     == "01:03:30/4"
 }
 
+test "a button's hold starts again at each press" {
+  expect times("bell is pressed for 2m", "01:00 bell pressed\n01:01 bell pressed") == "01:03:00/2"
+  expect times("bell is pressed for 2m", "01:00 bell pressed\n01:02 bell pressed")
+    == "01:02:00/1 01:04:00/2"
+}
+
 test "a timer comes before the changes that are logged at its own instant" {
   expect times("time is 06:30", "06:29 lamp on\n06:30 lamp off") == "06:30:00/1"
   expect times("pir is off for 2m", "01:00 pir off\n01:02 pir on") == "01:02:00/1"
