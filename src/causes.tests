@@ -54,7 +54,7 @@ test "a wait can reach across midnight, the ends of the calendar and a change of
 
 // The model below plays a tiny home forward a second at a time, as a hub would, where the program
 // searches backward from a change. It shares no code with the program.
-type Name = lamp | spot | pir
+type Name = lamp | spot | pir | bell
 type Pause = Int where 0 <= it <= 2
 type Sets = Int where 0 <= it <= 1
 
@@ -107,7 +107,7 @@ test "the causes are the firings of a simulated hub that fit" (rules: ModelRules
       }
     }
 
-    is_on = state.get(name) != true
+    is_on = name is :bell or state.get(name) != true  // A button says "on" at each press.
     state[name] = is_on
     events.add("00:00:{now.zero_pad(2)} {name.name} {on_off(is_on)}\n")
     expected.push(

@@ -25,6 +25,22 @@ pub spec fn is_set_off(known: Home, log: Timeline, watch: Watch, event: Triggeri
     }
 }
 
+// A hold is one timer, so if it goes off, nothing started it again while it was running.
+pub proof fn holds_never_overlap(
+  known: Home,
+  log: Timeline,
+  watch: Watch,
+  first: Triggering,
+  second: Triggering,
+) {
+  require watch.test is not none
+  require is_set_off(known, log, watch, first), is_set_off(known, log, watch, second)
+
+  claim if first.source is some(start) and second.source is some(restart) and start < restart {
+    first.at <= log.changes[restart].at
+  }
+}
+
 // A daily timer goes off before any change that's logged at its own instant.
 pub spec fn is_triggering(known: Home, log: Timeline, trigger: Trigger, event: Triggering) -> Bool {
   match trigger {
