@@ -25,7 +25,8 @@
 - A device that's logged as `on` is at some level above 0. A rule that sets any such level fits it.
   A test that depends on which level it is doesn't pass: as a condition it's marked `?`, like one on
   a device that hasn't reported, and as a trigger it doesn't go off until a level passes it.
-- Nothing cancels a `wait`, not even another trigger of its rule. `for` is the timer that restarts.
+- Nothing cancels a `wait`, not even another trigger of its rule. `for` is the timer that restarts,
+  and each press of a button restarts it.
 - `run` waits for its scene to finish before the next action.
 - One firing can be a cause of several changes that fit it, as when a dimmer ramps up.
 - A sensor's, a switch's or a button's changes are one group for each device, and aren't unexplained.

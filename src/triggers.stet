@@ -9,6 +9,7 @@ pub data Triggering { at: Moment, seen: Size, source: Size? }
 
 // The source is a change of the watched device that passes the test, where the value before it
 // didn't. The trigger goes off when the hold is over, if the device has passed the test till then.
+// Each report from a button is a new start, which ends the hold before it.
 pub spec fn is_set_off(known: Home, log: Timeline, watch: Watch, event: Triggering) -> Bool {
   source = event.source else return false
   if source >= log.changes.size { return false }
@@ -21,7 +22,9 @@ pub spec fn is_set_off(known: Home, log: Timeline, watch: Watch, event: Triggeri
   test.accepts(change.value)
     and (is_button or not passed_before)
     and every index, later in log.changes {
-      if source < index < event.seen and later.device == watch.device { test.accepts(later.value) }
+      if source < index < event.seen and later.device == watch.device {
+        not is_button and test.accepts(later.value)
+      }
     }
 }
 
@@ -69,10 +72,13 @@ pub fn set_off_by(known: Home, log: Timeline, watch: Watch, source: Size) -> Tri
   if watch.test is some(test) {
     if not test.accepts(change.value) { return none }
     passed_before = log.state(watch.device, source) is some(before) and test.accepts(before)
-    if passed_before and known.devices[watch.device].kind is not :button { return none }
+    is_button = known.devices[watch.device].kind is :button
+    if passed_before and not is_button { return none }
     for index in source + 1..seen {
       later = log.changes[index]
-      if later.device == watch.device and not test.accepts(later.value) { return none }
+      if later.device == watch.device and (is_button or not test.accepts(later.value)) {
+        return none
+      }
     }
   }
 
