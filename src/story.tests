@@ -248,3 +248,29 @@ fn is_explained(set: Operand, logged: Str) -> Bool {
 test "a rule explains a light that's on just when it would explain some level" (set: Operand) {
   expect is_explained(set, "on") == lit_levels.any(level => is_explained(set, level))
 }
+
+const either = "rule either\nwhen pir is on\nwhen bell is pressed\nif house is away\nset lamp on"
+
+test "a rule with two triggers is given one reason, which is true of the whole rule" {
+  expect not_causes(either, "start house home\n01:00 bell pressed\n01:00:01 lamp on") == """
+    rule either was stopped by a condition
+      ✗ if house is away (was home)
+      when bell is pressed (Sat 01:00:00.000)
+    """
+  untriggered = not_causes(either, "01:00 lamp on").lines()
+  expect untriggered[0].starts_with("rule either wasn't triggered")
+  expect untriggered[1..] == ["  when pir is on", "  when bell is pressed"]
+}
+
+test "a rule that may have made the change isn't called stopped for another of its triggerings" {
+  rules = "rule walk\nwhen pir is on\nif house is away\nset lamp on\nwait 5m\nset lamp off"
+  events = each(
+    "01:00 pir on\n01:01 pir off\n01:02 house home\n01:05 pir on\n01:05 lamp off",
+    "01:00 pir on\n01:00 pir off\n01:00 house home\n01:00:01 pir on\n01:00:01 lamp on",
+  )
+  expect not_causes(rules, events) == """
+    rule walk may have fired, but the log doesn't say if its conditions held
+      ? if house is away (was not yet reported)
+      when pir is on (Sat 01:00:00.000)
+    """
+}
