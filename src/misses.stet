@@ -69,11 +69,60 @@ spec fn is_relevant(known: Home, log: Timeline, index: Size, effect: Effect) -> 
     or any event: Triggering { is_chance(known, log, index, effect, event) }
 }
 
+// The effects are those of one rule as it's written, though maybe by different triggers.
+spec fn is_same_rule(known: Home, a: Effect, b: Effect) -> Bool {
+  first = known.rules.get(Int(a.rule)) else return false
+  second = known.rules.get(Int(b.rule)) else return false
+  first.name == second.name
+}
+
+// It sets the logged value, was triggered in time, and no condition is known to have failed.
+spec fn may_have_made(
+  known: Home,
+  log: Timeline,
+  index: Size,
+  effect: Effect,
+  event: Triggering,
+) -> Bool {
+  change = log.changes.get(index) else return false
+  rule = known.rules.get(Int(effect.rule)) else return false
+  change.value.may_be(effect.value)
+    and is_chance(known, log, index, effect, event)
+    and not triggers.is_stopped(known, log, rule, event)
+}
+
+// The miss's reason doesn't clear its rule of something that the rule's `other` effect shows.
+spec fn is_fair_to(known: Home, log: Timeline, index: Size, miss: Miss, other: Effect) -> Bool {
+  change = log.changes.get(index) else return false
+  (if miss.why is :untriggered and change.value.may_be(other.value) {
+    is_true(known, log, index, other, :untriggered)
+  })
+    and (every event: Triggering {
+      if is_chance(known, log, index, other, event) { miss.why is :stopped(_) | :sets_other(_) }
+    })
+    and every event: Triggering {
+      if may_have_made(known, log, index, other, event) {
+        miss.why is :stopped(shown) and may_have_made(known, log, index, miss.effect, shown)
+      }
+    }
+}
+
 // Returns a miss for each rule that isn't a cause of the change at `index`, if it can set that
 // value or was triggered in time to set another. The nearest misses come first.
 pub fn misses_of(known: Home, log: Timeline, index: Size) -> List<Miss> {
   claim every miss in result { is_true(known, log, index, miss.effect, miss.why) }
   claim every miss in result { not is_blamed(known, log, index, miss.effect) }
+
+  // A rule is given one reason, which holds whichever of its triggers and actions are looked at.
+  claim every j in 0..result.size {
+    every i in 0..j { not is_same_rule(known, result[i].effect, result[j].effect) }
+  }
+
+  claim every miss in result {
+    every other in causes.effects_on(known, log, index) {
+      if is_same_rule(known, miss.effect, other) { is_fair_to(known, log, index, miss, other) }
+    }
+  }
 
   // No rule is passed over.
   claim every effect in causes.effects_on(known, log, index) {
