@@ -38,7 +38,8 @@
 - A group that's taller than the screen, or a list's Cause column, is cut short. The change's own
   page scrolls to every cause.
 - A rule that didn't cause a change is listed if it can set that value, or was triggered in time to
-  set another. Its nearest trigger is looked for in the day before it would have been needed.
+  set another. Its nearest trigger is looked for in the day before it would have been needed. It's
+  listed once, for whichever of its triggers and actions came closest.
 - When the clocks go back, a time with no offset is taken as the earlier one, unless that would put
   it over a minute before the line above it, and the later one wouldn't. A daily timer in that hour
   goes off twice.

@@ -1,6 +1,6 @@
 // The rules that can set a device but didn't make one of its changes, and why not.
 import ./causes { Cause }
-import ./home { Effect, Home, RuleId }
+import ./home { Effect, Home }
 import ./timeline { Timeline }
 import ./triggers { Triggering }
 
@@ -127,7 +127,86 @@ pub fn misses_of(known: Home, log: Timeline, index: Size) -> List<Miss> {
   // No rule is passed over.
   claim every effect in causes.effects_on(known, log, index) {
     if is_relevant(known, log, index, effect) and not is_blamed(known, log, index, effect) {
-      any miss in result { miss.effect.rule == effect.rule }
+      any miss in result { is_same_rule(known, miss.effect, effect) }
+    }
+  }
+
+  found = misses_by_effect(known, log, index)
+  kept = closest_of_each_rule(known, log, index, found)
+  prove every miss in kept {
+    every other in found {
+      if is_same_rule(known, miss.effect, other.effect) {
+        is_fair_to(known, log, index, miss, other.effect)
+      }
+    }
+  } by {
+    closer_is_fair(known, log, index, miss, other)
+  }
+
+  kept
+}
+
+// A miss that ranks no worse than another hides nothing that the other shows.
+proof fn closer_is_fair(known: Home, log: Timeline, index: Size, miss: Miss, other: Miss) {
+  require is_true(known, log, index, miss.effect, miss.why)
+  require is_true(known, log, index, other.effect, other.why)
+  require is_fair_to(known, log, index, other, other.effect)
+
+  claim if rank(known, log, index, miss) <= rank(known, log, index, other) {
+    is_fair_to(known, log, index, miss, other.effect)
+  }
+}
+
+// Returns each rule's nearest miss, the nearest first.
+fn closest_of_each_rule(known: Home, log: Timeline, index: Size, found: [Miss]) -> List<Miss> {
+  require index < log.changes.size
+  proved require every miss in found { Int(miss.effect.rule) < known.rules.size }
+  claim every miss in result {
+    any other in found { identical(miss, other) }
+  }
+
+  claim every miss in found {
+    any kept in result { is_same_rule(known, kept.effect, miss.effect) }
+  }
+
+  claim every j in 0..result.size {
+    every i in 0..j { not is_same_rule(known, result[i].effect, result[j].effect) }
+  }
+
+  claim every miss in result {
+    every other in found {
+      if is_same_rule(known, miss.effect, other.effect) {
+        rank(known, log, index, miss) <= rank(known, log, index, other)
+      }
+    }
+  }
+
+  nearest_first =
+    found.sorted_by(miss => (rank(known, log, index, miss), distance(log, index, miss)))
+  var kept = List<Miss>()
+  for position, miss in nearest_first {
+    invariant every earlier in nearest_first[..position] {
+      any told in kept { is_same_rule(known, told.effect, earlier.effect) }
+    }
+
+    name = known.rules[miss.effect.rule].name
+    if not kept.any(told => known.rules[told.effect.rule].name == name) { kept.push(miss) }
+  }
+
+  kept
+}
+
+// Returns a miss for each relevant effect of the rules that aren't causes.
+fn misses_by_effect(known: Home, log: Timeline, index: Size) -> List<Miss> {
+  claim every miss in result {
+    is_true(known, log, index, miss.effect, miss.why)
+      and is_fair_to(known, log, index, miss, miss.effect)
+      and not is_blamed(known, log, index, miss.effect)
+  }
+
+  claim every effect in causes.effects_on(known, log, index) {
+    if is_relevant(known, log, index, effect) and not is_blamed(known, log, index, effect) {
+      any miss in result { identical(miss.effect, effect) }
     }
   }
 
@@ -137,10 +216,11 @@ pub fn misses_of(known: Home, log: Timeline, index: Size) -> List<Miss> {
   var found = List<Miss>()
   for position, effect in effects {
     invariant every miss in found { is_true(known, log, index, miss.effect, miss.why) }
+    invariant every miss in found { is_fair_to(known, log, index, miss, miss.effect) }
     invariant every miss in found { not is_blamed(known, log, index, miss.effect) }
     invariant every earlier in effects[..position] {
       if is_relevant(known, log, index, earlier) and not is_blamed(known, log, index, earlier) {
-        any miss in found { miss.effect.rule == earlier.rule }
+        any miss in found { identical(miss.effect, earlier) }
       }
     }
 
@@ -154,28 +234,27 @@ pub fn misses_of(known: Home, log: Timeline, index: Size) -> List<Miss> {
     if why_not(known, log, index, effect) is some(why) { found.push(Miss { effect, why }) }
   }
 
-  found.sort_by(miss => (rank(miss.why), distance(log, index, miss)))
-  first_of_each_rule(found)
+  found
 }
 
-fn first_of_each_rule(found: [Miss]) -> List<Miss> {
-  claim every miss in result {
-    any other in found { identical(miss, other) }
+// The lower it is, the closer the rule came to making the change.
+fn rank(known: Home, log: Timeline, index: Size, miss: Miss) -> Int {
+  match miss.why {
+    :stopped(event) if log.changes[index].value.may_be(miss.effect.value) => if triggers.is_stopped(
+      known,
+      log,
+      known.rules[miss.effect.rule],
+      event,
+    ) {
+      1
+    } else {
+      0
+    }
+    :stopped(_) => 2
+    :sets_other(_) => 3
+    :mistimed(_) => 4
+    :untriggered => 5
   }
-
-  claim every miss in found {
-    any kept in result { kept.effect.rule == miss.effect.rule }
-  }
-
-  var told = Set<RuleId>()
-  found.filter(miss => told.add(miss.effect.rule))
-}
-
-table rank(why: Why) -> Int {
-  :stopped(_)    => 0
-  :sets_other(_) => 1
-  :mistimed(_)   => 2
-  :untriggered   => 3
 }
 
 fn distance(log: Timeline, index: Size, miss: Miss) -> Duration {
@@ -200,6 +279,7 @@ fn why_not(known: Home, log: Timeline, index: Size, effect: Effect) -> Why? {
   }
 
   claim if result is some(why) { is_true(known, log, index, effect, why) }
+  claim if result is some(why) { is_fair_to(known, log, index, Miss { effect, why }, effect) }
   claim (result is not none) == is_relevant(known, log, index, effect)
 
   // A rule is called stopped only if it was triggered in time, and a condition wasn't met.
@@ -218,7 +298,8 @@ fn why_not(known: Home, log: Timeline, index: Size, effect: Effect) -> Why? {
     return :sets_other(event)
   }
 
-  if in_time.last() is some(event) { return :stopped(event) }
+  unsettled = in_time.last_where(event => not triggers.is_stopped(known, log, rule, event))
+  if (unsettled else in_time.last()) is some(event) { return :stopped(event) }
   if not change.value.may_be(effect.value) { return none }
   from = change.at - effect.delay - look_back
   nearby = triggers.between(known, log, rule.trigger, from, change.at + known.tolerance)

@@ -158,10 +158,11 @@ fn Story.add_misses(edit self, index: Size) {
         @add_attempt(rule, event, verdict, event.source)
       :untriggered => {
         @lines.push(Line { text: "rule {rule.name} {verdict}", tone: :rule })
-        @lines.push(Line {
-          text: "when {wording.trigger(@study.home, rule.trigger)}",
-          branches: "  ",
-        })
+        for other in @study.home.rules {
+          if other.name != rule.name { continue }
+          text = "when {wording.trigger(@study.home, other.trigger)}"
+          @lines.push(Line { text, branches: "  " })
+        }
       }
     }
   }
