@@ -274,3 +274,11 @@ test "a rule that may have made the change isn't called stopped for another of i
       when pir is on (Sat 01:00:00.000)
     """
 }
+
+const idle = "rule idle\nwhen pir is off for 2m\nif house is away\nset lamp off"
+
+test "a hold is over if the log goes on past it, even with only repeats" {
+  events = "start house home\n01:00 pir off\n02:00 pir off\n03:00 house home"
+  expect section("Rules that it triggered", idle, events)
+    .starts_with("rule idle was stopped by a condition")
+}
