@@ -282,3 +282,17 @@ test "a hold is over if the log goes on past it, even with only repeats" {
   expect section("Rules that it triggered", idle, events)
     .starts_with("rule idle was stopped by a condition")
 }
+
+type Minute = Int where 0 <= it <= 4
+
+test "a rule is still waiting just when no line of the log is as late as the end of its hold" (
+  reports: List<(Minute, Bool)>,
+) {
+  var events = "start house home\n01:00 pir off"
+  for (minute, is_home) in reports {
+    events.add("\n01:0{minute} house {if is_home { "home" } else { "away" }}")
+  }
+
+  is_waiting = tell(analyze(idle, events), 0).any(line => line.text.contains("is still waiting"))
+  expect is_waiting == reports.all(((minute, _)) => minute < 2)
+}
