@@ -42,7 +42,11 @@ fn in_order(
   var log = Timeline.new(starts)
   for report in reports {
     is_repeat = log.state(report.device, log.changes.size) is some(last) and last == report.value
-    if not is_repeat or known.devices[report.device].kind is :button { log.add(report) }
+    if not is_repeat or known.devices[report.device].kind is :button {
+      log.add(report)
+    } else {
+      log.add_repeat(report.at)
+    }
   }
 
   log

@@ -202,7 +202,7 @@ fn Story.add_triggered(edit self, index: Size) {
     event = triggers.set_off_by(known, log, watch, index) else continue
     if not has_heading { @add_heading("Rules that it triggered") }
     has_heading = true
-    if event.at > log.changes[log.changes.size - 1].at {
+    if log.end is some(end) and event.at > end {
       @lines.push(Line { text: "rule {rule.name} is still waiting when the log ends", tone: :rule })
     } else {
       @add_attempt(rule, event, @outcome(rule, event), none)

@@ -11,6 +11,8 @@ pub type Timeline {
   // The values that devices had before the log began, for those where that's known.
   pub readonly starts: Map<DeviceId, Value>,
   pub readonly changes: List<Change> = [],
+  // The time of the log's last report, which may not be a change.
+  pub readonly end: Moment? = none,
   // The positions of each device's changes.
   histories: Map<DeviceId, List<Size>> = Map(),
 }
@@ -38,7 +40,11 @@ pub fn Timeline.add(edit self, change: Change) {
 
   @histories.get_or_insert(change.device, []).push(@changes.size)
   @changes.push(change)
+  @end = change.at
 }
+
+// A report that isn't a change still shows that the log goes on until then.
+pub fn Timeline.add_repeat(edit self, at: Moment) { @end = at }
 
 // Returns the position of the device's last change among the first `seen`.
 pub fn Timeline.last_change(self, device: DeviceId, seen: Size) -> Size? {
