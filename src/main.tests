@@ -26,6 +26,13 @@ test "q quits, and the terminal is put back" {
   expect Stdout.out.contains("Unexplained")
 }
 
+test "a key that comes straight after Esc is a key of its own" {
+  run_as_written()
+  Stdin.after(1s, "\r\x1bq")
+  Stdin.after(9s, "\x03")
+  expect main() == 0
+}
+
 test "Ctrl-C isn't a success" {
   run_as_written()
   Stdin.after(1s, "\x03")
