@@ -1,4 +1,5 @@
 expect Value.parse("ON") == :word("on")
+expect Value.parse("AUSWÄRTS").label() == "auswärts"
 expect Value.parse("20%") == :number(20.0)
 expect Value.parse("-0").label() == "0"
 expect Value.parse("NaN") == :word("nan") and Value.parse("inf") == :word("inf")
@@ -19,6 +20,8 @@ test counts {
   "20.0", "20"         => true
   "21", "20"           => false
   "away", "away"       => true
+  "åpen", "Åpen"       => true
+  "ДОМА", "дома"       => true
   "20", "away"         => false
 }
 
