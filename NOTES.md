@@ -18,6 +18,7 @@
 ## Other rules that a user would notice
 - Lines with the same time keep the log's order, so a trigger has to be above the change that it
   causes. A timer goes off before any change that's logged at its own instant.
+- Capitals don't count in a value. They do in the name of a device, a room, a scene or a rule.
 - A report that repeats a device's value isn't a change, except from a button.
 - A device's first report is a change, and can trigger rules, unless a `start` line has that value.
 - A condition on a device that hasn't reported yet doesn't hold. The rule isn't blamed, and is shown

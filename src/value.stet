@@ -1,4 +1,5 @@
 // What a device can report, and the tests that a rule can put to it.
+import unicode
 
 // A word such as "on" or "away", or a number such as a brightness or a lux reading.
 pub type Value = word(Text) | number(F64)
@@ -12,7 +13,7 @@ pub fn parse_number(text: Str) -> F64? {
 }
 
 pub fn Value.parse(text: Str) -> Value {
-  if parse_number(text) is some(number) { :number(number) } else { :word(text.lower_ascii()) }
+  if parse_number(text) is some(number) { :number(number) } else { :word(unicode.lower(text)) }
 }
 
 pub fn Value.label(self) -> Text {
