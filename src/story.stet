@@ -190,7 +190,10 @@ fn Story.excuse(self, miss: Miss, at: Moment) -> Text {
 
       "was triggered {wording.rough_span(gap)} before the change{waits}"
     }
-    :untriggered => "wasn't triggered in time, or in the {misses.look_back / 1h} hours before"
+    :untriggered => {
+      hours = misses.look_back / 1h
+      "wasn't triggered in time, or in the {hours} hours before, as far as the log shows"
+    }
   }
 }
 

@@ -127,6 +127,13 @@ test "the other reasons that a rule isn't a cause are told apart" {
   expect not_causes(home_rules, "03:00 lamp 20").starts_with("rule follow wasn't triggered")
 }
 
+test "a trigger that could have come before the log began isn't ruled out" {
+  expect not_causes("rule slow\nwhen pir is on\nwait 10m\nset lamp on", "00:02 lamp on")
+    .starts_with(
+      "rule slow wasn't triggered in time, or in the 24 hours before, as far as the log shows"
+    )
+}
+
 test "a trigger that's logged after the change is shown as too late" {
   for (late, gap) in [("03:00:00", "just"), ("03:00:00.300", "300ms")] {
     lines = tell(analyze(home_rules, "03:00 spot on\n{late} pir on"), 0)
