@@ -5,6 +5,22 @@
   hub's export be read as well?
 - "Its conditions held at that time" is taken to mean the time of the trigger, and not the end of
   a wait that follows it. Do the owner's hubs test conditions again after a wait?
+- Should rules that trigger each other in a circle fold into one group? Each turn's chain is one
+  rule longer, so a light that flashes all night makes a group for each flash, and most look alike.
+- Should a log be refused if it's unclear which pass of the repeated hour a line is in? Today it's
+  guessed, with no warning (see below). Lines at 02:50, 02:00:05 and 02:59:50 put the last before
+  the second, which leaves their device in the wrong state if they were in order. Offsets avoid it.
+- Do any hubs write the newest line first? Such a log is read with no warning, but its lines with
+  the same time are then in the wrong order, so a light that follows its sensor within the same
+  second is unexplained.
+- How far back does a `start` value hold? Today it's for ever, so a daily timer from hours before
+  the log's first line can be blamed, with its conditions marked ✓ by those values.
+- Should a reading with a unit, such as `12lx`, be read as a number, or refused? Today it's a word,
+  like `unavailable`, so `if lux is below 30` is marked ✗.
+- May a room be called `Bedroom #2`? A word that begins with # starts a comment, so today that room
+  is `Bedroom`, and so is `Bedroom #1`.
+- Is it enough that a change's page has every cause? A group that's taller than the screen can't be
+  scrolled, which takes 18 causes on 24 rows.
 
 ## Rules that must always hold
 1. A rule is blamed for a change only if its trigger came first, and its conditions held then.

@@ -65,7 +65,8 @@ triggered, and the state of every device just before it.
   `when time is 06:30`. A test triggers when it starts to pass, or for a button, at each press.
 - **Conditions:** `if DEVICE TEST`, `if time is 22:00-06:00` and `if day is sat sun`.
 - **Tests:** `is VALUE`, `is not VALUE`, `is above N` and `is below N`. A value is one word or a
-  number. Any level above 0 counts as `on`, and 0 as `off`.
+  number. Any level above 0 counts as `on`, and 0 as `off`. If the log only says `on`, a condition
+  that needs the level is marked `?`.
 - **Actions,** in a rule or a scene: `set DEVICE VALUE`, `wait TIME` and `run SCENE`. Only lights
   and modes can be set. Declare each device and scene before it's used.
 
@@ -86,7 +87,7 @@ to the screen. They hold for any home and log, but don't rule out a panic.
 
 - **Causes.** A rule is found to be a cause just when its trigger came first, its conditions held at
   the trigger's time, and it sets that value at that delay, give or take the tolerance. So none is
-  missed, and no change causes itself.
+  missed, and no change causes itself. A `for` that was started again doesn't go off the first time.
 - **Local time.** A daily timer goes off at just the instants when the home's clock shows its time.
   `if time is` and `if day is` go by that clock too. The time zone's own data is trusted.
 - **Chains.** A change's chain has a link for each of its causes, and no others. A light's or a
@@ -101,7 +102,8 @@ to the screen. They hold for any home and log, but don't rule out a panic.
   each of its causes, and a group's summary has a line for each link of its chain. That the page
   blames no other rule, and how it draws the chain further back, are only tested.
 - **Other rules.** Each rule that isn't a cause is found, if it sets that value or was triggered in
-  time, and the reason that's found for it is true. Putting those on the page is only tested.
+  time. It's given one reason, which is true, and it isn't called stopped if it may have made the
+  change. Putting those on the page is only tested.
 - **Conditions.** For a given trigger, a condition is marked ✓ just when it held, and ✗ just when
   it's known to have failed. A device's "(was …)" is the value that it was judged by. A rule is said
   to be stopped just when one of its conditions is known to have failed.
@@ -111,9 +113,10 @@ to the screen. They hold for any home and log, but don't rule out a panic.
 ## What's only tested
 - Reading the log, with its order, its repeats and its local times, and reading the rules, with
   their scenes and waits. The log's order and the scenes are also compared with plain models.
-- Comparing a value with a test, as when a level of 20 counts as `on`. The proofs use that as it is.
+- Comparing a value with a test, as when a level of 20 counts as `on`, or `on` doesn't say
+  whether a light is below 50. The proofs use that as it is.
 - The words for rules, times and summaries, the chart of the day, the order of the rules that didn't
-  cause a change, and which time that a rule was triggered is shown there.
+  cause a change, and which trigger is shown for one that was triggered several times.
 - The rules that a change triggered, and the table of states on its page.
 - The keys, and all that's drawn on the screen.
 
