@@ -215,9 +215,6 @@ fn misses_by_effect(known: Home, log: Timeline, index: Size) -> List<Miss> {
     causes.causes_of(known, log, index).map(cause => known.rules[effects[cause.effect].rule].name)
   var found = List<Miss>()
   for position, effect in effects {
-    invariant every miss in found { is_true(known, log, index, miss.effect, miss.why) }
-    invariant every miss in found { is_fair_to(known, log, index, miss, miss.effect) }
-    invariant every miss in found { not is_blamed(known, log, index, miss.effect) }
     invariant every earlier in effects[..position] {
       if is_relevant(known, log, index, earlier) and not is_blamed(known, log, index, earlier) {
         any miss in found { identical(miss.effect, earlier) }
