@@ -87,7 +87,8 @@ to the screen. They hold for any home and log, but don't rule out a panic.
 
 - **Causes.** A rule is found to be a cause just when its trigger came first, its conditions held at
   the trigger's time, and it sets that value at that delay, give or take the tolerance. So none is
-  missed, and no change causes itself. A `for` that was started again doesn't go off the first time.
+  missed, and no change causes itself. A `for` timer that's started again before it's over
+  counts only from its new start.
 - **Local time.** A daily timer goes off at just the instants when the home's clock shows its time.
   `if time is` and `if day is` go by that clock too. The time zone's own data is trusted.
 - **Chains.** A change's chain has a link for each of its causes, and no others. A light's or a
