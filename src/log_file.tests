@@ -50,6 +50,17 @@ test "the hour that the clocks show twice stays in order" {
   ) == "00:10:00 lamp 1, 00:10:05 lamp 2, 00:50:00 lamp 3, 01:05:00 lamp 4, 01:55:00 lamp 5"
 }
 
+test "the repeated hour is guessed from the oldest line on, in a log with the newest first" {
+  expect changes(
+    """
+      2026-10-25 01:30:01 lamp 30
+      2026-10-25 01:30:00 lamp 20
+      2026-10-25 01:10:00 lamp 10
+      """,
+    "zone Europe/London",
+  ) == "00:10:00 lamp 10, 00:30:00 lamp 20, 00:30:01 lamp 30"
+}
+
 // Returns the time in UTC of the last of these lines, from the night that Oslo's clocks went back.
 fn last_in_utc(times: [Str]) -> Text {
   known = rules_file.parse("zone Europe/Oslo\n{devices}") catch _ { panic("those rules are valid") }

@@ -197,6 +197,22 @@ test "Enter opens the group, the incident or the device's change that's selected
   expect summer_screen("l\r{down.repeat(12)}\r").starts_with("╭ Sat 2027-07-03 00:10:00 · line 1 ")
 }
 
+const walk = "rule walk\nwhen pir is on\nset lamp on"
+
+test "a log with the newest line first keeps its causes, and its line numbers" {
+  events = "02:15:00 lamp off\n02:13:07 lamp on\n02:13:07 pir on\n02:00:00 pir off"
+  app = App.new(analyze(walk, events))
+  expect screen_of(app, "").contains("1× Unexplained")
+  expect screen_of(app, "l\r").contains("02:13:07 · line 2 of the log")
+  expect screen_of(app, "l\r").contains("└ rule walk → set on")
+  expect screen_of(app, "l{down}\r").contains("unexplained: no rule fits")
+}
+
+test "a log that goes back as often as forward is read from the top" {
+  events = "02:00:05 lux 5\n02:00:01 pir on\n02:00:01 lamp on\n02:00:09 lux 6"
+  expect screen_of(App.new(analyze(walk, events)), "l\r").contains("└ rule walk → set on")
+}
+
 type Choices = List<u8> where it.size <= 40
 type Side = Int where 1 <= it <= 100
 
