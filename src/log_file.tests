@@ -1,5 +1,7 @@
 import time
+import ./analysis { Analysis }
 import ./rules_file
+import ./story
 
 const devices = "light lamp in Hall\nsensor pir in Hall\nbutton bell in Porch"
 
@@ -111,6 +113,71 @@ test "a device's state is the last thing that the log said of it, in any order o
   }
 
   expect log.changes.map(change => change.line) == changed_at
+}
+
+// These are in order as they're written, on the night that Oslo's clocks went back at 03:00. As
+// instants they aren't: one has an offset, and those without may be in either pass of the hour.
+const stamps: List<Text> = [
+  "2026-10-24 23:00:00",
+  "2026-10-25 02:10:00",
+  "2026-10-25 02:10:00.0005",
+  "2026-10-25T02:20:00+01:00",
+  "2026-10-25 02:50:00",
+  "2026-10-25 03:00:00",
+]
+
+type Stamp = Int where 0 <= it <= 5
+type Entries = List<(Stamp, Name, Bool)> where it.size <= 12
+
+fn written(entries: Entries) -> List<Text> {
+  entries.map(
+    ((stamp, name, is_on)) => "{stamps[stamp]} {name.name} {if is_on { "on" } else { "off" }}"
+  )
+}
+
+// Returns how many lines go forward from the one above, and how many go back.
+fn steps(entries: Entries) -> (Int, Int) {
+  moves = List.filled_by(max(entries.size - 1, 0), row => entries[row + 1].0 - entries[row].0)
+  (moves.count(move => move > 0), moves.count(move => move < 0))
+}
+
+fn analyze_in_oslo(lines: [Text]) -> Analysis {
+  rules = "rule walk\nwhen pir is on\nif bell is on\nset lamp on"
+  known = rules_file.parse("zone Europe/Oslo\n{devices}\n{rules}") catch _ {
+    panic("those rules are valid")
+  }
+
+  log = parse(known, lines.join("\n")) catch _ { panic("that log is valid") }
+  Analysis.new(known, log)
+}
+
+test "a log is read from the bottom just when more of its lines go back than forward" (
+  entries: Entries,
+) {
+  // Two presses at the time of the last entry add no step, and show the order of a tie.
+  tie = "{stamps[entries.last()?.0 else 0]} bell pressed"
+  study = analyze_in_oslo(written(entries) + [tie, "# A comment", "start lamp on", tie])
+  presses = study.log.changes.filter(change => change.value == :word("pressed"))
+  (upper, lower) = (entries.size + 1, entries.size + 4)
+  (forward, back) = steps(entries)
+  expect presses.map(change => change.line)
+    == if back > forward { [lower, upper] } else { [upper, lower] }
+}
+
+fn pages(study: Analysis) -> List<List<story.Line>> {
+  List.filled_by(study.log.changes.size, index => story.tell(study, index))
+}
+
+test "a log that mostly runs one way has the same chains and states with its lines reversed" (
+  entries: Entries,
+) {
+  (forward, back) = steps(entries)
+  if forward == back { return }
+  lines = ["start bell on"] + written(entries)
+  (study, reversed) = (analyze_in_oslo(lines), analyze_in_oslo(lines.reversed()))
+  expect reversed.log.changes.map(change => Change { ..change, line: lines.size + 1 - change.line })
+    == study.log.changes
+  expect pages(reversed) == pages(study)
 }
 
 test "an offset is used, but only if the home's zone is known" {
