@@ -10,9 +10,6 @@
 - Should a log be refused if it's unclear which pass of the repeated hour a line is in? Today it's
   guessed, with no warning (see below). Lines at 02:50, 02:00:05 and 02:59:50 put the last before
   the second, which leaves their device in the wrong state if they were in order. Offsets avoid it.
-- Do any hubs write the newest line first? Such a log is read with no warning, but its lines with
-  the same time are then in the wrong order, so a light that follows its sensor within the same
-  second is unexplained.
 - How far back does a `start` value hold? Today it's for ever, so a daily timer from hours before
   the log's first line can be blamed, with its conditions marked ✓ by those values.
 - Should a reading with a unit, such as `12lx`, be read as a number, or refused? Today it's a word,
@@ -30,10 +27,13 @@
 5. When I'm told that a condition stopped a rule, that condition really didn't hold.
 6. A device's state at any moment is the last thing that the log said about it, never a later one.
 7. Narrowing by room and hour hides just the changes outside them, and never alters a chain.
+8. A log that mostly runs oldest first gives me the same chains and states when its lines are
+   reversed.
 
 ## Other rules that a user would notice
-- Lines with the same time keep the log's order, so a trigger has to be above the change that it
-  causes. A timer goes off before any change that's logged at its own instant.
+- Lines with the same time keep the order that they're read in, so a trigger has to be above the
+  change that it causes, or below it if the newest line is first. A timer goes off before any change
+  that's logged at its own instant.
 - Capitals don't count in a value. They do in the name of a device, a room, a scene or a rule.
 - A report that repeats a device's value isn't a change, except from a button.
 - A device's first report is a change, and can trigger rules, unless a `start` line has that value.
@@ -58,8 +58,8 @@
   set another. Its nearest trigger is looked for in the day before it would have been needed. It's
   listed once, for whichever of its triggers and actions came closest.
 - When the clocks go back, a time with no offset is taken as the earlier one, unless that would put
-  it over a minute before the line above it, and the later one wouldn't. A daily timer in that hour
-  goes off twice.
+  it over a minute before the line that's read before it, and the later one wouldn't. A daily timer
+  in that hour goes off twice.
 - A trigger or an action that a rule repeats exactly is still one cause.
 - When the clocks go forward, a daily timer in the skipped hour doesn't go off, and a log line in it
   is refused.

@@ -3,7 +3,7 @@ import ./analysis { Analysis }
 import ./rules_file
 import ./story
 
-const devices = "light lamp in Hall\nsensor pir in Hall\nbutton bell in Porch"
+const devices = "light lamp in Hall\nsensor pir in Hall\nbutton bell in Porch\nsensor idle in Hall"
 
 // Lists the changes, with their times in UTC, or else the mistake.
 fn changes(text: Str, settings: Str = "") -> Text {
@@ -23,6 +23,8 @@ test "changes are put in order of time, and ties keep the log's order" {
     2027-01-09 02:00:01 pir on
     2027-01-09T02:00:01 lamp 20%\r
     2027-01-09 02:00:00.250 lamp 0
+    2027-01-09 02:00:02 pir on
+    2027-01-09 02:00:03 pir on
     """)
     == "02:00:00.250 lamp off, 02:00:01 pir on, 02:00:01 lamp 20"
 }
@@ -63,11 +65,17 @@ test "the repeated hour is guessed from the oldest line on, in a log with the ne
   ) == "00:10:00 lamp 10, 00:30:00 lamp 20, 00:30:01 lamp 30"
 }
 
+// Lines for the end of a log, which change nothing but go forward, so that it's read from the top.
+fn forward_lines(count: Size) -> Text {
+  repeats = List.filled_by(count, minute => "2027-01-10 00:{minute.zero_pad(2)} idle on\n")
+  "start idle on\n{repeats.join("")}"
+}
+
 // Returns the time in UTC of the last of these lines, from the night that Oslo's clocks went back.
 fn last_in_utc(times: [Str]) -> Text {
   known = rules_file.parse("zone Europe/Oslo\n{devices}") catch _ { panic("those rules are valid") }
-  text = times.map(stamp => "2026-10-25 {stamp} bell pressed").join("\n")
-  log = parse(known, text) catch _ { panic("that log is valid") }
+  presses = times.map(stamp => "2026-10-25 {stamp} bell pressed\n").join("")
+  log = parse(known, "{presses}{forward_lines(times.size)}") catch _ { panic("that log is valid") }
   last = log.changes.max_by(change => change.line) else panic("there's a line")
   "{time.time_of_day(last.at)}"
 }
@@ -95,6 +103,7 @@ test "a device's state is the last thing that the log said of it, in any order o
     text.add("2027-01-09 02:00:0{second} {name.name} {level + 1}\n")
   }
 
+  text.add(forward_lines(reports.size))
   if start is some(level) { text.add("start lamp {level + 1}") }
   known = rules_file.parse(devices)
   log = parse(known, text)
@@ -126,8 +135,8 @@ const stamps: List<Text> = [
   "2026-10-25 03:00:00",
 ]
 
-type Stamp = Int where 0 <= it <= 5
-type Entries = List<(Stamp, Name, Bool)> where it.size <= 12
+type StampPick = Int where 0 <= it <= 5
+type Entries = List<(StampPick, Name, Bool)> where it.size <= 12
 
 fn written(entries: Entries) -> List<Text> {
   entries.map(

@@ -1,4 +1,5 @@
-import ./helpers { analyze, rivals }
+import time
+import ./helpers { analyze, rivals, saturday }
 
 // Returns the part of the story of the log's last change that's under this heading, without times.
 fn section(heading: Str, rules: Str, events: Str) -> Text {
@@ -295,7 +296,13 @@ type Minute = Int where 0 <= it <= 4
 test "a rule is still waiting just when no line of the log is as late as the end of its hold" (
   reports: List<(Minute, Bool)>,
 ) {
-  var events = "start house home\n01:00 pir off"
+  // The first lines change nothing, but go forward, so that the log is read from the top.
+  var events = "start house home"
+  for step in 0..reports.size {
+    events.add("\n{time.time_of_day(saturday("00:00:00") + 1ms * step)} house home")
+  }
+
+  events.add("\n01:00 pir off")
   for (minute, is_home) in reports {
     events.add("\n01:0{minute} house {if is_home { "home" } else { "away" }}")
   }
