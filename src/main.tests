@@ -64,3 +64,12 @@ test "a missing file is reported" {
   _ = Fs.files.swap_remove("home.rules")
   expect main() == 1 and Log.lines[0].contains("home.rules")
 }
+
+test "a reading with a unit is reported with its line" {
+  run_as_written()
+  Stdin.after(2s, "q")
+  Fs.files["home.rules"] = copy "sensor lux in Hall\nrule r\nwhen lux is below 30".bytes
+  Fs.files["events.log"] = copy "start lux 12lx".bytes
+  expect main() == 1 and Stdout.out.is_empty()
+  expect Log.lines[0].starts_with(`whylight: "events.log", line 1: 12lx isn't a number`)
+}

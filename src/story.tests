@@ -310,3 +310,12 @@ test "a rule is still waiting just when no line of the log is as late as the end
   is_waiting = tell(analyze(idle, events), 0).any(line => line.text.contains("is still waiting"))
   expect is_waiting == reports.all(((minute, _)) => minute < 2)
 }
+
+test "a number or a plain word is still a reading, and a device with no limit can have any value" {
+  rules = "rule walk\nwhen pir is on\nif lux is below 30\nset lamp on"
+  events = "02:13:07 pir on\n02:13:07.300 lamp on"
+  expect chain(rules, "start lux {each("12", "12%")}\n{events}").contains("└ rule walk → set on")
+  expect not_causes(rules, "start lux unavailable\n{events}").starts_with("rule walk was stopped")
+  expect chain(rules, "start lux 12\n{events}\n02:14:00 house 1_single")
+    .starts_with("house ? → 1_single")
+}
