@@ -215,3 +215,69 @@ test "a reading with a unit is refused if a rule compares it with a limit" {
     message: "{reading} isn't a number, and a rule tests lux with `above` or `below`",
   }
 }
+
+const numbers: List<Text> = ["0", "12", "-3.5", "12%", "1e3", "+4", ".5"]
+const other_words: List<Text> = ["on", "unavailable", "-", "-x", "--3", "lx12", "+3C", ".5lx"]
+const units: List<Text> = ["lx", "C", ",5", "°", "%%", "_single", ".1.2", "e", "e999", "-1"]
+
+type Reading = number(u8) | word(u8) | with_unit(Bool, u8, u8)
+
+fn Reading.written(self) -> Text {
+  match self {
+    :number(pick) => numbers[pick % numbers.size]
+    :word(pick) => other_words[pick % other_words.size]
+    :with_unit(is_negative, amount, pick) =>
+      "{if is_negative { "-" } else { "" }}{Int(amount) + 1}{units[pick % units.size]}"
+  }
+}
+
+type Place = trigger | hold | second_trigger | condition | second_condition
+type Check = above | below | equals | differs
+
+fn rule_with(place: Place, name: Name, check: Check) -> Text {
+  test = match check {
+    :above | :below => "{name.name} is {check.name} 30"
+    :equals => "{name.name} is 30"
+    :differs => "{name.name} is not 30"
+  }
+
+  match place {
+    :trigger => "when {test}"
+    :hold => "when {test} for 2m"
+    :second_trigger => "when {name.name} changes\nwhen {test}"
+    :condition => "when time is 06:30\nif {test}"
+    :second_condition => "when idle is on\nif day is sat\nif {test}"
+  }
+}
+
+type Checks = List<(Place, Name, Check)> where it.size <= 4
+type Readings = List<(Name, Reading)> where it.size <= 4
+
+test "a log is refused just when a device with a limit has a reading with a unit, on any line" (
+  checks: Checks,
+  readings: Readings,
+  has_start: Bool,
+) {
+  var rules: Text = devices, text = ""
+  for number, (place, name, check) in checks {
+    rules.add("\nrule r{number}\n{rule_with(place, name, check)}")
+  }
+
+  for row, (name, reading) in readings {
+    stamp = if has_start and row == 0 { "start" } else { "2027-01-09 02:00:0{row}" }
+    text.add("{stamp} {name.name} {reading.written()}\n")
+  }
+
+  limited = checks.filter(((_, _, check)) => check is :above | :below).map(((_, name, _)) => name)
+  expected =
+    readings.find_where(((name, reading)) => limited.has(name) and reading is :with_unit(..))
+  known = rules_file.parse(rules)
+  _ = parse(known, text) catch e {
+    expect expected is some(row)
+      and e.line == row + 1
+      and e.message.starts_with("{readings[row].1.written()} isn't a number")
+    return
+  }
+
+  expect expected is none
+}
