@@ -12,8 +12,6 @@
   the second, which leaves their device in the wrong state if they were in order. Offsets avoid it.
 - How far back does a `start` value hold? Today it's for ever, so a daily timer from hours before
   the log's first line can be blamed, with its conditions marked ✓ by those values.
-- Should a reading with a unit, such as `12lx`, be read as a number, or refused? Today it's a word,
-  like `unavailable`, so `if lux is below 30` is marked ✗.
 - May a room be called `Bedroom #2`? A word that begins with # starts a comment, so today that room
   is `Bedroom`, and so is `Bedroom #1`.
 - Is it enough that a change's page has every cause? A group that's taller than the screen can't be
@@ -35,6 +33,8 @@
   change that it causes, or below it if the newest line is first. A timer goes off before any change
   that's logged at its own instant.
 - Capitals don't count in a value. They do in the name of a device, a room, a scene or a rule.
+- A word other than `on` and `off` is neither above nor below a limit. That goes for `unavailable`,
+  and for `+3C` and `.5lx`, which aren't refused since they don't begin with a digit or a minus.
 - A report that repeats a device's value isn't a change, except from a button.
 - A device's first report is a change, and can trigger rules, unless a `start` line has that value.
 - A condition on a device that hasn't reported yet doesn't hold. The rule isn't blamed, and is shown

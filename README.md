@@ -81,6 +81,10 @@ Times are the home's local time. If the rules give a zone, they may also have a 
 `2027-01-09T02:13:07+00:00`. A line that can't be read, or that names an undeclared device, stops
 the program with the line's number. A million lines load in about a second, in under 300 MB.
 
+If a trigger or a condition tests a device with `above` or `below`, the log can't give that device a
+value that begins with a digit, or a minus and a digit, but isn't a number. So `12lx`, `12,5` and
+`-3C` stop the program too, even at `start`, while `12%` and `unavailable` are read.
+
 The oldest line or the newest may come first. Each timed line is compared with the timed line above
 it, by its date and time as written, whatever its offset. If more go back than forward, the log is
 read as if its lines were reversed. Line numbers are always the file's.
@@ -116,9 +120,9 @@ to the screen. They hold for any home and log, but don't rule out a panic.
   its starting value.
 
 ## What's only tested
-- Reading the log, with its direction, its order, its repeats and its local times, and reading the
-  rules, with their scenes and waits. The log's order and the scenes are also compared with plain
-  models, and drawn logs with their reverses.
+- Reading the log, with its direction, its order, its repeats, its local times and the readings that
+  it refuses, and reading the rules, with their scenes and waits. The log's order and the scenes are
+  also compared with plain models, and drawn logs with their reverses.
 - Comparing a value with a test, as when a level of 20 counts as `on`, or `on` doesn't say
   whether a light is below 50. The proofs use that as it is.
 - The words for rules, times and summaries, the chart of the day, the order of the rules that didn't

@@ -49,3 +49,19 @@ pub data Home {
 pub fn Home.find_device(self, name: Str) -> DeviceId? {
   DeviceId.at(@devices, try @devices.find_where(device => device.name == name))
 }
+
+// Returns the devices that a trigger or a condition tests with `above` or `below`.
+pub fn Home.devices_with_limits(self) -> Set<DeviceId> {
+  var found = Set<DeviceId>()
+  for rule in @rules {
+    if rule.trigger is :watch(watch) and watch.test is some(:above(_) | :below(_)) {
+      found.add(watch.device)
+    }
+
+    for condition in rule.conditions {
+      if condition is :state(device, :above(_) | :below(_)) { found.add(device) }
+    }
+  }
+
+  found
+}

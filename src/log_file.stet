@@ -4,7 +4,7 @@ import zone
 import ./home { DeviceId, Home, Kind }
 import ./syntax { mistake }
 import ./timeline { Change, Timeline }
-import ./value { Value }
+import ./value { Value, is_malformed_number }
 
 // How far out of order a line may be without suggesting that the clocks have gone back.
 const jitter = 1m
@@ -19,14 +19,21 @@ pub fn parse(known: Home, text: Str) -> Timeline {
   var ids = Map<Text, DeviceId>(), starts = Map<DeviceId, Value>(), reports = List<Change>()
   var second_passes = Map<Int, Moment>(), above: Written? = none, forward = 0, back = 0
   for id: DeviceId, device in known.devices { ids[device.name] = id }
+  limited = known.devices_with_limits()
   syntax.each_line(text, (line, words) => {
     if words.size < 3 or words.size > 4 {
       fail mistake("expected `DATE TIME DEVICE VALUE` or `start DEVICE VALUE`")
     }
 
-    name = words[words.size - 2]
+    (name, reading) = (words[words.size - 2], words[words.size - 1])
     device = ids.get(name) else fail mistake("the rules don't declare a device called {name}")
-    reported = parse_value(known.devices[device].kind, words[words.size - 1])
+
+    // As a word it would be neither above nor below a limit, which would wrongly clear the rule.
+    if limited.has(device) and is_malformed_number(reading) {
+      fail mistake("{reading} isn't a number, and a rule tests {name} with `above` or `below`")
+    }
+
+    reported = parse_value(known.devices[device].kind, reading)
     stamp = words[..words.size - 2].join(" ")
     if stamp == "start" {
       if starts.has(device) { fail mistake("{name} already has a starting value") }

@@ -12,6 +12,11 @@ pub fn parse_number(text: Str) -> F64? {
   if number.is_finite() { number + 0.0 } else { none }  // Adding 0 turns -0 into 0.
 }
 
+// Returns whether the text begins as a number does but isn't one, like "12lx", "12,5" or "-3C".
+pub fn is_malformed_number(text: Str) -> Bool {
+  text.trim_prefix("-").get(0) is some(first) and first.is_digit() and parse_number(text) is none
+}
+
 pub fn Value.parse(text: Str) -> Value {
   if parse_number(text) is some(number) { :number(number) } else { :word(unicode.lower(text)) }
 }
