@@ -319,3 +319,41 @@ test "a number or a plain word is still a reading, and a device with no limit ca
   expect chain(rules, "start lux 12\n{events}\n02:14:00 house 1_single")
     .starts_with("house ? → 1_single")
 }
+
+const eve = "rule eve\nwhen time is 18:00\nif house is away\nwait 8h\nset lamp on"
+
+test "a start value neither blames nor stops a timer from the evening before the log" {
+  events = "start house {each("away", "home")}\n02:00:00.300 lamp on"
+  expect chain(eve, events).ends_with("unexplained: no rule fits")
+  expect not_causes(eve, events) == """
+    rule eve may have fired, but the log doesn't say if its conditions held
+      ? if house is away (was not yet reported)
+      when time is 18:00 (Fri 18:00:00.000)
+    """
+}
+
+test "the log begins at its earliest line, even if that repeats a value" {
+  expect chain(eve, "start house away\n2027-01-08 17:00:00 house away\n02:00:00.300 lamp on")
+    .contains("└ rule eve → wait 8h → set on")
+}
+
+test "a start value holds from the tolerance before the log begins" {
+  wake = "rule wake\nwhen time is 06:45\nif house is night\nwait 1s\nset lamp on"
+  expect chain(wake, "start house night\n06:45:02 lamp on").contains("└ rule wake")
+  late = "start house night\n06:45:02.001 lamp on"
+  expect chain(wake, late).ends_with("unexplained: no rule fits")
+  expect not_causes(wake, late).starts_with("rule wake may have fired")
+}
+
+test "before the log begins, the time and the day can still blame or stop a timer" {
+  timer = "rule eve\nwhen time is 18:00\nif time is 17:00-19:00"
+  events = "start house away\n02:00 lamp on"
+  expect chain("{timer}\nif day is fri\nwait 8h\nset lamp on", events).contains("└ rule eve")
+  expect not_causes("{timer}\nif day is sat\nif house is away\nwait 8h\nset lamp on", events) == """
+    rule eve was stopped by a condition
+      ✓ if time is 17:00-19:00 (was 18:00:00)
+      ✗ if day is sat (was fri)
+      ? if house is away (was not yet reported)
+      when time is 18:00 (Fri 18:00:00.000)
+    """
+}
