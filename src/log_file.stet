@@ -77,7 +77,7 @@ fn in_order(
     if not is_repeat or known.devices[report.device].kind is :button {
       log.add(report)
     } else {
-      log.add_repeat(report.at)
+      log.extend_to(report.at)
     }
   }
 

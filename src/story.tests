@@ -357,3 +357,41 @@ test "before the log begins, the time and the day can still blame or stop a time
       when time is 18:00 (Fri 18:00:00.000)
     """
 }
+
+type Second = Int where 0 <= it <= 9
+type Seconds = List<Second> where it.size <= 4
+
+// The repeats come in any order, and the lamp comes on last, at 02:00:09. Each `wait` is either in
+// time for that or far too long, and so puts the rule in the chain or among the other rules.
+test "a start value is used just when its trigger is within the tolerance of the earliest line" (
+  alarm: Second,
+  tolerance: Second,
+  repeats: Seconds,
+  is_away: Bool,
+  is_in_time: Bool,
+) {
+  wait = if is_in_time { 9 - alarm } else { 60 }
+  rules = """
+    tolerance {tolerance}s
+    rule r
+      when time is 02:00:0{alarm}
+      if house is away
+      wait {wait}s
+      set lamp on
+    """
+  mode = if is_away { "away" } else { "home" }
+  lines = repeats.map(second => "02:00:0{second} house {mode}\n").join("")
+  page = tell(analyze(rules, "start house {mode}\n{lines}02:00:09 lamp on"), 0)
+  is_vouched = alarm >= (repeats.min() else 9) - tolerance
+  (mark, found) = if not is_vouched {
+    ("?", "not yet reported")
+  } else if is_away {
+    ("✓", "away")
+  } else {
+    ("✗", "home")
+  }
+
+  expect page.any(line => line.text == "{mark} if house is away (was {found})")
+  expect page.any(line => line.text.ends_with("set on")) == (is_in_time and mark == "✓")
+  expect page.any(line => line.text.contains("was stopped")) == (is_in_time and mark == "✗")
+}

@@ -11,7 +11,8 @@ pub type Timeline {
   // The values that devices had before the log began, for those where that's known.
   pub readonly starts: Map<DeviceId, Value>,
   pub readonly changes: List<Change> = [],
-  // The time of the log's last report, which may not be a change.
+  // The times of the log's first and last reports, which may not be changes.
+  pub readonly beginning: Moment? = none,
   pub readonly end: Moment? = none,
   // The positions of each device's changes.
   histories: Map<DeviceId, List<Size>> = Map(),
@@ -40,11 +41,11 @@ pub fn Timeline.add(edit self, change: Change) {
 
   @histories.get_or_insert(change.device, []).push(@changes.size)
   @changes.push(change)
-  @end = change.at
+  @extend_to(change.at)
 }
 
-// A report that isn't a change still shows that the log goes on until then.
-pub fn Timeline.add_repeat(edit self, at: Moment) { @end = at }
+// Even a report that isn't a change shows that the log was being kept then.
+pub fn Timeline.extend_to(edit self, at: Moment) { (@beginning, @end) = (@beginning else at, at) }
 
 // Returns the position of the device's last change among the first `seen`.
 pub fn Timeline.last_change(self, device: DeviceId, seen: Size) -> Size? {

@@ -128,6 +128,11 @@ pub fn between(
   found
 }
 
+// The trigger went off more than the tolerance before the log's earliest line.
+pub spec fn is_before_log(known: Home, log: Timeline, event: Triggering) -> Bool {
+  log.beginning is some(first) and event.at < first - known.tolerance
+}
+
 // A condition on a device whose state isn't known yet doesn't hold, whatever it asks.
 pub fn holds(known: Home, log: Timeline, condition: Condition, event: Triggering) -> Bool {
   // Times and days are those on the home's clock when the trigger went off.
@@ -147,6 +152,11 @@ pub fn holds(known: Home, log: Timeline, condition: Condition, event: Triggering
 
 pub fn fires(known: Home, log: Timeline, rule: Rule, event: Triggering) -> Bool {
   claim result == every condition in rule.conditions { holds(known, log, condition, event) }
+
+  // No start value gets a rule blamed for a trigger from before the log.
+  claim if result and is_before_log(known, log, event) {
+    every condition in rule.conditions { condition is not :state(..) }
+  }
 
   rule.conditions.all(condition => holds(known, log, condition, event))
 }
@@ -170,6 +180,13 @@ pub spec fn is_broken(known: Home, log: Timeline, condition: Condition, event: T
 pub fn is_stopped(known: Home, log: Timeline, rule: Rule, event: Triggering) -> Bool {
   claim if result { not fires(known, log, rule, event) }
   claim result == any condition in rule.conditions { is_broken(known, log, condition, event) }
+
+  // Before the log, only the time or the day can have stopped a rule, and never a start value.
+  claim if result and is_before_log(known, log, event) {
+    any condition in rule.conditions {
+      condition is not :state(..) and not holds(known, log, condition, event)
+    }
+  }
 
   rule.conditions.any(
     condition => is_known(log, condition, event) and not holds(known, log, condition, event)
