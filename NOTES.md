@@ -10,8 +10,6 @@
 - Should a log be refused if it's unclear which pass of the repeated hour a line is in? Today it's
   guessed, with no warning (see below). Lines at 02:50, 02:00:05 and 02:59:50 put the last before
   the second, which leaves their device in the wrong state if they were in order. Offsets avoid it.
-- How far back does a `start` value hold? Today it's for ever, so a daily timer from hours before
-  the log's first line can be blamed, with its conditions marked ✓ by those values.
 - May a room be called `Bedroom #2`? A word that begins with # starts a comment, so today that room
   is `Bedroom`, and so is `Bedroom #1`.
 - Is it enough that a change's page has every cause? A group that's taller than the screen can't be
@@ -27,6 +25,8 @@
 7. Narrowing by room and hour hides just the changes outside them, and never alters a chain.
 8. A log that mostly runs oldest first gives me the same chains and states when its lines are
    reversed.
+9. No `start` value gets a rule blamed, or called stopped, for a trigger more than the tolerance
+   before the log begins.
 
 ## Other rules that a user would notice
 - Lines with the same time keep the order that they're read in, so a trigger has to be above the

@@ -72,7 +72,7 @@ triggered, and the state of every device just before it.
 
 ## The log
 
-    start house home            # Optional: a value from before the log began.
+    start house home            # Optional: a value from just before the log began.
     start lamp off
     2027-01-09 02:13:07.120 motion on
     2027-01-09 02:13:07.410 lamp 20%
@@ -84,6 +84,9 @@ the program with the line's number. A million lines load in about a second, in u
 If a trigger or a condition tests a device with `above` or `below`, the log can't give that device a
 value that begins with a digit, or a minus and a digit, but isn't a number. So `12lx`, `12,5` and
 `-3C` stop the program too, even at `start`, while `12%` and `unavailable` are read.
+
+A `start` value holds from the tolerance before the earliest timed line, even if that line repeats a
+value. For a daily timer any earlier, a condition on a device is marked `?`.
 
 The oldest line or the newest may come first. Each timed line is compared with the timed line above
 it, by its date and time as written, whatever its offset. If more go back than forward, the log is
@@ -117,7 +120,8 @@ to the screen. They hold for any home and log, but don't rule out a panic.
   it's known to have failed. A device's "(was …)" is the value that it was judged by. A rule is said
   to be stopped just when one of its conditions is known to have failed.
 - **States.** A device's state at a point in the log is its last change before that point, or else
-  its starting value.
+  its starting value. No starting value gets a rule blamed, or called stopped, for a trigger more
+  than the tolerance before the log begins. Finding when it begins is only tested.
 
 ## What's only tested
 - Reading the log, with its direction, its order, its repeats, its local times and the readings that

@@ -266,7 +266,7 @@ fn Story.condition_line(self, condition: Condition, event: Triggering, branches:
   // The value is the one that the condition was judged by.
   claim if condition is :state(device, _) {
     result.opens == @study.log.last_change(device, event.seen)
-      and match @study.log.state(device, event.seen) {
+      and match triggers.state_at(@study.home, @study.log, device, event) {
         some(value) => result.text.ends_with(" (was {value.label()})")
         none => result.text.ends_with(" (was not yet reported)")
       }
@@ -274,14 +274,15 @@ fn Story.condition_line(self, condition: Condition, event: Triggering, branches:
 
   known = @study.home
   found = match condition {
-    :state(device, _) => @study.log.state(device, event.seen)?.label() else "not yet reported"
+    :state(device, _) =>
+      triggers.state_at(known, @study.log, device, event)?.label() else "not yet reported"
     :window(_) => known.zone.format("%T", event.at)
     :days(_) => "{clock.weekday(known.zone, event.at).name}"
   }
 
   (mark, tone) = if triggers.holds(known, @study.log, condition, event) {
     ("✓", Tone.held)
-  } else if triggers.is_known(@study.log, condition, event) {
+  } else if triggers.is_known(known, @study.log, condition, event) {
     ("✗", Tone.failed)
   } else {
     ("?", Tone.unexplained)

@@ -1,7 +1,8 @@
 // When a rule was triggered, and whether its conditions held then.
 import ./clock
-import ./home { Condition, Home, Rule, Trigger, Watch }
+import ./home { Condition, DeviceId, Home, Rule, Trigger, Watch }
 import ./timeline { Timeline }
+import ./value { Value }
 
 // One occasion on which a trigger went off. The first `seen` changes had happened by then, and
 // `source` is the one that set it off, unless a daily timer did.
@@ -133,18 +134,32 @@ pub spec fn is_before_log(known: Home, log: Timeline, event: Triggering) -> Bool
   log.beginning is some(first) and event.at < first - known.tolerance
 }
 
+// Returns the value that a condition on the device is judged by, or none if the log hasn't said. A
+// start value holds only from the tolerance before the log begins.
+pub fn state_at(known: Home, log: Timeline, device: DeviceId, event: Triggering) -> read Value? {
+  claim if is_before_log(known, log, event) {
+    result is none
+  } else {
+    identical(result, log.state(device, event.seen))
+  }
+
+  if log.beginning is some(first) and first - event.at > known.tolerance { return none }
+  log.state(device, event.seen)
+}
+
 // A condition on a device whose state isn't known yet doesn't hold, whatever it asks.
 pub fn holds(known: Home, log: Timeline, condition: Condition, event: Triggering) -> Bool {
   // Times and days are those on the home's clock when the trigger went off.
   spec wall = known.zone.to_local(event.at)
   claim result == match condition {
-    :state(device, test) => log.state(device, event.seen) is some(value) and test.accepts(value)
+    :state(device, test) =>
+      state_at(known, log, device, event) is some(value) and test.accepts(value)
     :window(window) => window.has(wall.time)
     :days(days) => any day in days { Int(day) + 1 == wall.date.weekday() }
   }
 
   match condition {
-    :state(device, test) => test.accepts(log.state(device, event.seen) else return false)
+    :state(device, test) => test.accepts(state_at(known, log, device, event) else return false)
     :window(window) => window.has(known.zone.to_local(event.at).time)
     :days(days) => days.has(clock.weekday(known.zone, event.at))
   }
@@ -162,16 +177,16 @@ pub fn fires(known: Home, log: Timeline, rule: Rule, event: Triggering) -> Bool 
 }
 
 // Returns false for a condition on a device that the log has said nothing of so far, or too little.
-pub fn is_known(log: Timeline, condition: Condition, event: Triggering) -> Bool {
+pub fn is_known(known: Home, log: Timeline, condition: Condition, event: Triggering) -> Bool {
   :state(device, test) = condition else return true
-  log.state(device, event.seen) is some(value) and test.judge(value) is not none
+  state_at(known, log, device, event) is some(value) and test.judge(value) is not none
 }
 
 // The condition is known not to have held.
 pub spec fn is_broken(known: Home, log: Timeline, condition: Condition, event: Triggering) -> Bool {
   match condition {
     :state(device, test) =>
-      log.state(device, event.seen) is some(value) and test.judge(value) == false
+      state_at(known, log, device, event) is some(value) and test.judge(value) == false
     else => not holds(known, log, condition, event)
   }
 }
@@ -189,6 +204,6 @@ pub fn is_stopped(known: Home, log: Timeline, rule: Rule, event: Triggering) -> 
   }
 
   rule.conditions.any(
-    condition => is_known(log, condition, event) and not holds(known, log, condition, event)
+    condition => is_known(known, log, condition, event) and not holds(known, log, condition, event)
   )
 }
