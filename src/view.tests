@@ -1,5 +1,5 @@
 // A Session runs the view with no terminal, on the demo's home.
-import ./helpers { analyze, rivals }
+import ./helpers { analyze, dated, rivals }
 import ./log_file
 import ./rules_file
 
@@ -211,6 +211,22 @@ test "a log with the newest line first keeps its causes, and its line numbers" {
 test "a log that goes back as often as forward is read from the top" {
   events = "02:00:05 lux 5\n02:00:01 pir on\n02:00:01 lamp on\n02:00:09 lux 6"
   expect screen_of(App.new(analyze(walk, events)), "l\r").contains("└ rule walk → set on")
+}
+
+test "numbered rooms can each be narrowed to" {
+  known = rules_file.parse("""
+    light a in Bedroom #1
+    light b in Bedroom #2 # guests
+    light c in Hall #upstairs
+    """)
+  log = log_file.parse(known, dated("02:00:00 a on\n02:00:01 b on\n02:00:02 c on #3"))
+  app = App.new(Analysis.new(known, log))
+  for presses, room in ["Bedroom #1", "Bedroom #2", "Hall"] {
+    screen = screen_of(app, "r".repeat(presses + 1))
+    expect screen.contains("Room {room} r/R") and screen.contains("1 change in 1 group")
+  }
+
+  expect screen_of(app, "rrrr").contains("Room all r/R")
 }
 
 type Choices = List<u8> where it.size <= 40
