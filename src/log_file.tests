@@ -18,6 +18,10 @@ fn changes(text: Str, settings: Str = "") -> Text {
 
 expect changes("") == "" and changes("# nothing\n\n") == ""
 
+// A log has no rooms, even where a line looks like a device's declaration.
+expect changes("light lamp in #1").starts_with("1: expected a time")
+expect changes("2027-01-09T02:00:00 lamp in #1") == "02:00:00 lamp in"
+
 test "changes are put in order of time, and ties keep the log's order" {
   expect changes("""
     2027-01-09 02:00:01 pir on

@@ -169,3 +169,49 @@ test "a rule's effects are what playing it and its scenes does" (scripts: [Scrip
 
   expect found == expected
 }
+
+table Piece | written: Str | is_in_name: Bool {
+  word      | "Bedroom"    | true
+  keyword   | "in"         | true
+  digit     | "2"          | true
+  inner     | "B#2"        | true
+  number    | "#1"         | true
+  long      | "#007"       | true
+  bare      | "#"          | false
+  remark    | "#guests"    | false
+  lettered  | "#1a"        | false
+  signed    | "#-1"        | false
+  doubled   | "##1"        | false
+}
+
+type Pieces = List<Piece> where it.size <= 5
+
+fn spelled(pieces: [Piece]) -> Text { pieces.map(piece => piece.written).join(" ") }
+
+test "a room's name is all of its words up to a # that isn't just a number" (
+  kind: Kind,
+  pieces: Pieces,
+) {
+  name = pieces[..pieces.find_where(piece => not piece.is_in_name) else pieces.size]
+  line = "{kind.name} extra in {spelled(pieces)}"
+  if name.is_empty() {
+    expect complaint(line) == "3: expected `{kind.name} NAME in ROOM`"
+  } else {
+    expect parse(line).devices[0].room == spelled(name)
+  }
+}
+
+test "anywhere but in a room's name, # and a number start a comment" (rest: Pieces) {
+  line = each(
+    "",
+    "light",
+    "light extra",
+    "light extra at",
+    "tolerance 1s",
+    "rule in",
+    "rule r in",
+    "scene s\nset lamp in",
+    "rule r\nwhen pir is on\nset lamp 20",
+  )
+  expect complaint("{line} #1 {spelled(rest)}") == complaint(line)
+}
