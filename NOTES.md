@@ -10,8 +10,6 @@
 - Should a log be refused if it's unclear which pass of the repeated hour a line is in? Today it's
   guessed, with no warning (see below). Lines at 02:50, 02:00:05 and 02:59:50 put the last before
   the second, which leaves their device in the wrong state if they were in order. Offsets avoid it.
-- May a room be called `Bedroom #2`? A word that begins with # starts a comment, so today that room
-  is `Bedroom`, and so is `Bedroom #1`.
 - Is it enough that a change's page has every cause? A group that's taller than the screen can't be
   scrolled, which takes 18 causes on 24 rows.
 

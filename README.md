@@ -69,6 +69,8 @@ triggered, and the state of every device just before it.
   that needs the level is marked `?`.
 - **Actions,** in a rule or a scene: `set DEVICE VALUE`, `wait TIME` and `run SCENE`. Only lights
   and modes can be set. Declare each device and scene before it's used.
+- **Comments,** here and in the log, start at a word that begins with `#`. But in a room's name, `#`
+  followed only by digits is part of the name, as in `light lamp in Bedroom #2`.
 
 ## The log
 

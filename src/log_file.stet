@@ -20,7 +20,7 @@ pub fn parse(known: Home, text: Str) -> Timeline {
   var second_passes = Map<Int, Moment>(), above: Written? = none, forward = 0, back = 0
   for id: DeviceId, device in known.devices { ids[device.name] = id }
   limited = known.devices_with_limits()
-  syntax.each_line(text, (line, words) => {
+  syntax.each_line(text, syntax.keeps_none, (line, words) => {
     if words.size < 3 or words.size > 4 {
       fail mistake("expected `DATE TIME DEVICE VALUE` or `start DEVICE VALUE`")
     }

@@ -28,12 +28,19 @@ type Reader { home: Home = Home {}, blocks: List<Block> = [], has_tolerance: Boo
 
 pub fn parse(text: Str) -> Home {
   var reader = Reader {}
-  syntax.each_line(text, (line, words) => reader.read(line, words))
+  syntax.each_line(text, is_room_number, (line, words) => reader.read(line, words))
   for block in reader.blocks {
     if block.kind is :rule { add_rules(edit reader.home, block) }
   }
 
   reader.home
+}
+
+// Returns whether the word is like the #2 of `light lamp in Bedroom #2`, and so isn't a comment.
+fn is_room_number(before: [Str], word: Str) -> Bool {
+  [kind, _, "in", ..] = before else return false
+  digits = word.strip_prefix("#") else return false
+  Kind.from_name(kind) is not none and not digits.is_empty() and digits.bytes.all(b => b.is_digit())
 }
 
 fn Reader.read(edit self, line: Int, words: [Str]) {
