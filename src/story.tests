@@ -291,6 +291,22 @@ test "a hold is over if the log goes on past it, even with only repeats" {
     .starts_with("rule idle was stopped by a condition")
 }
 
+test "a hold that ends just after the log does is still waiting, on the light's page too" {
+  empty = "rule empty\nwhen pir is off for 2m\nset lamp off"
+  events = "start lamp on\nstart pir on\n02:00:00 pir off\n02:01:59 lamp off"
+  expect chain(empty, events).ends_with("unexplained: no rule fits")
+  expect not_causes(empty, events) == "rule empty is still waiting when the log ends"
+  expect not_causes(empty, "{events}\n02:02:00 lamp off") == """
+    rule empty was triggered 1s after the change
+      when pir is off for 2m (Sat 02:02:00.000)
+    """
+}
+
+test "a daily timer that's due just after the log ends isn't waiting for anything" {
+  expect not_causes("rule dusk\nwhen time is 16:30\nset lamp on", "16:29:59 lamp on")
+    .starts_with("rule dusk was triggered 1s after the change")
+}
+
 type Minute = Int where 0 <= it <= 4
 
 test "a rule is still waiting just when no line of the log is as late as the end of its hold" (
