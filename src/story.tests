@@ -411,3 +411,39 @@ test "a start value is used just when its trigger is within the tolerance of the
   expect page.any(line => line.text.ends_with("set on")) == (is_in_time and mark == "✓")
   expect page.any(line => line.text.contains("was stopped")) == (is_in_time and mark == "✗")
 }
+
+type Hold = Int where 0 <= it <= 4
+
+// The hold starts at 02:00:00, the lamp goes off no later than it's over, and the log then goes on
+// with a repeat. The tolerance is wide enough for the lamp's page to mention the hold.
+test "no page shows a hold as over unless the log reaches its end" (
+  hold: Hold,
+  early: Hold,
+  goes_on: Hold,
+  is_away: Bool,
+  has_waited: Bool,
+) {
+  rules = """
+    tolerance 5s
+    rule idle
+      when pir is off for {hold + 1}s
+      if house is away
+      {if has_waited { "wait 1m" } else { "" }}
+      set lamp off
+    """
+  off = max(hold - early, 0)
+  study = analyze(rules, """
+    start house {if is_away { "away" } else { "home" }}
+    02:00:00 pir off
+    02:00:0{off} lamp off
+    02:00:0{off + goes_on} lamp off
+    """)
+  is_reached = off + goes_on >= hold + 1
+  for index in 0..2 {
+    page = tell(study, index).map(line => line.text)
+    expect page.has("rule idle is still waiting when the log ends") == not is_reached
+    expect page.count(text => text.starts_with("rule idle")) == 1
+    expect page.any(text => text.starts_with("when pir is off")) == is_reached
+    expect page.any(text => text.contains("if house is away")) == is_reached
+  }
+}
