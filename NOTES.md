@@ -42,6 +42,9 @@
   a device that hasn't reported, and as a trigger it doesn't go off until a level passes it.
 - Nothing cancels a `wait`, not even another trigger of its rule. `for` is the timer that restarts,
   and each press of a button restarts it.
+- A `for` hold that ends after the log's last line is shown as "still waiting when the log ends", on
+  any page, and without its conditions. A daily timer that's due just after that line is shown as
+  triggered, since nothing could have kept it from going off.
 - `run` waits for its scene to finish before the next action.
 - One firing can be a cause of several changes that fit it, as when a dimmer ramps up.
 - A sensor's, a switch's or a button's changes are one group for each device, and aren't unexplained.

@@ -205,11 +205,7 @@ fn Story.add_triggered(edit self, index: Size) {
     event = triggers.set_off_by(known, log, watch, index) else continue
     if not has_heading { @add_heading("Rules that it triggered") }
     has_heading = true
-    if log.end is some(end) and event.at > end {
-      @lines.push(Line { text: "rule {rule.name} is still waiting when the log ends", tone: :rule })
-    } else {
-      @add_attempt(rule, event, @outcome(rule, event), none)
-    }
+    @add_attempt(rule, event, @outcome(rule, event), none)
   }
 }
 
@@ -227,8 +223,15 @@ fn Story.outcome(self, rule: Rule, event: Triggering) -> Text {
   "may have fired, but the log doesn't say if its conditions held"
 }
 
-// A rule that was triggered, with how each of its conditions came out.
+// A rule that was triggered, with how each of its conditions came out. If its hold outlasts the
+// log, there's no verdict yet.
 fn Story.add_attempt(edit self, rule: Rule, event: Triggering, verdict: Str, opens: Size?) {
+  if triggers.is_still_waiting(@study.log, event) {
+    text = "rule {rule.name} is still waiting when the log ends"
+    @lines.push(Line { text, tone: :rule, opens })
+    return
+  }
+
   @lines.push(Line { text: "rule {rule.name} {verdict}", tone: :rule, opens })
   for condition in rule.conditions { @lines.push(@condition_line(condition, event, "  ")) }
   text = "when {wording.trigger(@study.home, rule.trigger)} ({@time(event.at)})"

@@ -129,6 +129,12 @@ pub fn between(
   found
 }
 
+// Returns whether the log ends before the hold does. A daily timer has no hold that could be
+// broken.
+pub fn is_still_waiting(log: Timeline, event: Triggering) -> Bool {
+  event.source is not none and log.end is some(end) and event.at > end
+}
+
 // The trigger went off more than the tolerance before the log's earliest line.
 pub spec fn is_before_log(known: Home, log: Timeline, event: Triggering) -> Bool {
   log.beginning is some(first) and event.at < first - known.tolerance
