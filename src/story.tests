@@ -4,7 +4,10 @@ import ./helpers { analyze, rivals, saturday }
 // Returns the part of the story of the log's last change that's under this heading, without times.
 fn section(heading: Str, rules: Str, events: Str) -> Text {
   study = analyze(rules, events)
-  lines = tell(study, study.log.changes.size - 1)
+  section_of(tell(study, study.log.changes.size - 1), heading)
+}
+
+fn section_of(lines: [Line], heading: Str) -> Text {
   start = lines.find_where(line => line.text == heading) else return "no such section"
   rest = lines[start + 1..]
   end = rest.find_where(line => line.tone is :heading) else rest.size
@@ -446,4 +449,47 @@ test "no page shows a hold as over unless the log reaches its end" (
     expect page.any(text => text.starts_with("when pir is off")) == is_reached
     expect page.any(text => text.contains("if house is away")) == is_reached
   }
+}
+
+table Guard | written: Str          | shown: Str {
+  night     | "time is 22:00-06:00" | "✓ if time is 22:00-06:00 (was 02:13:07)"
+  saturday  | "day is sat"          | "✓ if day is sat (was sat)"
+  away      | "house is away"       | "✗ if house is away (was home)"
+  noon      | "time is 11:00-13:00" | "✗ if time is 11:00-13:00 (was 02:13:07)"
+  dark      | "lux is below 30"     | "? if lux is below 30 (was not yet reported)"
+}
+
+// The sensor triggers rules r1, r2 and so on, which have these conditions, and each is stopped. The
+// lamp's page and the sensor's both have to show them all in full.
+fn expect_all_shown(guards: [List<Guard>]) {
+  var rules = "", expected = ""
+  for position, conditions in guards {
+    rules.add("rule r{position + 1}\nwhen pir is on\n")
+    expected.add("rule r{position + 1} was stopped by a condition\n")
+    for condition in conditions {
+      rules.add("if {condition.written}\n")
+      expected.add("  {condition.shown}\n")
+    }
+
+    rules.add("set lamp on\n")
+    expected.add("  when pir is on (Sat 02:13:07.000)\n")
+  }
+
+  study = analyze(rules, "start house home\n02:13:07 pir on\n02:13:08 lamp on")
+  expect section_of(tell(study, 1), "Rules that didn't cause it") == expected.trim_end()
+  expect section_of(tell(study, 0), "Rules that it triggered") == expected.trim_end()
+}
+
+test "every stopped rule is shown, down to the last of its conditions" {
+  expect_all_shown(List.filled(5, [:night, :saturday, :away]))
+  expect_all_shown(List.filled(40, List.filled(40, Guard.night) + [:away]))
+}
+
+type Guards = List<Guard> where it.size <= 4
+type StoppedRules = List<(Guards, Guards)> where 1 <= it.size <= 8
+
+test "every stopped rule is shown with all of its conditions, wherever those that failed are" (
+  rules: StoppedRules,
+) {
+  expect_all_shown(rules.map(((before, after)) => before + [:away] + after))
 }
