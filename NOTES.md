@@ -25,6 +25,7 @@
    reversed.
 9. No `start` value gets a rule blamed, or called stopped, for a trigger more than the tolerance
    before the log begins.
+10. A rule that's shown as stopped is shown with every condition that stopped it.
 
 ## Other rules that a user would notice
 - Lines with the same time keep the order that they're read in, so a trigger has to be above the

@@ -117,7 +117,11 @@ to the screen. They hold for any home and log, but don't rule out a panic.
   blames no other rule, and how it draws the chain further back, are only tested.
 - **Other rules.** Each rule that isn't a cause is found, if it sets that value or was triggered in
   time. It's given one reason, which is true, and it isn't called stopped if it may have made the
-  change. Putting those on the page is only tested.
+  change. If it was stopped, or may have been, the page says so, with a line under it for each of its
+  conditions. Putting the other reasons on the page is only tested.
+- **Rules that a change triggered.** Each is on the change's page, with what came of it and a line
+  for each of its conditions, unless it's shown as still waiting when the log ends. Which rules are
+  still waiting, here and among the other rules, is only tested.
 - **Conditions.** For a given trigger, a condition is marked ✓ just when it held, and ✗ just when
   it's known to have failed. A device's "(was …)" is the value that it was judged by. A rule is said
   to be stopped just when one of its conditions is known to have failed.
@@ -133,7 +137,7 @@ to the screen. They hold for any home and log, but don't rule out a panic.
   whether a light is below 50. The proofs use that as it is.
 - The words for rules, times and summaries, the chart of the day, the order of the rules that didn't
   cause a change, and which trigger is shown for one that was triggered several times.
-- The rules that a change triggered, and the table of states on its page.
+- That a page lists no rule as triggered that wasn't, and its table of states.
 - The keys, and all that's drawn on the screen.
 
 The tests also compare the causes with those of a simulated hub, and the groups with chains that are

@@ -27,6 +27,8 @@ const drawn_rules = 6
 
 const time_columns = 17
 
+const still_waiting = "is still waiting when the log ends"
+
 type Story {
   study: read Analysis,
   lines: List<Line> = [],
@@ -43,6 +45,43 @@ spec fn is_drawn(study: Analysis, lines: [Line], index: Size, cause: Cause) -> B
     }
 }
 
+// One line says what came of the rule, and right under it is a line for each of its conditions. A
+// hold that outlasts the log has only the line that says so.
+spec fn is_accounted_for(
+  study: Analysis,
+  lines: [Line],
+  rule: Rule,
+  event: Triggering,
+  verdict: Str,
+) -> Bool {
+  if triggers.is_still_waiting(study.log, event) {
+    return any line in lines { line.text == headline(rule, still_waiting) }
+  }
+
+  any at in 0..lines.size - rule.conditions.size {
+    lines[at].text == headline(rule, verdict) and every position, condition in rule.conditions {
+      lines[at + 1 + position].text == condition_line(study, condition, event, "  ").text
+    }
+  }
+}
+
+// If the miss is of a rule that was stopped, or may have been, that's shown in full.
+spec fn shows_miss(study: Analysis, lines: [Line], miss: Miss) -> Bool {
+  :stopped(event) = miss.why else return true
+  rule = study.home.rules.get(Int(miss.effect.rule)) else return false
+  is_accounted_for(study, lines, rule, event, outcome(study, rule, event))
+}
+
+// If the change at `index` triggered the rule, that's shown in full.
+spec fn shows_triggered(study: Analysis, lines: [Line], index: Size, rule: Rule) -> Bool {
+  :watch(watch) = rule.trigger else return true
+  every event: Triggering {
+    if event.source == index and triggers.is_set_off(study.home, study.log, watch, event) {
+      is_accounted_for(study, lines, rule, event, outcome(study, rule, event))
+    }
+  }
+}
+
 pub fn tell(study: Analysis, index: Size) -> List<Line> {
   // Every cause that fits is on the page.
   claim every cause: Cause {
@@ -50,6 +89,13 @@ pub fn tell(study: Analysis, index: Size) -> List<Line> {
       is_drawn(study, result, index, cause)
     }
   }
+
+  // So is every rule that was stopped, and every rule that it triggered, with all their conditions.
+  claim every miss in misses.misses_of(study.home, study.log, index) {
+    shows_miss(study, result, miss)
+  }
+
+  claim every rule in study.home.rules { shows_triggered(study, result, index, rule) }
 
   var story = Story { study }
   story.add_heading("What could have caused it")
@@ -136,7 +182,10 @@ fn Story.add_trigger(edit self, index: Size, cause: Cause, indent: Str, rules_le
   effect = causes.effects_on(@study.home, @study.log, index)[cause.effect]
   rule = @study.home.rules[effect.rule]
   event = cause.triggering
-  for condition in rule.conditions { @lines.push(@condition_line(condition, event, "{indent}│ ")) }
+  for condition in rule.conditions {
+    @lines.push(condition_line(@study, condition, event, "{indent}│ "))
+  }
+
   text = trigger_text(@study, index, cause)
   time = @time(event.at)
   if event.source is some(source) {
@@ -148,16 +197,23 @@ fn Story.add_trigger(edit self, index: Size, cause: Cause, indent: Str, rules_le
 }
 
 fn Story.add_misses(edit self, index: Size) {
+  claim identical(@study, old @study) and (old @lines).is_prefix_of(@lines)
+  claim every miss in misses.misses_of(@study.home, @study.log, index) {
+    shows_miss(@study, @lines, miss)
+  }
+
   found = misses.misses_of(@study.home, @study.log, index)
   if not found.is_empty() { @add_heading("Rules that didn't cause it") }
-  for miss in found {
+  for position, miss in found {
+    invariant every shown in found[..position] { shows_miss(@study, @lines, shown) }
+
     rule = @study.home.rules[miss.effect.rule]
     verdict = @excuse(miss, @study.log.changes[index].at)
     match miss.why {
       :stopped(event) | :sets_other(event) | :mistimed(event) =>
         @add_attempt(rule, event, verdict, event.source)
       :untriggered => {
-        @lines.push(Line { text: "rule {rule.name} {verdict}", tone: :rule })
+        @lines.push(Line { text: headline(rule, verdict), tone: :rule })
         for other in @study.home.rules {
           if other.name != rule.name { continue }
           text = "when {wording.trigger(@study.home, other.trigger)}"
@@ -170,7 +226,7 @@ fn Story.add_misses(edit self, index: Size) {
 
 fn Story.excuse(self, miss: Miss, at: Moment) -> Text {
   match miss.why {
-    :stopped(event) => @outcome(@study.home.rules[miss.effect.rule], event)
+    :stopped(event) => outcome(@study, @study.home.rules[miss.effect.rule], event)
     :sets_other(_) => "fired, but sets it to {miss.effect.value.label()}"
     :mistimed(event) => {
       gap = at - event.at
@@ -198,42 +254,50 @@ fn Story.excuse(self, miss: Miss, at: Moment) -> Text {
 }
 
 fn Story.add_triggered(edit self, index: Size) {
+  claim identical(@study, old @study) and (old @lines).is_prefix_of(@lines)
+  claim every rule in @study.home.rules { shows_triggered(@study, @lines, index, rule) }
+
   (known, log) = (@study.home, @study.log)
   var has_heading = false
-  for rule in known.rules {
+  for position, rule in known.rules {
+    invariant every shown in known.rules[..position] {
+      shows_triggered(@study, @lines, index, shown)
+    }
+
     :watch(watch) = rule.trigger else continue
     event = triggers.set_off_by(known, log, watch, index) else continue
     if not has_heading { @add_heading("Rules that it triggered") }
     has_heading = true
-    @add_attempt(rule, event, @outcome(rule, event), none)
+    @add_attempt(rule, event, outcome(@study, rule, event), none)
   }
 }
 
-fn Story.outcome(self, rule: Rule, event: Triggering) -> Text {
-  claim (result == "fired") == triggers.fires(@study.home, @study.log, rule, event)
+fn outcome(study: Analysis, rule: Rule, event: Triggering) -> Text {
+  claim (result == "fired") == triggers.fires(study.home, study.log, rule, event)
   claim (result == "was stopped by a condition") == any condition in rule.conditions {
-    triggers.is_broken(@study.home, @study.log, condition, event)
+    triggers.is_broken(study.home, study.log, condition, event)
   }
 
-  if triggers.is_stopped(@study.home, @study.log, rule, event) {
-    return "was stopped by a condition"
-  }
-
-  if triggers.fires(@study.home, @study.log, rule, event) { return "fired" }
+  if triggers.is_stopped(study.home, study.log, rule, event) { return "was stopped by a condition" }
+  if triggers.fires(study.home, study.log, rule, event) { return "fired" }
   "may have fired, but the log doesn't say if its conditions held"
 }
+
+fn headline(rule: Rule, verdict: Str) -> Text { "rule {rule.name} {verdict}" }
 
 // A rule that was triggered, with how each of its conditions came out. If its hold outlasts the
 // log, there's no verdict yet.
 fn Story.add_attempt(edit self, rule: Rule, event: Triggering, verdict: Str, opens: Size?) {
+  claim identical(@study, old @study) and (old @lines).is_prefix_of(@lines)
+  claim is_accounted_for(@study, @lines, rule, event, verdict)
+
   if triggers.is_still_waiting(@study.log, event) {
-    text = "rule {rule.name} is still waiting when the log ends"
-    @lines.push(Line { text, tone: :rule, opens })
+    @lines.push(Line { text: headline(rule, still_waiting), tone: :rule, opens })
     return
   }
 
-  @lines.push(Line { text: "rule {rule.name} {verdict}", tone: :rule, opens })
-  for condition in rule.conditions { @lines.push(@condition_line(condition, event, "  ")) }
+  @lines.push(Line { text: headline(rule, verdict), tone: :rule, opens })
+  for condition in rule.conditions { @lines.push(condition_line(@study, condition, event, "  ")) }
   text = "when {wording.trigger(@study.home, rule.trigger)} ({@time(event.at)})"
   @lines.push(Line { text, branches: "  ", opens })
 }
@@ -261,31 +325,30 @@ fn Story.add_states(edit self, index: Size) {
 }
 
 // Says whether the condition held, and what it found. It opens the change that made that so.
-fn Story.condition_line(self, condition: Condition, event: Triggering, branches: Str) -> Line {
-  claim result.text.starts_with("✓") == triggers.holds(@study.home, @study.log, condition, event)
-  claim result.text.starts_with("✗")
-    == triggers.is_broken(@study.home, @study.log, condition, event)
+fn condition_line(study: Analysis, condition: Condition, event: Triggering, branches: Str) -> Line {
+  claim result.text.starts_with("✓") == triggers.holds(study.home, study.log, condition, event)
+  claim result.text.starts_with("✗") == triggers.is_broken(study.home, study.log, condition, event)
 
   // The value is the one that the condition was judged by.
   claim if condition is :state(device, _) {
-    result.opens == @study.log.last_change(device, event.seen)
-      and match triggers.state_at(@study.home, @study.log, device, event) {
+    result.opens == study.log.last_change(device, event.seen)
+      and match triggers.state_at(study.home, study.log, device, event) {
         some(value) => result.text.ends_with(" (was {value.label()})")
         none => result.text.ends_with(" (was not yet reported)")
       }
   }
 
-  known = @study.home
+  known = study.home
   found = match condition {
     :state(device, _) =>
-      triggers.state_at(known, @study.log, device, event)?.label() else "not yet reported"
+      triggers.state_at(known, study.log, device, event)?.label() else "not yet reported"
     :window(_) => known.zone.format("%T", event.at)
     :days(_) => "{clock.weekday(known.zone, event.at).name}"
   }
 
-  (mark, tone) = if triggers.holds(known, @study.log, condition, event) {
+  (mark, tone) = if triggers.holds(known, study.log, condition, event) {
     ("✓", Tone.held)
-  } else if triggers.is_known(known, @study.log, condition, event) {
+  } else if triggers.is_known(known, study.log, condition, event) {
     ("✗", Tone.failed)
   } else {
     ("?", Tone.unexplained)
@@ -296,7 +359,7 @@ fn Story.condition_line(self, condition: Condition, event: Triggering, branches:
     tone,
     branches,
     opens: if condition is :state(device, _) {
-      @study.log.last_change(device, event.seen)
+      study.log.last_change(device, event.seen)
     } else {
       none
     },
