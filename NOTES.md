@@ -1,17 +1,7 @@
 # Notes
 
 ## Open questions
-- SPEC.md names no hub, so the rules and the log are in plain formats of our own. Should a real
-  hub's export be read as well?
-- "Its conditions held at that time" is taken to mean the time of the trigger, and not the end of
-  a wait that follows it. Do the owner's hubs test conditions again after a wait?
-- Should rules that trigger each other in a circle fold into one group? Each turn's chain is one
-  rule longer, so a light that flashes all night makes a group for each flash, and most look alike.
-- Should a log be refused if it's unclear which pass of the repeated hour a line is in? Today it's
-  guessed, with no warning (see below). Lines at 02:50, 02:00:05 and 02:59:50 put the last before
-  the second, which leaves their device in the wrong state if they were in order. Offsets avoid it.
-- Is it enough that a change's page has every cause? A group that's taller than the screen can't be
-  scrolled, which takes 18 causes on 24 rows.
+None.
 
 ## Rules that must always hold
 1. A rule is blamed for a change only if its trigger came first, and its conditions held then.
@@ -28,6 +18,8 @@
 10. A rule that's shown as stopped is shown with every condition that stopped it.
 
 ## Other rules that a user would notice
+- It reads only its own two formats, and no hub's export.
+- Conditions are judged when the trigger goes off, and not again after a wait.
 - Lines with the same time keep the order that they're read in, so a trigger has to be above the
   change that it causes, or below it if the newest line is first. A timer goes off before any change
   that's logged at its own instant.

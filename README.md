@@ -80,8 +80,12 @@ triggered, and the state of every device just before it.
     2027-01-09 02:13:07.410 lamp 20%
 
 Times are the home's local time. If the rules give a zone, they may also have a UTC offset, as in
-`2027-01-09T02:13:07+00:00`. A line that can't be read, or that names an undeclared device, stops
-the program with the line's number. A million lines load in about a second, in under 300 MB.
+`2027-01-09T02:13:07+00:00`. When the clocks go back, the pass of the repeated hour that a line is in
+is guessed from the line before it. Unless the times have offsets, that guess can be wrong, with no
+warning, and can leave a device in the wrong state.
+
+A line that can't be read, or that names an undeclared device, stops the program with the line's
+number. A million lines load in about a second, in under 300 MB.
 
 If a trigger or a condition tests a device with `above` or `below`, the log can't give that device a
 value that begins with a digit, or a minus and a digit, but isn't a number. So `12lx`, `12,5` and
