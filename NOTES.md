@@ -35,9 +35,9 @@ None.
   a device that hasn't reported, and as a trigger it doesn't go off until a level passes it.
 - Nothing cancels a `wait`, not even another trigger of its rule. `for` is the timer that restarts,
   and each press of a button restarts it.
-- A `for` hold that ends after the log's last line is shown as "still waiting when the log ends", on
-  any page, and without its conditions. A daily timer that's due just after that line is shown as
-  triggered, since nothing could have kept it from going off.
+- A `for` hold that ends after the log's latest line is shown as "still waiting when the log ends",
+  on any page, and without its conditions. A daily timer that's due just after that line is shown
+  as triggered, since nothing could have kept it from going off.
 - `run` waits for its scene to finish before the next action.
 - One firing can be a cause of several changes that fit it, as when a dimmer ramps up.
 - A sensor's, a switch's or a button's changes are one group for each device, and aren't unexplained.
@@ -50,7 +50,8 @@ None.
   page scrolls to every cause.
 - A rule that didn't cause a change is listed if it can set that value, or was triggered in time to
   set another. Its nearest trigger is looked for in the day before it would have been needed. It's
-  listed once, for whichever of its triggers and actions came closest.
+  listed once, for whichever of its triggers and actions came closest, with its conditions as they
+  were at that trigger.
 - When the clocks go back, a time with no offset is taken as the earlier one, unless that would put
   it over a minute before the line that's read before it, and the later one wouldn't. A daily timer
   in that hour goes off twice.

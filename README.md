@@ -80,9 +80,9 @@ triggered, and the state of every device just before it.
     2027-01-09 02:13:07.410 lamp 20%
 
 Times are the home's local time. If the rules give a zone, they may also have a UTC offset, as in
-`2027-01-09T02:13:07+00:00`. When the clocks go back, the pass of the repeated hour that a line is in
-is guessed from the line before it. Unless the times have offsets, that guess can be wrong, with no
-warning, and can leave a device in the wrong state.
+`2027-01-09T02:13:07+00:00`. When the clocks go back, the pass of the repeated hour that a line is
+in is guessed from the line before it. Unless the times have offsets, that guess can be wrong, with
+no warning, and can leave a device in the wrong state.
 
 A line that can't be read, or that names an undeclared device, stops the program with the line's
 number. A million lines load in about a second, in under 300 MB.
@@ -121,8 +121,8 @@ to the screen. They hold for any home and log, but don't rule out a panic.
   blames no other rule, and how it draws the chain further back, are only tested.
 - **Other rules.** Each rule that isn't a cause is found, if it sets that value or was triggered in
   time. It's given one reason, which is true, and it isn't called stopped if it may have made the
-  change. If it was stopped, or may have been, the page says so, with a line under it for each of its
-  conditions. Putting the other reasons on the page is only tested.
+  change. If the reason is that it was stopped, or may have fired, the page says so, with a line
+  under it for each of its conditions. Putting the other reasons on the page is only tested.
 - **Rules that a change triggered.** Each is on the change's page, with what came of it and a line
   for each of its conditions, unless it's shown as still waiting when the log ends. Which rules are
   still waiting, here and among the other rules, is only tested.
