@@ -1,7 +1,10 @@
 # Notes
 
 ## Open questions
-None.
+- Should the Cause column name a dropout that's further back in a chain? For now it names only a
+  change's own causes, as it does with rules. The group and the page name those further back.
+- Is a change from `off` to a bare `on` a rise, for `set LIGHT on`? For now it isn't a step, since
+  `on` has no level. It still fits the action, but ends its fade if it comes after the tolerance.
 
 ## Rules that must always hold
 1. A rule is blamed for a change only if its trigger came first, and its conditions held then.
@@ -13,9 +16,14 @@ None.
 7. Narrowing by room and hour hides just the changes outside them, and never alters a chain.
 8. A log that mostly runs oldest first gives me the same chains and states when its lines are
    reversed.
-9. No `start` value gets a rule blamed, or called stopped, for a trigger more than the tolerance
-   before the log begins.
+9. No condition is judged by a `start` value, to blame a rule or to call it stopped, for a trigger
+   more than the tolerance before the log begins. A step of a fade may start from one.
 10. A rule that's shown as stopped is shown with every condition that stopped it.
+11. A rule is never blamed for a value that it doesn't set, unless that's within the light's
+    rounding, or is a step of a fade that hasn't ended.
+12. I'm told that a light came back lit just when it was off, dropped out, and returned lit.
+13. Rounding, fades and dropouts change no answer for a home with no rounding, no fade and no
+    unavailable light.
 
 ## Other rules that a user would notice
 - It reads only its own two formats, and no hub's export.
@@ -40,6 +48,11 @@ None.
   as triggered, since nothing could have kept it from going off.
 - `run` waits for its scene to finish before the next action.
 - One firing can be a cause of several changes that fit it, as when a dimmer ramps up.
+- `rounding LIGHT 0` lets levels differ by less than half a thousandth. With no line, they can't
+  differ at all.
+- A level that's within the rounding, but short of the one being set, is still a step. So it doesn't
+  end the fade, though it isn't shown as "(on the way)".
+- A dropout's length is shown when the light comes back, and not on the page of the dropout itself.
 - A sensor's, a switch's or a button's changes are one group for each device, and aren't unexplained.
 - A change that a rule made is explained even if that rule's trigger isn't.
 - A chain's times and exact levels don't count in folding. Its length does, so rules that trigger
@@ -51,11 +64,13 @@ None.
 - A rule that didn't cause a change is listed if it can set that value, or was triggered in time to
   set another. Its nearest trigger is looked for in the day before it would have been needed. It's
   listed once, for whichever of its triggers and actions came closest, with its conditions as they
-  were at that trigger.
+  were at that trigger. For an action with a fade, the day counts back from a whole fade earlier,
+  and the closest trigger is the one that's nearest to any that would have been in time.
 - When the clocks go back, a time with no offset is taken as the earlier one, unless that would put
   it over a minute before the line that's read before it, and the later one wouldn't. A daily timer
   in that hour goes off twice.
-- A trigger or an action that a rule repeats exactly is still one cause.
+- A trigger or an action that a rule repeats exactly is still one cause. So is an action that's
+  repeated with the light's own fade written after `over`.
 - When the clocks go forward, a daily timer in the skipped hour doesn't go off, and a log line in it
   is refused.
 - It exits with 1 if a file can't be read or has a mistake, or if there's no terminal.
