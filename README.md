@@ -45,6 +45,8 @@ triggered, and the state of every device just before it.
     switch wall   in Living room
     button bell   in Porch
 
+    rounding lamp 0.5           # Optional. How far from a rule's level the light's may be logged.
+
     scene glow
       set lamp 20
 
@@ -69,6 +71,9 @@ triggered, and the state of every device just before it.
   that needs the level is marked `?`.
 - **Actions,** in a rule or a scene: `set DEVICE VALUE`, `wait TIME` and `run SCENE`. Only lights
   and modes can be set. Declare each device and scene before it's used.
+- **Rounding:** with `rounding LIGHT N`, a logged level fits a rule's if both are above 0 and they
+  differ by N or less, to the nearest thousandth. Triggers, conditions and states still go by the
+  level as logged. A light may have one such line, anywhere below its declaration.
 - **Comments,** here and in the log, start at a word that begins with `#`. But in a room's name, `#`
   followed only by digits is part of the name, as in `light lamp in Bedroom #2`.
 

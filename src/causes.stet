@@ -12,6 +12,28 @@ pub fn effects_on(known: Home, log: Timeline, index: Size) -> [Effect] {
   known.devices[log.changes[index].device].effects
 }
 
+// The change is to the effect's own value, give or take the light's rounding.
+pub spec fn is_own_value(known: Home, log: Timeline, index: Size, effect: Effect) -> Bool {
+  change = log.changes.get(index) else return false
+  device = known.devices.get(Int(change.device)) else return false
+  change.value.may_be(effect.value)
+    or (device.rounding is some(rounding) and change.value.is_near(effect.value, rounding))
+}
+
+// The effect can lead to the value that was logged.
+pub spec fn is_settable(known: Home, log: Timeline, index: Size, effect: Effect) -> Bool {
+  is_own_value(known, log, index, effect)
+}
+
+pub fn can_set(known: Home, log: Timeline, index: Size, effect: Effect) -> Bool {
+  claim result == is_settable(known, log, index, effect)
+
+  change = log.changes[index]
+  if change.value.may_be(effect.value) { return true }
+  rounding = known.devices[change.device].rounding else return false
+  change.value.is_near(effect.value, rounding)
+}
+
 // The trigger came before the change, by the effect's delay, give or take the tolerance.
 pub spec fn is_in_time(
   known: Home,
@@ -36,7 +58,7 @@ pub spec fn fits(known: Home, log: Timeline, index: Size, cause: Cause) -> Bool 
   triggers.is_triggering(known, log, rule.trigger, cause.triggering)
     and is_in_time(known, log, index, effect, cause.triggering)
     and triggers.fires(known, log, rule, cause.triggering)
-    and change.value.may_be(effect.value)
+    and is_settable(known, log, index, effect)
 }
 
 // Returns the times that the effect's rule was triggered in time to have made this change.
@@ -91,7 +113,7 @@ pub fn causes_of(known: Home, log: Timeline, index: Size) -> List<Cause> {
       if cause.effect < position and fits(known, log, index, cause) { found.has(cause) }
     }
 
-    if not log.changes[index].value.may_be(effect.value) { continue }
+    if not can_set(known, log, index, effect) { continue }
     rule = known.rules[effect.rule]
     fired = triggerings_in_time(known, log, index, effect)
       .filter(event => triggers.fires(known, log, rule, event))

@@ -18,7 +18,14 @@ pub table Kind | is_input: Bool {
   button       | true
 }
 
-pub data Device { name: Text, kind: Kind, room: Text, effects: List<Effect> = [] }
+pub data Device {
+  name: Text,
+  kind: Kind,
+  room: Text,
+  // How far a light's logged level may be from the one that it was set to.
+  rounding: F64? = none,
+  effects: List<Effect> = [],
+}
 
 // One way for a rule to set a device. Scenes are unfolded as the rules are read, so `route` has
 // the scenes and waits that lead from the rule to the device, and `delay` is the sum of its waits.

@@ -40,7 +40,7 @@ spec fn is_true(known: Home, log: Timeline, index: Size, effect: Effect, why: Wh
       is_chance(known, log, index, effect, event) and not triggers.fires(known, log, rule, event)
     :sets_other(event) => is_chance(known, log, index, effect, event)
       and triggers.fires(known, log, rule, event)
-      and not change.value.may_be(effect.value)
+      and not causes.is_settable(known, log, index, effect)
     :mistimed(event) => triggers.is_triggering(known, log, rule.trigger, event)
       and every other: Triggering { not is_chance(known, log, index, effect, other) }
     :untriggered => every event: Triggering {
@@ -64,8 +64,7 @@ spec fn is_blamed(known: Home, log: Timeline, index: Size, effect: Effect) -> Bo
 
 // The effect sets the value that was logged, or its rule was triggered in time.
 spec fn is_relevant(known: Home, log: Timeline, index: Size, effect: Effect) -> Bool {
-  change = log.changes.get(index) else return false
-  change.value.may_be(effect.value)
+  causes.is_settable(known, log, index, effect)
     or any event: Triggering { is_chance(known, log, index, effect, event) }
 }
 
@@ -84,17 +83,15 @@ spec fn may_have_made(
   effect: Effect,
   event: Triggering,
 ) -> Bool {
-  change = log.changes.get(index) else return false
   rule = known.rules.get(Int(effect.rule)) else return false
-  change.value.may_be(effect.value)
+  causes.is_settable(known, log, index, effect)
     and is_chance(known, log, index, effect, event)
     and not triggers.is_stopped(known, log, rule, event)
 }
 
 // The miss's reason doesn't clear its rule of something that the rule's `other` effect shows.
 spec fn is_fair_to(known: Home, log: Timeline, index: Size, miss: Miss, other: Effect) -> Bool {
-  change = log.changes.get(index) else return false
-  (if miss.why is :untriggered and change.value.may_be(other.value) {
+  (if miss.why is :untriggered and causes.is_settable(known, log, index, other) {
     is_true(known, log, index, other, :untriggered)
   })
     and (every event: Triggering {
@@ -237,15 +234,9 @@ fn misses_by_effect(known: Home, log: Timeline, index: Size) -> List<Miss> {
 // The lower it is, the closer the rule came to making the change.
 fn rank(known: Home, log: Timeline, index: Size, miss: Miss) -> Int {
   match miss.why {
-    :stopped(event) if log.changes[index].value.may_be(miss.effect.value) => if triggers.is_stopped(
-      known,
-      log,
-      known.rules[miss.effect.rule],
-      event,
-    ) {
-      1
-    } else {
-      0
+    :stopped(event) if causes.can_set(known, log, index, miss.effect) => {
+      rule = known.rules[miss.effect.rule]
+      if triggers.is_stopped(known, log, rule, event) { 1 } else { 0 }
     }
     :stopped(_) => 2
     :sets_other(_) => 3
@@ -268,7 +259,7 @@ fn timing_error(at: Moment, effect: Effect, event: Triggering) -> Duration {
 // point.
 fn why_not(known: Home, log: Timeline, index: Size, effect: Effect) -> Why? {
   require index < log.changes.size, Int(effect.rule) < known.rules.size
-  proved require if log.changes[index].value.may_be(effect.value) {
+  proved require if causes.is_settable(known, log, index, effect) {
     every event: Triggering {
       not (is_chance(known, log, index, effect, event)
         and triggers.fires(known, log, known.rules[effect.rule], event))
@@ -297,7 +288,7 @@ fn why_not(known: Home, log: Timeline, index: Size, effect: Effect) -> Why? {
 
   unsettled = in_time.last_where(event => not triggers.is_stopped(known, log, rule, event))
   if (unsettled else in_time.last()) is some(event) { return :stopped(event) }
-  if not change.value.may_be(effect.value) { return none }
+  if not causes.can_set(known, log, index, effect) { return none }
   from = change.at - effect.delay - look_back
   nearby = triggers.between(known, log, rule.trigger, from, change.at + known.tolerance)
   nearest = nearby.min_by(event => timing_error(change.at, effect, event)) else return :untriggered

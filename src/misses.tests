@@ -87,3 +87,9 @@ test "a rule that was stopped twice shows the later time" {
   events = "start house home\n01:00 pir on\n01:00 pir off\n01:00:01 pir on\n01:00:01 lamp on"
   expect excuses(walk, events) == "walk stopped at 01:00:01"
 }
+
+test "a rounded level is one that the rule can set" {
+  events = "00:30 bell pressed\n01:00 lamp 50.2"
+  expect excuses("{ring}rounding lamp 0.2", events) == "ring mistimed at 00:30:00"
+  expect excuses("{ring}rounding lamp 0.1", events) == ""
+}

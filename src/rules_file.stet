@@ -54,6 +54,12 @@ fn Reader.read(edit self, line: Int, words: [Str]) {
       if @has_tolerance { fail mistake("the tolerance is given twice") }
       (@home.tolerance, @has_tolerance) = (parse_span(length), true)
     }
+    ["rounding", name, amount] => {
+      edit light = @home.devices[find_light(@home, name, "rounding")]
+      if light.rounding is not none { fail mistake("the rounding of {name} is given twice") }
+      light.rounding = parse_rounding(amount)
+    }
+    ["rounding", ..] => fail mistake("expected `rounding LIGHT N`")
     ["rule", name] => @open(Block { kind: :rule, name, line })
     ["scene", name] => @open(Block { kind: :scene, name, line })
     ["when" | "if" | "set" | "wait" | "run", ..] => {
@@ -179,6 +185,11 @@ fn parse_limit(text: Str) -> F64 {
   parse_number(text) else fail mistake("{text} isn't a number")
 }
 
+fn parse_rounding(text: Str) -> F64 {
+  if parse_number(text) is some(amount) and amount >= 0.0 { return amount }
+  fail mistake("expected a rounding of 0 or more, such as 0.5, not {text}")
+}
+
 fn parse_weekday(name: Str) -> clock.Weekday {
   clock.Weekday.from_name(name) else fail mistake("expected a day from mon to sun, not {name}")
 }
@@ -190,4 +201,14 @@ fn parse_span(text: Str) -> Span {
 
 pub fn find_device(known: Home, name: Str) -> DeviceId {
   known.find_device(name) else fail mistake("no device called {name} has been declared")
+}
+
+fn find_light(known: Home, name: Str, keyword: Str) -> DeviceId {
+  device = find_device(known, name)
+  kind = known.devices[device].kind
+  if kind is not :light {
+    fail mistake("`{keyword}` is for lights, and {name} is a {kind.name}")
+  }
+
+  device
 }

@@ -215,3 +215,22 @@ test "anywhere but in a room's name, # and a number start a comment" (rest: Piec
   )
   expect complaint("{line} #1 {spelled(rest)}") == complaint(line)
 }
+
+test "a light's rounding may come anywhere below it, even in a rule" {
+  read = parse("{devices}rule r\nwhen pir is on\nrounding lamp 0.5%\nset lamp 25")
+  expect read.devices.map(device => device.rounding) == [0.5, none]
+  expect read.devices[0].effects.size == 1
+}
+
+test "mistakes with rounding are refused" {
+  expect complaint("mode house in Hall\nrounding house 1")
+    == "4: `rounding` is for lights, and house is a mode"
+  expect complaint("rounding spot 1\nlight spot in Hall")
+    == "3: no device called spot has been declared"
+  expect complaint("rounding lamp") == "3: expected `rounding LIGHT N`"
+  amount = each("-1", "x", "inf")
+  expect complaint("rounding lamp {amount}")
+    == "3: expected a rounding of 0 or more, such as 0.5, not {amount}"
+  expect complaint("rounding lamp {each(0, 1)}\nrounding lamp 1")
+    == "4: the rounding of lamp is given twice"
+}

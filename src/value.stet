@@ -49,6 +49,13 @@ fn Value.counts_as(self, wanted: Value) -> Bool? {
 // Returns whether a device that was set to `wanted` could report this value.
 pub fn Value.may_be(self, wanted: Value) -> Bool { @counts_as(wanted) != false }
 
+// Returns whether both are levels above 0, and differ by `rounding` or less, to the nearest
+// thousandth.
+pub fn Value.is_near(self, wanted: Value, rounding: F64) -> Bool {
+  (some(level), some(target)) = (@level(), wanted.level()) else return false
+  level > 0.0 and target > 0.0 and ((level - target).abs() * 1000.0).round() / 1000.0 <= rounding
+}
+
 // Returns whether the value passes, or none if that depends on how bright "on" is.
 pub fn Test.judge(self, value: Value) -> Bool? {
   match self {

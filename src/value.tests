@@ -40,3 +40,36 @@ test "any value counts as itself, and doesn't differ from itself" (text: Text) {
   value = Value.parse(text)
   expect Test.equals(value).accepts(value) and not Test.differs(value).accepts(value)
 }
+
+fn is_within(logged: Str, wanted: Str, rounding: F64) -> Bool {
+  Value.parse(logged).is_near(Value.parse(wanted), rounding)
+}
+
+test is_within {
+  "25.1", "25", 0.1    => true
+  "24.9", "25", 0.1    => true
+  "25.1004", "25", 0.1 => true
+  "25.1006", "25", 0.1 => false
+  "25.0004", "25", 0.0 => true
+  "off", "25", 30.0    => false
+  "25", "off", 30.0    => false
+  "25", "0", 30.0      => false
+  "-1", "1", 30.0      => false
+  "dim", "25", 30.0    => false
+}
+
+type Thousandths = Int where 0 <= it <= 255_000
+type Offset = Int where -1 <= it <= 1
+
+fn decimal(amount: Int) -> Text { "{amount / 1000}.{(amount % 1000).zero_pad(3)}" }
+
+test "rounding agrees with whole thousandths, at its limit and on each side of it" (
+  low: Thousandths,
+  rounding: Thousandths,
+  offset: Offset,
+) {
+  gap = (rounding + offset).abs()
+  (a, b) = each((low, low + gap), (low + gap, low))
+  amount = parse_number(decimal(rounding)) else panic("that's a number")
+  expect is_within(decimal(a), decimal(b), amount) == (low > 0 and gap <= rounding)
+}
