@@ -29,7 +29,8 @@ pub data Device {
 
 // One way for a rule to set a device. Scenes are unfolded as the rules are read, so `route` has
 // the scenes and waits that lead from the rule to the device, and `delay` is the sum of its waits.
-pub data Effect { rule: RuleId, route: List<Step>, delay: Span, value: Value }
+// `fade` is how long the device then takes to reach the value.
+pub data Effect { rule: RuleId, route: List<Step>, delay: Span, value: Value, fade: Span }
 
 pub type Step = scene(Text) | wait(Span)
 

@@ -8,7 +8,8 @@ import ./home {
 import ./syntax { BadLine, mistake }
 import ./value { Test, Value, parse_number }
 
-data Action { device: DeviceId, value: Value, route: List<Step>, delay: Span }
+// With no `fade` of its own, an action has its light's, which a later line may give.
+data Action { device: DeviceId, value: Value, fade: Span?, route: List<Step>, delay: Span }
 
 type BlockKind = rule | scene
 
@@ -24,13 +25,18 @@ data Block {
   waited: Span = 0s,
 }
 
-type Reader { home: Home = Home {}, blocks: List<Block> = [], has_tolerance: Bool = false }
+type Reader {
+  home: Home = Home {},
+  blocks: List<Block> = [],
+  fades: Map<DeviceId, Span> = Map(),
+  has_tolerance: Bool = false,
+}
 
 pub fn parse(text: Str) -> Home {
   var reader = Reader {}
   syntax.each_line(text, is_room_number, (line, words) => reader.read(line, words))
   for block in reader.blocks {
-    if block.kind is :rule { add_rules(edit reader.home, block) }
+    if block.kind is :rule { add_rules(edit reader.home, block, reader.fades) }
   }
 
   reader.home
@@ -60,6 +66,12 @@ fn Reader.read(edit self, line: Int, words: [Str]) {
       light.rounding = parse_rounding(amount)
     }
     ["rounding", ..] => fail mistake("expected `rounding LIGHT N`")
+    ["fade", name, length] => {
+      light = find_light(@home, name, "fade")
+      if @fades.has(light) { fail mistake("the fade of {name} is given twice") }
+      @fades[light] = parse_span(length)
+    }
+    ["fade", ..] => fail mistake("expected `fade LIGHT TIME`")
     ["rule", name] => @open(Block { kind: :rule, name, line })
     ["scene", name] => @open(Block { kind: :scene, name, line })
     ["when" | "if" | "set" | "wait" | "run", ..] => {
@@ -101,9 +113,11 @@ fn Block.read(edit self, known: Home, earlier: [Block], words: [Str]) {
       device = find_device(known, name)
       kind = known.devices[device].kind
       if kind.is_input { fail mistake("{name} is a {kind.name}, so it can't be set") }
-      route = @waits()
-      @actions.push(Action { device, value: Value.parse(wanted), route, delay: @waited })
+      @set(device, wanted, none)
     }
+    ["set", name, wanted, "over", length] =>
+      @set(find_light(known, name, "over"), wanted, parse_span(length))
+    ["set", _, _, "over", ..] => fail mistake("expected a length of time after `over`")
     ["wait", length] => @waited += parse_span(length)
     ["run", name] => {
       scene = earlier.first_where(block => block.kind is :scene and block.name == name)
@@ -112,6 +126,11 @@ fn Block.read(edit self, known: Home, earlier: [Block], words: [Str]) {
     }
     else => fail mistake("expected `set DEVICE VALUE`, `wait TIME` or `run SCENE`")
   }
+}
+
+fn Block.set(edit self, device: DeviceId, wanted: Str, fade: Span?) {
+  route = @waits()
+  @actions.push(Action { device, value: Value.parse(wanted), fade, route, delay: @waited })
 }
 
 fn Block.run(edit self, scene: Block) {
@@ -130,7 +149,7 @@ fn Block.waits(self) -> List<Step> {
 }
 
 // A block with several triggers becomes a rule for each.
-fn add_rules(edit built: Home, block: Block) {
+fn add_rules(edit built: Home, block: Block, fades: Map<DeviceId, Span>) {
   if block.triggers.is_empty() {
     fail BadLine { line: block.line, message: "rule {block.name} has no `when`" }
   }
@@ -139,7 +158,8 @@ fn add_rules(edit built: Home, block: Block) {
     built.rules.push(Rule { name: block.name, trigger, conditions: block.conditions })
     rule = RuleId.at(built.rules, built.rules.size - 1)
     for action in block.actions {
-      effect = Effect { rule, route: action.route, delay: action.delay, value: action.value }
+      fade = action.fade else fades.get(action.device) else 0s
+      effect = Effect { rule, route: action.route, delay: action.delay, value: action.value, fade }
       built.devices[action.device].effects.push_unique(effect)
     }
   }

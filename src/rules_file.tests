@@ -234,3 +234,40 @@ test "mistakes with rounding are refused" {
   expect complaint("rounding lamp {each(0, 1)}\nrounding lamp 1")
     == "4: the rounding of lamp is given twice"
 }
+
+test "an action has its own fade, or else its light's, and neither delays the next action" {
+  (above, below) = each(("fade lamp 3s", ""), ("", "fade lamp 3s"))
+  read = parse("""
+    {devices}light spot in Hall
+    {above}
+    scene dawn
+      set lamp 80 over 10m
+      set lamp 70
+    rule r
+      when pir is on
+      run dawn
+      set lamp 60 over 0s
+      set lamp 70 over 1s
+      set lamp 50
+      set lamp 50 over 3s
+      set spot on
+    {below}
+    """)
+  expect read.devices[0].effects.map(effect => effect.fade) == [10m, 3s, 0s, 1s, 3s]
+  expect read.devices[2].effects.map(effect => effect.fade) == [0s]
+  expect read.devices.all(device => device.effects.all(effect => effect.delay == 0s))
+}
+
+test "mistakes with fades are refused" {
+  expect complaint("fade pir 1s") == "3: `fade` is for lights, and pir is a sensor"
+  expect complaint("fade ghost 1s") == "3: no device called ghost has been declared"
+  expect complaint("fade lamp") == "3: expected `fade LIGHT TIME`"
+  expect complaint("fade lamp {each("0s", "1s")}\nfade lamp 1s")
+    == "4: the fade of lamp is given twice"
+  expect complaint("mode house in Hall\nrule r\nset house away over {each("0s", "1s")}")
+    == "5: `over` is for lights, and house is a mode"
+  expect complaint("rule r\nset lamp 25 over") == "4: expected a length of time after `over`"
+  length = each("-1s", "x")
+  expect complaint("fade lamp {length}").starts_with("3: expected a length of time such as")
+  expect complaint("scene s\nset lamp 25 over {length}").starts_with("4: expected a length of time")
+}
