@@ -46,9 +46,10 @@ triggered, and the state of every device just before it.
     button bell   in Porch
 
     rounding lamp 0.5           # Optional. How far from a rule's level the light's may be logged.
+    fade lamp 3s                # Optional. How long the light takes to reach what it's set to.
 
     scene glow
-      set lamp 20
+      set lamp 20 over 10s
 
     rule night_walk
       when motion is on         # Any one of the triggers will do.
@@ -74,6 +75,15 @@ triggered, and the state of every device just before it.
 - **Rounding:** with `rounding LIGHT N`, a logged level fits a rule's if both are above 0 and they
   differ by N or less, to the nearest thousandth. Triggers, conditions and states still go by the
   level as logged. A light may have one such line, anywhere below its declaration.
+- **Fades:** `fade LIGHT TIME` applies to every action on that light, and may be given once,
+  anywhere below its declaration. `set LIGHT VALUE over TIME` gives one action its own fade instead,
+  and `over 0s` means none. A fade doesn't delay the next action.
+  - An action with a fade may be logged as late as its fade plus the tolerance after it's due. It
+    also fits its *steps*, which are shown as "(on the way)": the levels strictly between the
+    light's level just before and the one being set, or for `on`, every rise. `off` is 0, and no
+    step starts from `on`, another word or an unreported light.
+  - The fade ends early at the light's first change that isn't a step and comes more than the
+    tolerance after the action was due. The action is in time for that change, and no later one.
 - **Comments,** here and in the log, start at a word that begins with `#`. But in a room's name, `#`
   followed only by digits is part of the name, as in `light lamp in Bedroom #2`.
 
@@ -97,7 +107,8 @@ value that begins with a digit, or a minus and a digit, but isn't a number. So `
 `-3C` stop the program too, even at `start`, while `12%` and `unavailable` are read.
 
 A `start` value holds from the tolerance before the earliest timed line, even if that line repeats a
-value. For a daily timer any earlier, a condition on a device is marked `?`.
+value. For a daily timer any earlier, a condition on a device is marked `?`. A step of a fade may
+start from a `start` value, however early its trigger was.
 
 The oldest line or the newest may come first. Each timed line is compared with the timed line above
 it, by its date and time as written, whatever its offset. If more go back than forward, the log is

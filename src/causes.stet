@@ -1,5 +1,5 @@
 // The rules that could have made a change.
-import ./home { Effect, Home }
+import ./home { Effect, Home, Span }
 import ./timeline { Timeline }
 import ./triggers { Triggering }
 
@@ -20,13 +20,19 @@ pub spec fn is_own_value(known: Home, log: Timeline, index: Size, effect: Effect
     or (device.rounding is some(rounding) and change.value.is_near(effect.value, rounding))
 }
 
-// The effect can lead to the value that was logged.
-pub spec fn is_settable(known: Home, log: Timeline, index: Size, effect: Effect) -> Bool {
-  is_own_value(known, log, index, effect)
+// The change is on the way from the value just before it to the effect's.
+pub spec fn is_step(log: Timeline, index: Size, effect: Effect) -> Bool {
+  change = log.changes.get(index) else return false
+  log.state(change.device, index) is some(before) and change.value.is_between(before, effect.value)
 }
 
-pub fn can_set(known: Home, log: Timeline, index: Size, effect: Effect) -> Bool {
-  claim result == is_settable(known, log, index, effect)
+// The effect can lead to the value that was logged.
+pub spec fn is_settable(known: Home, log: Timeline, index: Size, effect: Effect) -> Bool {
+  is_own_value(known, log, index, effect) or (effect.fade > 0s and is_step(log, index, effect))
+}
+
+pub fn arrives(known: Home, log: Timeline, index: Size, effect: Effect) -> Bool {
+  claim result == is_own_value(known, log, index, effect)
 
   change = log.changes[index]
   if change.value.may_be(effect.value) { return true }
@@ -34,7 +40,40 @@ pub fn can_set(known: Home, log: Timeline, index: Size, effect: Effect) -> Bool 
   change.value.is_near(effect.value, rounding)
 }
 
-// The trigger came before the change, by the effect's delay, give or take the tolerance.
+fn approaches(log: Timeline, index: Size, effect: Effect) -> Bool {
+  claim result == is_step(log, index, effect)
+
+  change = log.changes[index]
+  before = log.state(change.device, index) else return false
+  change.value.is_between(before, effect.value)
+}
+
+pub fn can_set(known: Home, log: Timeline, index: Size, effect: Effect) -> Bool {
+  claim result == is_settable(known, log, index, effect)
+
+  arrives(known, log, index, effect) or (effect.fade > 0s and approaches(log, index, effect))
+}
+
+// Before the change at `index`, its device had one that wasn't a step, more than the tolerance
+// after the effect was due.
+pub spec fn is_cut_short(
+  known: Home,
+  log: Timeline,
+  index: Size,
+  effect: Effect,
+  event: Triggering,
+) -> Bool {
+  change = log.changes.get(index) else return false
+  any earlier, other in log.changes {
+    earlier < index
+      and other.device == change.device
+      and other.at - event.at > effect.delay + known.tolerance
+      and not is_step(log, earlier, effect)
+  }
+}
+
+// The trigger came before the change, by the effect's delay and up to its fade, give or take the
+// tolerance, and the fade hadn't ended early.
 pub spec fn is_in_time(
   known: Home,
   log: Timeline,
@@ -45,10 +84,28 @@ pub spec fn is_in_time(
   change = log.changes.get(index) else return false
   event.seen <= index
     and event.at <= change.at
-    and effect.delay - known.tolerance <= change.at - event.at <= effect.delay + known.tolerance
+    and change.at - event.at >= effect.delay - known.tolerance
+    and change.at - event.at <= effect.delay + known.tolerance + effect.fade
+    and not is_cut_short(known, log, index, effect, event)
 }
 
-// The rule was triggered in time, all of its conditions held, and it sets the value that was
+// Returns how long the effect can have been fading by the change at `index`. That's its whole fade,
+// or the time since the device's last change that wasn't a step, if that's less.
+pub fn fading_time(log: Timeline, index: Size, effect: Effect) -> Span {
+  if effect.fade == 0s { return 0s }
+  change = log.changes[index]
+  var seen = index
+  while log.last_change(change.device, seen) is some(earlier) {
+    age = change.at - log.changes[earlier].at
+    if age >= effect.fade { break }
+    if not approaches(log, earlier, effect) { return age }
+    seen = earlier
+  }
+
+  effect.fade
+}
+
+// The rule was triggered in time, all of its conditions held, and it can set the value that was
 // logged.
 pub spec fn fits(known: Home, log: Timeline, index: Size, cause: Cause) -> Bool {
   change = log.changes.get(index) else return false
@@ -84,7 +141,7 @@ pub fn triggerings_in_time(
 
   at = log.changes[index].at
   shortest = max(effect.delay - known.tolerance, 0s)
-  longest = effect.delay + known.tolerance
+  longest = effect.delay + known.tolerance + fading_time(log, index, effect)
   triggers.between(known, log, known.rules[effect.rule].trigger, at - longest, at - shortest)
     .filter(event => event.seen <= index and at - event.at >= shortest)
 }

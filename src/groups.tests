@@ -20,8 +20,8 @@ const rules = """
   """
 
 // Lists the lines of the log that are in each group of changes to lights.
-fn lines_by_group(events: Str) -> List<List<Int>> {
-  study = analyze(rules, events)
+fn lines_by_group(events: Str, home_rules: Str = rules) -> List<List<Int>> {
+  study = analyze(home_rules, events)
   lights = List
     .filled_by(study.log.changes.size, index => Size(index))
     .filter(index => not study.is_input(index))
@@ -139,4 +139,20 @@ test "two changes share a group just when their chains read the same" (flips: Fl
     expect group.members
       == every_change.filter(index => readings[index] == readings[group.members[0]])
   }
+}
+
+test "steps fold with the last level when their causes are the same" {
+  walk = "rule walk\nwhen pir is on\nset lamp 25"
+  ramp = "start lamp off\n02:00:00 pir on\n02:00:01 lamp 8\n02:00:03 lamp 17\n02:00:05 lamp 25"
+  expect lines_by_group(ramp, "{walk}\nfade lamp 3s") == [[3, 4, 5]]
+  bright = "fade lamp 1s\n{walk}\nrule bright\nwhen pir is on\nif house is day\nset lamp 100"
+  events = """
+    start lamp off
+    start house day
+    02:00:00 pir on
+    02:00:00.300 lamp 8
+    02:00:00.600 lamp 25
+    02:00:00.900 lamp 60
+    """
+  expect lines_by_group(events, bright) == [[4, 5], [6]]
 }

@@ -158,7 +158,9 @@ fn Story.add_change(edit self, index: Size, lead: Str, indent: Str, rules_left: 
 
 fn route_text(study: Analysis, index: Size, cause: Cause) -> Text {
   effect = causes.effects_on(study.home, study.log, index)[cause.effect]
-  "{wording.route(study.home, effect)} → set {effect.value.label()}"
+  fade = if effect.fade > 0s { " over {wording.span(effect.fade)}" } else { "" }
+  progress = if causes.arrives(study.home, study.log, index, effect) { "" } else { " (on the way)" }
+  "{wording.route(study.home, effect)} → set {effect.value.label()}{fade}{progress}"
 }
 
 fn trigger_text(study: Analysis, index: Size, cause: Cause) -> Text {

@@ -56,6 +56,14 @@ pub fn Value.is_near(self, wanted: Value, rounding: F64) -> Bool {
   level > 0.0 and target > 0.0 and ((level - target).abs() * 1000.0).round() / 1000.0 <= rounding
 }
 
+// Returns whether this level is strictly between `before` and `wanted`. Any rise leads to "on".
+pub fn Value.is_between(self, before: Value, wanted: Value) -> Bool {
+  (some(level), some(start)) = (@level(), before.level()) else return false
+  if wanted.is_on() { return level > start }
+  target = wanted.level() else return false
+  start < level < target or target < level < start
+}
+
 // Returns whether the value passes, or none if that depends on how bright "on" is.
 pub fn Test.judge(self, value: Value) -> Bool? {
   match self {

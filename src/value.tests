@@ -73,3 +73,24 @@ test "rounding agrees with whole thousandths, at its limit and on each side of i
   amount = parse_number(decimal(rounding)) else panic("that's a number")
   expect is_within(decimal(a), decimal(b), amount) == (low > 0 and gap <= rounding)
 }
+
+fn is_on_the_way(before: Str, logged: Str, wanted: Str) -> Bool {
+  Value.parse(logged).is_between(Value.parse(before), Value.parse(wanted))
+}
+
+test is_on_the_way {
+  "off", "8", "25"         => true
+  "50", "30", "25"         => true
+  "50", "10", "off"        => true
+  "8", "25", "25"          => false
+  "8", "8", "25"           => false
+  "8", "30", "25"          => false
+  "17", "8", "25"          => false
+  "50", "off", "0"         => false
+  "50", "60", "on"         => true
+  "50", "40", "on"         => false
+  "off", "on", "on"        => false
+  "on", "8", "25"          => false
+  "unavailable", "8", "on" => false
+  "off", "8", "dim"        => false
+}
