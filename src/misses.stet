@@ -1,6 +1,6 @@
 // The rules that can set a device but didn't make one of its changes, and why not.
 import ./causes { Cause }
-import ./home { Effect, Home }
+import ./home { Effect, Home, Span }
 import ./timeline { Timeline }
 import ./triggers { Triggering }
 
@@ -44,7 +44,7 @@ spec fn is_true(known: Home, log: Timeline, index: Size, effect: Effect, why: Wh
     :mistimed(event) => triggers.is_triggering(known, log, rule.trigger, event)
       and every other: Triggering { not is_chance(known, log, index, effect, other) }
     :untriggered => every event: Triggering {
-      if change.at - effect.delay - look_back <= event.at <= change.at {
+      if change.at - effect.delay - effect.fade - look_back <= event.at <= change.at {
         not triggers.is_triggering(known, log, rule.trigger, event)
       }
     }
@@ -247,12 +247,15 @@ fn rank(known: Home, log: Timeline, index: Size, miss: Miss) -> Int {
 
 fn distance(log: Timeline, index: Size, miss: Miss) -> Duration {
   :mistimed(event) = miss.why else return 0s
-  timing_error(log.changes[index].at, miss.effect, event)
+  fading = causes.fading_time(log, index, miss.effect)
+  timing_error(log.changes[index].at, miss.effect, fading, event)
 }
 
-fn timing_error(at: Moment, effect: Effect, event: Triggering) -> Duration {
-  error = at - event.at - effect.delay
-  max(error, -error)
+// Returns how far the trigger was from any that would have the effect due, or still fading, at
+// `at`.
+fn timing_error(at: Moment, effect: Effect, fading: Span, event: Triggering) -> Duration {
+  since_due = at - event.at - effect.delay
+  max(since_due - fading, -since_due)
 }
 
 // Says why an effect that isn't a cause of the change isn't, or returns none if it's beside the
@@ -289,8 +292,10 @@ fn why_not(known: Home, log: Timeline, index: Size, effect: Effect) -> Why? {
   unsettled = in_time.last_where(event => not triggers.is_stopped(known, log, rule, event))
   if (unsettled else in_time.last()) is some(event) { return :stopped(event) }
   if not causes.can_set(known, log, index, effect) { return none }
-  from = change.at - effect.delay - look_back
+  from = change.at - effect.delay - effect.fade - look_back
   nearby = triggers.between(known, log, rule.trigger, from, change.at + known.tolerance)
-  nearest = nearby.min_by(event => timing_error(change.at, effect, event)) else return :untriggered
+  fading = causes.fading_time(log, index, effect)
+  nearest =
+    nearby.min_by(event => timing_error(change.at, effect, fading, event)) else return :untriggered
   :mistimed(nearest)
 }

@@ -93,3 +93,28 @@ test "a rounded level is one that the rule can set" {
   expect excuses("{ring}rounding lamp 0.2", events) == "ring mistimed at 00:30:00"
   expect excuses("{ring}rounding lamp 0.1", events) == ""
 }
+
+test "a step is a value that the rule can set, if it has a fade" {
+  events = "start lamp off\n00:30 bell pressed\n01:00 lamp 20"
+  expect excuses("{ring}fade lamp 1m", events) == "ring mistimed at 00:30:00"
+  expect excuses(ring, events) == ""
+  expect excuses("{ring}fade lamp 1m", "start lamp off\n01:00 lamp 20") == "ring untriggered"
+}
+
+test "a miss is as near as its trigger was to one whose fade would still be running" {
+  rules = "{ring}fade lamp 10m\nrule other\nwhen time is 00:57\nset lamp 50 over 0s"
+  (fading, plain) = ("ring mistimed at 00:49:00", "other mistimed at 00:57:00")
+  expect excuses(rules, "00:49 bell pressed\n01:00 lamp 50") == "{fading}, {plain}"
+  expect excuses(rules, "00:49 bell pressed\n00:51 lamp off\n01:00 lamp 50") == "{fading}, {plain}"
+  expect excuses(rules, "00:49 bell pressed\n00:53 lamp off\n01:00 lamp 50") == "{plain}, {fading}"
+  slow = "rule slow\nwhen bell is pressed\nwait 5m\nset lamp 50 over 10m"
+  expect excuses(slow, "00:44 bell pressed\n00:59 bell pressed\n01:00 lamp 50")
+    == "slow mistimed at 00:44:00"
+}
+
+test "a trigger is looked for up to a day before its fade would have had to begin" {
+  slow = "rule slow\nwhen bell is pressed\nset lamp on over 2h"
+  expect excuses(slow, "2027-01-08 01:00 bell pressed\n03:00 lamp on")
+    == "slow mistimed at 01:00:00"
+  expect excuses(slow, "2027-01-08 00:59:59 bell pressed\n03:00 lamp on") == "slow untriggered"
+}
