@@ -134,18 +134,102 @@ test "the causes are the firings of a simulated hub that fit" (rules: ModelRules
   for number, rule in rules { text.add(rule_text(number, rule)) }
   (known, log) = load(text, events)
   expect log.changes.size == flips.size
-  for index in 0..flips.size {
-    found = causes_of(known, log, index).map(cause => Firing {
-      rule: Int(effects_on(known, log, index)[cause.effect].rule),
-      second: (cause.triggering.at - saturday("00:00:00")).seconds(),
-      seen: cause.triggering.seen,
-    })
+  for index in 0..flips.size { expect firings_behind(known, log, index) == expected[index] }
+}
 
-    expect found == expected[index]
-  }
+fn firings_behind(known: Home, log: Timeline, index: Size) -> List<Firing> {
+  causes_of(known, log, index).map(cause => Firing {
+    rule: Int(effects_on(known, log, index)[cause.effect].rule),
+    second: (cause.triggering.at - saturday("00:00:00")).seconds(),
+    seen: cause.triggering.seen,
+  })
 }
 
 fn is_allowed(rule: ModelRule, state: Map<Name, Bool>) -> Bool {
   (name, is_on) = rule.needs else return true
   state.get(name) == is_on
+}
+
+// This model plays each fade forward from its trigger, in whole seconds and whole levels. It shares
+// no code with the program either.
+type Level = Int where 0 <= it <= 6
+type Reading = level(Level) | on | unavailable
+type Length = Int where 0 <= it <= 6
+
+data Dimming { wait: Pause, fade: Length?, level: Level? }
+type Dimmings = List<Dimming> where 1 <= it.size <= 3
+
+// With no reading, the bell rings.
+type Reports = List<(Pause, Reading?)> where it.size <= 16
+
+fn Reading.written(self) -> Text {
+  if self is :level(level) { "{level}" } else { "{self}" }
+}
+
+fn Dimming.is_met_by(self, reading: Reading, rounding: Pause?) -> Bool {
+  match (reading, @level) {
+    (:unavailable, _) => false
+    (:on, wanted) => wanted != 0
+    (:level(level), none) => level > 0
+    (:level(level), some(wanted)) => level == wanted
+      or (level > 0 and wanted > 0 and rounding is some(most) and (level - wanted).abs() <= most)
+  }
+}
+
+fn Dimming.has_step(self, before: Reading?, reading: Reading) -> Bool {
+  (some(:level(start)), :level(level)) = (before, reading) else return false
+  wanted = @level else return level > start
+  min(start, wanted) < level < max(start, wanted)
+}
+
+test "a dimmer's causes are the actions of a simulated hub that are still running, and fit" (
+  actions: Dimmings,
+  fade: Length,
+  rounding: Pause?,
+  start: Reading?,
+  reports: Reports,
+) {
+  var text = "tolerance 1s\nfade lamp {fade}s\n"
+  if rounding is some(amount) { text.add("rounding lamp {amount}\n") }
+  for number, action in actions {
+    wanted = action.level.map(level => "{level}") else "on"
+    over = action.fade.map(length => "over {length}s") else ""
+    text.add(
+      "rule r{number}\nwhen bell is pressed\nwait {action.wait}s\nset lamp {wanted} {over}\n"
+    )
+  }
+
+  var events = start.map(reading => "start lamp {reading.written()}\n") else ""
+  var state = start, now = 0, running = List<Firing>(), expected = List<List<Firing>>()
+  for (pause, report) in [(Pause(0), none)] + reports {
+    now += pause
+    if report is none {
+      events.add("00:00:{now.zero_pad(2)} bell pressed\n")
+      expected.push([])
+      for rule in 0..actions.size {
+        running.push(Firing { rule, second: now, seen: expected.size })
+      }
+    }
+
+    reading = report else continue
+    events.add("00:00:{now.zero_pad(2)} lamp {reading.written()}\n")
+    if state == reading { continue }
+    var fitting = List<Firing>(), going_on = List<Firing>()
+    for firing in running {
+      action = actions[firing.rule]
+      (late, length) = (now - firing.second - action.wait, action.fade else fade)
+      is_a_step = length > 0 and action.has_step(state, reading)
+      if -1 <= late <= length + 1 and (is_a_step or action.is_met_by(reading, rounding)) {
+        fitting.push(firing)
+      }
+
+      if is_a_step or late <= 1 { going_on.push(firing) }
+    }
+
+    expected.push(fitting.sorted_by(firing => firing.rule))
+    (state, running) = (reading, going_on)
+  }
+
+  (known, log) = load(text, events)
+  expect List.filled_by(log.changes.size, index => firings_behind(known, log, index)) == expected
 }
