@@ -38,6 +38,12 @@ fn Value.level(self) -> F64? {
 
 fn Value.is_on(self) -> Bool { self is :word(word) and word == "on" }
 
+pub fn Value.is_off(self) -> Bool { @level() == 0.0 }
+
+pub fn Value.is_lit(self) -> Bool { @is_on() or (@level() is some(level) and level > 0.0) }
+
+pub fn Value.is_unavailable(self) -> Bool { self is :word(word) and word == "unavailable" }
+
 // Returns whether a device with this value is what a rule calls `wanted`, or none if that depends
 // on how bright "on" is. A dimmer at any level above 0 is "on", and "off" is the same as 0.
 fn Value.counts_as(self, wanted: Value) -> Bool? {
