@@ -114,6 +114,17 @@ The oldest line or the newest may come first. Each timed line is compared with t
 it, by its date and time as written, whatever its offset. If more go back than forward, the log is
 read as if its lines were reversed. Line numbers are always the file's.
 
+## Dropouts
+A light, and no other device, has three causes that need no rule:
+
+- `dropped out`: it changed to `unavailable`.
+- `came back lit`: it changed from `unavailable` to `on` or a level above 0, and was `off` just
+  before it dropped out.
+- `came back`: any other change from `unavailable`.
+
+Each ends a chain, and is shown after any rules that fit too. If the dropout is in the log, the page
+says how long it lasted, as in `came back lit after 20s`, and that line opens it.
+
 ## What's proved
 The proofs begin once the two files have been read, and end at the lists and lines that are handed
 to the screen. They hold for any home and log, but don't rule out a panic.

@@ -1,5 +1,6 @@
 // A home and its log, with the chain of causes behind each change.
 import ./causes { Cause }
+import ./dropouts { Dropout }
 import ./home { DeviceId, Home }
 import ./timeline { Timeline }
 
@@ -8,7 +9,7 @@ pub type ChainId = index of Analysis.chains
 // The shape of an explanation, without its times. It has no links if the device is an input, or if
 // no rule fits. Each shape is stored once, so two changes have the same chain all the way back just
 // when they have the same ChainId.
-pub data Chain { device: DeviceId, links: List<Link> }
+pub data Chain { device: DeviceId, links: List<Link>, dropout: Dropout? }
 
 // One of the device's effects, and the chain of the change that triggered it, if one did.
 pub data Link { effect: Size, source: ChainId? }
@@ -31,6 +32,10 @@ pub type Analysis {
     every i in 0..j { @chains[i] != @chains[j] }
   }
 
+pub fn Chain.cause_count(self) -> Int {
+  @links.size + if @dropout is none { 0 } else { 1 }
+}
+
 fn Link.key(self) -> (Size, Int) { (@effect, @source.map(id => Int(id)) else -1) }
 
 spec fn is_in_order(links: [Link]) -> Bool {
@@ -47,7 +52,8 @@ pub spec fn is_link_for(chain_of: [ChainId], cause: Cause, link: Link) -> Bool {
   }
 }
 
-// The chain has a link for each cause that fits the change, and no others.
+// The chain has a link for each cause that fits the change, and no others, and the change's
+// dropout.
 pub spec fn is_chain_of(
   known: Home,
   log: Timeline,
@@ -57,6 +63,9 @@ pub spec fn is_chain_of(
 ) -> Bool {
   index < log.changes.size
     and chain.device == log.changes[index].device
+    and (every dropout: Dropout {
+      (chain.dropout == dropout) == dropouts.fits(known, log, index, dropout)
+    })
     and (every cause: Cause {
       if causes.fits(known, log, index, cause) {
         any link in chain.links { is_link_for(chain_of, cause, link) }
@@ -109,7 +118,8 @@ fn Analysis.next_chain(self, index: Size) -> Chain {
 
   links.sort_by(link => link.key())
   links.dedup()
-  Chain { device: @log.changes[index].device, links }
+  dropout = dropouts.dropout_of(@home, @log, index)
+  Chain { device: @log.changes[index].device, links, dropout }
 }
 
 // A cause that fits the change at `index` has this link.
@@ -124,6 +134,9 @@ pub spec fn Analysis.are_alike(self, a: Size, b: Size) -> Bool {
   a < @log.changes.size
     and b < @log.changes.size
     and @log.changes[a].device == @log.changes[b].device
+    and (every dropout: Dropout {
+      dropouts.fits(@home, @log, a, dropout) == dropouts.fits(@home, @log, b, dropout)
+    })
     and every link: Link { @has_link(a, link) == @has_link(b, link) }
 }
 
@@ -146,16 +159,17 @@ pub fn Analysis.is_input(self, index: Size) -> Bool {
   @home.devices[@log.changes[index].device].kind.is_input
 }
 
-// The change is one that rules can make, and none of them fits it.
+// The change is one that rules can make, and none of them fits it, nor does a dropout.
 pub spec fn Analysis.lacks_a_cause(self, index: Size) -> Bool {
   change = @log.changes.get(index) else return false
   device = @home.devices.get(Int(change.device)) else return false
   device.kind is :light | :mode
+    and (every dropout: Dropout { not dropouts.fits(@home, @log, index, dropout) })
     and every cause: Cause { not causes.fits(@home, @log, index, cause) }
 }
 
 pub fn Analysis.is_unexplained(self, index: Size) -> Bool {
   claim result == @lacks_a_cause(index)
 
-  @chains[@chain_of[index]].links.is_empty() and not @is_input(index)
+  @chains[@chain_of[index]].cause_count() == 0 and not @is_input(index)
 }

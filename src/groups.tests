@@ -1,5 +1,6 @@
 import ./causes
-import ./helpers { analyze }
+import ./dropouts
+import ./helpers { analyze, two_dropouts }
 
 const rules = """
   rule walk
@@ -105,18 +106,27 @@ fn spelled_out(study: Analysis, index: Size) -> Text {
     "{cause.effect}:{source}"
   })
 
+  if dropouts.dropout_of(study.home, study.log, index) is some(dropout) { parts.push(dropout.name) }
   parts.sort()
   parts.dedup()
   "{Int(study.log.changes[index].device)}({parts.join(",")})"
 }
 
 type Name = lamp | spot | pir | bell
-type Flips = List<(Bool, Name)> where it.size <= 20
+
+// Whether it's a minute later, the device, and whether it's unavailable.
+type Flips = List<(Bool, Name, Bool)> where it.size <= 20
 
 test "two changes share a group just when their chains read the same" (flips: Flips) {
-  var events = "", minute = 0, lit = Set<Name>()
-  for (is_later, name) in flips {
+  var events = "", minute = 0, lit = Set<Name>(), lost = Set<Name>()
+  for (is_later, name, drops_out) in flips {
     if is_later { minute += 1 }
+    if drops_out and lost.add(name) {
+      events.add("00:{minute.zero_pad(2)} {name.name} unavailable\n")
+      continue
+    }
+
+    _ = lost.swap_remove(name)
     if lit.has(name) { _ = lit.swap_remove(name) } else { lit.add(name) }
     reported = if name is :bell { "pressed" } else if lit.has(name) { "on" } else { "off" }
     events.add("00:{minute.zero_pad(2)} {name.name} {reported}\n")
@@ -155,4 +165,27 @@ test "steps fold with the last level when their causes are the same" {
     02:00:00.900 lamp 60
     """
   expect lines_by_group(events, bright) == [[4, 5], [6]]
+}
+
+test "dropping out, coming back lit and coming back are three causes" {
+  expect lines_by_group(two_dropouts, "") == [[2, 4], [6, 7], [3], [5]]
+}
+
+test "dropouts fold however long they last, but not across lights, nor with a rule's change" {
+  expect lines_by_group("""
+    start spot off
+    01:00 spot unavailable
+    01:01 spot on
+    01:02 spot off
+    02:00 spot unavailable
+    02:30 spot 20
+    02:31 spot off
+    03:00 spot unavailable
+    03:01 bell pressed
+    03:01 spot 20
+    04:00 bell pressed
+    04:00 spot 30
+    05:00 lamp unavailable
+    """)
+    == [[2, 5, 8], [3, 6], [4, 7], [10], [12], [13]]
 }

@@ -41,3 +41,22 @@ pub fn rivals(count: Size) -> Text {
   rules = List.filled_by(count, number => "rule r{number}\nwhen bell is pressed\nset spot on\n")
   "{rules.join("")}rule follow\nwhen spot is on\nset lamp on"
 }
+
+// The lamp drops out twice. It was off before the first time, and lit before the second.
+pub const two_dropouts = """
+  start lamp off
+  02:00:00 lamp unavailable
+  02:00:20 lamp 100
+  02:10:00 lamp unavailable
+  02:10:05 lamp 100
+  02:20:00 lamp off
+  02:30:00 house unavailable
+  """
+
+pub const walk_and_follow =
+  "rule walk\nwhen pir is on\nset lamp 25\nrule follow\nwhen lamp is on\nset spot on"
+
+// The lamp comes back lit, just after this line of the log, and the spot follows it.
+pub fn lit_after(line: Str) -> Text {
+  "start lamp off\n02:00:00 lamp unavailable\n{line}\n02:00:20 lamp 25\n02:00:21 spot on"
+}

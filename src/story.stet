@@ -4,6 +4,7 @@ import unicode
 import ./analysis { Analysis }
 import ./causes { Cause }
 import ./clock
+import ./dropouts { Dropout }
 import ./home { Condition, DeviceId, Rule }
 import ./misses { Miss }
 import ./triggers { Triggering }
@@ -43,6 +44,18 @@ spec fn is_drawn(study: Analysis, lines: [Line], index: Size, cause: Cause) -> B
     and any line in lines {
       line.text == trigger_text(study, index, cause) and line.opens == cause.triggering.source
     }
+}
+
+// If the change has a part in a dropout, a line names that, and opens the dropout if it's over.
+spec fn shows_dropout(study: Analysis, lines: [Line], index: Size) -> Bool {
+  every dropout: Dropout {
+    if dropouts.fits(study.home, study.log, index, dropout) {
+      any line in lines {
+        line.text.ends_with(dropout_text(study, index, dropout))
+          and line.opens == dropout_start(study, index, dropout)
+      }
+    }
+  }
 }
 
 // One line says what came of the rule, and right under it is a line for each of its conditions. A
@@ -90,6 +103,8 @@ pub fn tell(study: Analysis, index: Size) -> List<Line> {
     }
   }
 
+  claim shows_dropout(study, result, index)
+
   // So is every rule that was stopped, and every rule that it triggered, with all their conditions.
   claim every miss in misses.misses_of(study.home, study.log, index) {
     shows_miss(study, result, miss)
@@ -125,6 +140,10 @@ fn Story.add_change(edit self, index: Size, lead: Str, indent: Str, rules_left: 
     }
   }
 
+  claim if rules_left != 0 and not (old @explained).has(index) {
+    shows_dropout(@study, @lines, index)
+  }
+
   change = @study.log.changes[index]
   device = @study.home.devices[change.device]
   text = "{wording.change(@study, index)} ({device.kind.name}, {device.room})"
@@ -132,8 +151,11 @@ fn Story.add_change(edit self, index: Size, lead: Str, indent: Str, rules_left: 
   if device.kind.is_input { return }
 
   found = causes.causes_of(@study.home, @study.log, index)
+  dropout = dropouts.dropout_of(@study.home, @study.log, index)
   branches = "{indent}└ "
-  if found.is_empty() {
+  if found.is_empty() and dropout is some(only) {
+    @add_dropout(index, only, "", branches)
+  } else if found.is_empty() {
     @lines.push(Line { text: "unexplained: no rule fits", tone: :unexplained, branches })
   } else if @explained.has(index) {
     @lines.push(Line { text: "its causes are shown above", branches, opens: index })
@@ -144,7 +166,7 @@ fn Story.add_change(edit self, index: Size, lead: Str, indent: Str, rules_left: 
     for position, cause in found {
       invariant every drawn in found[..position] { is_drawn(@study, @lines, index, drawn) }
 
-      is_last = position == found.size - 1
+      is_last = position == found.size - 1 and dropout is none
       @add_route(
         index,
         cause,
@@ -153,7 +175,26 @@ fn Story.add_change(edit self, index: Size, lead: Str, indent: Str, rules_left: 
       )
       @add_trigger(index, cause, if is_last { "{indent}  " } else { "{indent}│ " }, rules_left - 1)
     }
+
+    if dropout is some(last) { @add_dropout(index, last, "or ", branches) }
   }
+}
+
+// Returns the change at which a light that has come back dropped out, if that's in the log.
+fn dropout_start(study: Analysis, index: Size, dropout: Dropout) -> Size? {
+  if dropout is :dropped_out { return none }
+  study.log.last_change(study.log.changes[index].device, index)
+}
+
+fn dropout_text(study: Analysis, index: Size, dropout: Dropout) -> Text {
+  start = dropout_start(study, index, dropout) else return dropout.label
+  length = study.log.changes[index].at - study.log.changes[start].at
+  "{dropout.label} after {wording.rough_span(length)}"
+}
+
+fn Story.add_dropout(edit self, index: Size, dropout: Dropout, prefix: Str, branches: Str) {
+  text = "{prefix}{dropout_text(@study, index, dropout)}"
+  @lines.push(Line { text, tone: :rule, branches, opens: dropout_start(@study, index, dropout) })
 }
 
 fn route_text(study: Analysis, index: Size, cause: Cause) -> Text {

@@ -1,5 +1,5 @@
 import time
-import ./helpers { analyze, rivals, saturday }
+import ./helpers { analyze, lit_after, rivals, saturday, two_dropouts, walk_and_follow }
 
 // Returns the part of the story of the log's last change that's under this heading, without times.
 fn section(heading: Str, rules: Str, events: Str) -> Text {
@@ -620,4 +620,39 @@ test "a light can fade to off, and no rise is short of on" {
     == ["{last} (on the way)", "{last} (on the way)", last]
   rising = "{start}\n02:00:04 lamp 60\n02:00:08 lamp 70\n02:00:10 lamp 90"
   expect causes_by_change("{leave} on", rising) == List.filled(3, "rule leave → set on over 10s")
+}
+
+test "a page names a dropout, with its length if that's in the log" {
+  expect causes_by_change("", two_dropouts) == [
+    "dropped out",
+    "came back lit after 20s",
+    "dropped out",
+    "came back after 5s",
+    no_rule,
+    no_rule,
+  ]
+  study = analyze("", two_dropouts)
+  expect [0, 1, 2, 3].map(index => tell(study, index)[2].opens) == [none, 0, none, 2]
+  line = tell(analyze("", "start lamp unavailable\n02:00:20 lamp 100"), 0)[2]
+  expect line.text == "came back" and line.opens is none
+}
+
+test "a dropout ends a chain, and is drawn after any rules that fit" {
+  expect chain(walk_and_follow, lit_after("02:00:19 pir on")) == """
+    spot ? → on (light, Kitchen)
+    └ rule follow → set on
+      │ when lamp is on
+      └ lamp unavailable → 25 (light, Hall)
+        ├ rule walk → set 25
+        │ │ when pir is on
+        │ └ pir ? → on (sensor, Hall)
+        └ or came back lit after 20s
+    """
+  expect chain(walk_and_follow, lit_after(""))
+    .ends_with("  └ lamp unavailable → 25 (light, Hall)\n    └ came back lit after 20s")
+}
+
+test "a dropout ends a fade, and no step starts from it" {
+  events = "start lamp 10\n06:46 lamp unavailable\n06:47 lamp 20\n06:48 lamp 30"
+  expect causes_by_change(sunrise, events) == ["dropped out", "came back after 1m", no_rule]
 }

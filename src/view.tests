@@ -1,5 +1,5 @@
 // A Session runs the view with no terminal, on the demo's home.
-import ./helpers { analyze, dated, rivals }
+import ./helpers { analyze, dated, rivals, two_dropouts }
 import ./log_file
 import ./rules_file
 
@@ -131,9 +131,11 @@ fn summer_home() -> App {
     """))
 }
 
+fn summer_screen(keys: Str) -> Text { bare_screen(summer_home(), keys) }
+
 // Returns the screen down to the last of its panel's text, without most of the frame.
-fn summer_screen(keys: Str) -> Text {
-  screen = screen_of(summer_home(), keys, (76, 24)).replace("─", "")
+fn bare_screen(take app: App, keys: Str) -> Text {
+  screen = screen_of(app, keys, (76, 24)).replace("─", "")
   lines = screen.cut_text("╰").0.lines()
   lines.map(line => line.trim_prefix("│").trim_suffix("│").trim_end()).join("\n").trim_end()
 }
@@ -259,4 +261,35 @@ test "an empty home can be looked at" {
 test "narrowing can hide the whole of the open group, and bring it back" {
   expect screen_after("rrn\rr").contains("hall_light → 20: 0 changes")
   expect screen_after("rrn\rrR") == screen_after("rrn\r")
+}
+
+test "each kind of dropout has its group, and is named in the Cause column" {
+  app = App.new(analyze("", two_dropouts))
+  expect bare_screen(app, "").ends_with("""
+    ╭ 6 changes in 4 groups ╮
+       2× lamp                                   last Sat 2027-01-09 02:10:00
+          lamp dropped out
+       2× Unexplained                            last Sat 2027-01-09 02:30:00
+          no rule fits these changes
+       1× lamp                                   last Sat 2027-01-09 02:00:20
+          lamp came back lit
+       1× lamp                                   last Sat 2027-01-09 02:10:05
+          lamp came back
+    """)
+  expect bare_screen(app, "l").ends_with("""
+    Sat 2027-01-09 02:00:00 Hall  lamp off → unavailable    dropped out
+    Sat 2027-01-09 02:00:20 Hall  lamp unavailable → 100    came back lit
+    Sat 2027-01-09 02:10:00 Hall  lamp 100 → unavailable    dropped out
+    Sat 2027-01-09 02:10:05 Hall  lamp unavailable → 100    came back
+    Sat 2027-01-09 02:20:00 Hall  lamp 100 → off            unexplained
+    Sat 2027-01-09 02:30:00 House house ? → unavailable     unexplained
+    """)
+}
+
+test "Enter on a light's coming back opens its dropout" {
+  app = App.new(analyze("", two_dropouts))
+  expect bare_screen(app, "l{down}\r").contains("└ came back lit after 20s")
+  opened = bare_screen(app, "l{down}\r{down}\r")
+  expect opened.starts_with("╭ Sat 2027-01-09 02:00:00 · line 2 ")
+    and opened.contains("└ dropped out")
 }

@@ -1,6 +1,7 @@
 // Puts rules and chains into words.
 import ./analysis { Analysis, ChainId, Link }
 import ./clock
+import ./dropouts { Dropout }
 import ./home { Condition, DeviceId, Effect, Home, Step, Trigger }
 
 // How many rules back a one-line summary of a chain goes.
@@ -34,13 +35,14 @@ pub fn change(study: Analysis, index: Size) -> Text {
   "{device.name} {before} → {logged.value.label()}"
 }
 
-// Names the rules that could have made a change.
+// Names the rules that could have made a change, and then its dropout.
 pub fn culprits(study: Analysis, id: ChainId) -> Text {
   chain = study.chains[id]
   device = study.home.devices[chain.device]
   if device.kind.is_input { return "({device.kind.name})" }
-  if chain.links.is_empty() { return "unexplained" }
-  names = chain.links.map(link => study.home.rules[device.effects[link.effect].rule].name)
+  if chain.cause_count() == 0 { return "unexplained" }
+  var names = chain.links.map(link => study.home.rules[device.effects[link.effect].rule].name)
+  if chain.dropout is some(dropout) { names.push(dropout.label) }
   Set.of(names).keys().join(" or ")
 }
 
@@ -89,13 +91,26 @@ pub fn outcome(study: Analysis, id: ChainId) -> Text {
 // Returns a line for each way that the chain reaches its device, reading from cause to effect.
 pub fn summaries(study: Analysis, id: ChainId) -> List<Text> {
   spec shape = study.chains[id]
-  claim result.size == shape.links.size
+  claim result.size == shape.cause_count()
   claim every position, link in shape.links {
     result[position] == summary(study, shape.device, link, summary_rules)
   }
 
+  claim if shape.dropout is some(dropout) {
+    result[shape.links.size] == dropout_summary(study.home, shape.device, dropout)
+  }
+
   chain = study.chains[id]
-  chain.links.map(link => summary(study, chain.device, link, summary_rules))
+  var lines = chain.links.map(link => summary(study, chain.device, link, summary_rules))
+  if chain.dropout is some(dropout) {
+    lines.push(dropout_summary(study.home, chain.device, dropout))
+  }
+
+  lines
+}
+
+fn dropout_summary(known: Home, device: DeviceId, dropout: Dropout) -> Text {
+  "{known.devices[device].name} {dropout.label}"
 }
 
 fn summary(study: Analysis, device: DeviceId, link: Link, rules_left: Int) -> Text {
@@ -104,10 +119,15 @@ fn summary(study: Analysis, device: DeviceId, link: Link, rules_left: Int) -> Te
   own = "{trigger(known, known.rules[effect.rule].trigger)} → {route(known, effect)}"
   id = link.source else return own
   source = study.chains[id]
+  count = source.cause_count()
+  if count > 1 { return "{count} causes ({culprits(study, id)}) → {own}" }
+  if source.dropout is some(dropout) {
+    return "{dropout_summary(known, source.device, dropout)} → {own}"
+  }
+
   match source.links {
     [] => if known.devices[source.device].kind.is_input { own } else { "unexplained → {own}" }
     [only] if rules_left > 1 => "{summary(study, source.device, only, rules_left - 1)} → {own}"
-    [_] => "… → {own}"
-    else => "{source.links.size} causes ({culprits(study, id)}) → {own}"
+    else => "… → {own}"
   }
 }

@@ -1,4 +1,4 @@
-import ./helpers { analyze, rivals }
+import ./helpers { analyze, lit_after, rivals, walk_and_follow }
 
 test span {
   0s           => "0s"
@@ -80,4 +80,15 @@ test "triggers and conditions are shown as they were written" {
   known = analyze("rule r\nwhen lux {test} for 1m30s\nif lux {test}", "").home
   expect trigger(known, known.rules[0].trigger) == "lux {test} for 1m30s"
   expect condition(known, known.rules[0].conditions[0]) == "lux {test}"
+}
+
+test "a dropout ends a summary, and is named after any rules" {
+  tail = "lamp is on → rule follow"
+  expect summed_up(walk_and_follow, lit_after("")) == ["lamp came back lit → {tail}"]
+  both = lit_after("02:00:19 pir on")
+  expect summed_up(walk_and_follow, both) == ["2 causes (walk or came back lit) → {tail}"]
+  study = analyze(walk_and_follow, both)
+  expect summaries(study, study.chain_of[2]) == ["pir is on → rule walk", "lamp came back lit"]
+  expect study.chain_of.map(id => culprits(study, id))
+    == ["dropped out", "(sensor)", "walk or came back lit", "follow"]
 }
