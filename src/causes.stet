@@ -94,12 +94,20 @@ pub spec fn is_in_time(
 pub fn fading_time(log: Timeline, index: Size, effect: Effect) -> Span {
   if effect.fade == 0s { return 0s }
   change = log.changes[index]
-  var seen = index
-  while log.last_change(change.device, seen) is some(earlier) {
-    age = change.at - log.changes[earlier].at
+  history = log.history(change.device)
+  for position in reverse 0..history.partition_point(earlier => earlier < index) {
+    earlier = log.changes[history[position]]
+    age = change.at - earlier.at
     if age >= effect.fade { break }
-    if not approaches(log, earlier, effect) { return age }
-    seen = earlier
+
+    // Each step of a fade goes over all those before it, so this saves looking up their states.
+    was_step = if position == 0 {
+      approaches(log, history[0], effect)
+    } else {
+      earlier.value.is_between(log.changes[history[position - 1]].value, effect.value)
+    }
+
+    if not was_step { return age }
   }
 
   effect.fade

@@ -23,7 +23,7 @@ pub type Timeline {
   claim every device, history in @histories { is_history(@changes, device, history) }
   claim every change in @changes { @histories.has(change.device) }
 
-spec fn is_history(changes: [Change], device: DeviceId, history: [Size]) -> Bool {
+pub spec fn is_history(changes: [Change], device: DeviceId, history: [Size]) -> Bool {
   (every j in 0..history.size {
     every i in 0..j { history[i] < history[j] }
   })
@@ -46,6 +46,13 @@ pub fn Timeline.add(edit self, change: Change) {
 
 // Even a report that isn't a change shows that the log was being kept then.
 pub fn Timeline.extend_to(edit self, at: Moment) { (@beginning, @end) = (@beginning else at, at) }
+
+// Returns the positions of the device's changes, the earliest first.
+pub fn Timeline.history(self, device: DeviceId) -> [Size] {
+  claim is_history(@changes, device, result)
+
+  @histories.get(device) else []
+}
 
 // Returns the position of the device's last change among the first `seen`.
 pub fn Timeline.last_change(self, device: DeviceId, seen: Size) -> Size? {

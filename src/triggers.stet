@@ -105,17 +105,19 @@ pub fn between(
   var found = List<Triggering>()
   match trigger {
     :watch(watch) => {
-      first = log.changes.partition_point(change => change.at + watch.hold < from)
-      for source in first..log.changes.size {
+      history = log.history(watch.device)
+      first = history.partition_point(source => log.changes[source].at + watch.hold < from)
+      for position in first..history.size {
         invariant every event: Triggering {
           if event.source is some(earlier)
-              and earlier < source
+              and history[..position].has(earlier)
               and event.at >= from
               and is_set_off(known, log, watch, event) {
             found.has(event)
           }
         }
 
+        source = history[position]
         if log.changes[source].at + watch.hold > to { break }
         if set_off_by(known, log, watch, source) is some(event) { found.push(event) }
       }

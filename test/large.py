@@ -1,6 +1,6 @@
 #!/usr/bin/env python3
-"""Opens two logs of a million lines in the built program: a large house over a year, and two
-rules that trigger each other without end."""
+"""Opens three logs of a million lines in the built program: a large house over a year, two rules
+that trigger each other without end, and a house whose lights all fade and drop out together."""
 import datetime, fcntl, os, pty, re, select, struct, subprocess, termios, time
 
 START = datetime.datetime(2026, 1, 1)
@@ -47,6 +47,25 @@ def circle_log():
         yield entry(step * 5, "lamp", "off" if step % 2 else "on")
 
 
+def dimmer_rules():
+    for room in range(ROOMS):
+        yield f"light lamp{room} in Room {room}\nsensor pir{room} in Room {room}"
+        yield f"fade lamp{room} 10m\nrounding lamp{room} 0.1"
+        yield f"rule walk{room}\nwhen pir{room} changes\nset lamp{room} 96"
+
+
+def dimmer_log():
+    for room in range(ROOMS):
+        yield f"start lamp{room} off"
+    for hour in range(LINES // ROOMS // 100):
+        levels = [*range(1, 96), 96.1, "off", "unavailable", 100 if hour % 2 else "off"]
+        for room in range(ROOMS):
+            yield entry(hour * 3600, f"pir{room}", "off" if hour % 2 else "on")
+        for step, level in enumerate(levels, 1):
+            for room in range(ROOMS):
+                yield entry(hour * 3600 + step * 6, f"lamp{room}", level)
+
+
 def run(rules, log, steps):
     """Each step is some keys, and text that the screen then has to show."""
     write("home.rules", rules)
@@ -80,4 +99,8 @@ run(circle_rules(), circle_log(), [
     ("", "1,000,000 changes in"),
     ("l", "Log: 1,000,000 changes"),
     ("\x1b[F\r", "the chain goes on"),
+])
+run(dimmer_rules(), dimmer_log(), [
+    ("", "990,000 changes in 401 groups"),
+    ("\x1b[B\r\r", "set 96 over 10m (on the way)"),
 ])
