@@ -35,9 +35,9 @@ pub fn arrives(known: Home, log: Timeline, index: Size, effect: Effect) -> Bool 
   claim result == is_own_value(known, log, index, effect)
 
   change = log.changes[index]
+  device = known.devices[change.device]
   if change.value.may_be(effect.value) { return true }
-  rounding = known.devices[change.device].rounding else return false
-  change.value.is_near(effect.value, rounding)
+  change.value.is_near(effect.value, device.rounding else return false)
 }
 
 fn approaches(log: Timeline, index: Size, effect: Effect) -> Bool {
@@ -54,8 +54,14 @@ pub fn can_set(known: Home, log: Timeline, index: Size, effect: Effect) -> Bool 
   arrives(known, log, index, effect) or (effect.fade > 0s and approaches(log, index, effect))
 }
 
-// Before the change at `index`, its device had one that wasn't a step, more than the tolerance
-// after the effect was due.
+// The change at `earlier` comes before that at `index`, is of the same device, and isn't a step.
+spec fn is_interruption(log: Timeline, index: Size, effect: Effect, earlier: Size) -> Bool {
+  earlier < index < log.changes.size
+    and log.changes[earlier].device == log.changes[index].device
+    and not is_step(log, earlier, effect)
+}
+
+// There was such a change more than the tolerance after the effect was due.
 pub spec fn is_cut_short(
   known: Home,
   log: Timeline,
@@ -63,12 +69,9 @@ pub spec fn is_cut_short(
   effect: Effect,
   event: Triggering,
 ) -> Bool {
-  change = log.changes.get(index) else return false
   any earlier, other in log.changes {
-    earlier < index
-      and other.device == change.device
+    is_interruption(log, index, effect, earlier)
       and other.at - event.at > effect.delay + known.tolerance
-      and not is_step(log, earlier, effect)
   }
 }
 
@@ -92,6 +95,17 @@ pub spec fn is_in_time(
 // Returns how long the effect can have been fading by the change at `index`. That's its whole fade,
 // or the time since the device's last change that wasn't a step, if that's less.
 pub fn fading_time(log: Timeline, index: Size, effect: Effect) -> Span {
+  require index < log.changes.size
+  spec now = log.changes[index].at
+  claim result <= effect.fade
+  claim every earlier, other in log.changes {
+    if is_interruption(log, index, effect, earlier) { result <= now - other.at }
+  }
+
+  claim result == effect.fade or any earlier, other in log.changes {
+    is_interruption(log, index, effect, earlier) and result == now - other.at
+  }
+
   if effect.fade == 0s { return 0s }
   change = log.changes[index]
   history = log.history(change.device)

@@ -145,6 +145,7 @@ pub fn misses_of(known: Home, log: Timeline, index: Size) -> List<Miss> {
 
 // A miss that ranks no worse than another hides nothing that the other shows.
 proof fn closer_is_fair(known: Home, log: Timeline, index: Size, miss: Miss, other: Miss) {
+  require index < log.changes.size, Int(log.changes[index].device) < known.devices.size
   require is_true(known, log, index, miss.effect, miss.why)
   require is_true(known, log, index, other.effect, other.why)
   require is_fair_to(known, log, index, other, other.effect)
@@ -156,7 +157,7 @@ proof fn closer_is_fair(known: Home, log: Timeline, index: Size, miss: Miss, oth
 
 // Returns each rule's nearest miss, the nearest first.
 fn closest_of_each_rule(known: Home, log: Timeline, index: Size, found: [Miss]) -> List<Miss> {
-  require index < log.changes.size
+  require index < log.changes.size, Int(log.changes[index].device) < known.devices.size
   proved require every miss in found { Int(miss.effect.rule) < known.rules.size }
   claim every miss in result {
     any other in found { identical(miss, other) }
