@@ -140,6 +140,27 @@ pub spec fn fits(known: Home, log: Timeline, index: Size, cause: Cause) -> Bool 
     and is_settable(known, log, index, effect)
 }
 
+// With no rounding and no fade, an effect goes by just its value and its delay, whatever else the
+// device has done.
+pub proof fn plain_effects_are_exact(
+  known: Home,
+  log: Timeline,
+  index: Size,
+  effect: Effect,
+  event: Triggering,
+) {
+  require index < log.changes.size, Int(log.changes[index].device) < known.devices.size
+  require effect.fade == 0s, known.devices[log.changes[index].device].rounding is none
+
+  spec change = log.changes[index]
+
+  claim is_settable(known, log, index, effect) == change.value.may_be(effect.value)
+  claim is_in_time(known, log, index, effect, event)
+    == (event.seen <= index
+      and event.at <= change.at
+      and effect.delay - known.tolerance <= change.at - event.at <= effect.delay + known.tolerance)
+}
+
 // Returns the times that the effect's rule was triggered in time to have made this change.
 pub fn triggerings_in_time(
   known: Home,
@@ -184,6 +205,25 @@ pub fn causes_of(known: Home, log: Timeline, index: Size) -> List<Cause> {
       and if cause.triggering.source is some(source) {
         source < index and log.changes[source].at <= log.changes[index].at
       }
+  }
+
+  // No rule is blamed for a value that it doesn't set, unless that's within the light's rounding,
+  // or is a step of a fade that hasn't ended.
+  spec logged = log.changes[index]
+  spec light = known.devices[logged.device]
+  claim every cause in result {
+    effect = light.effects[cause.effect]
+    grace = effect.delay + known.tolerance
+    logged.value.may_be(effect.value)
+      or (light.rounding is some(rounding) and logged.value.is_near(effect.value, rounding))
+      or (effect.fade > 0s
+        and logged.at - cause.triggering.at <= grace + effect.fade
+        and every at, other in log.changes {
+          is_since = at < index and other.at - cause.triggering.at > grace
+          if other.device == logged.device and (at == index or is_since) {
+            is_step(log, at, effect)
+          }
+        })
   }
 
   var found = List<Cause>()

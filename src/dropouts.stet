@@ -29,6 +29,13 @@ pub spec fn fits(known: Home, log: Timeline, index: Size, dropout: Dropout) -> B
 pub fn dropout_of(known: Home, log: Timeline, index: Size) -> Dropout? {
   claim every dropout: Dropout { (result == dropout) == fits(known, log, index, dropout) }
 
+  // A light that's never unavailable has no dropouts.
+  spec light = log.changes[index].device
+  claim if result is not none {
+    (log.starts.get(light) is some(start) and start.is_unavailable())
+      or any other in log.changes { other.device == light and other.value.is_unavailable() }
+  }
+
   change = log.changes[index]
   if known.devices[change.device].kind is not :light { return none }
   if change.value.is_unavailable() { return :dropped_out }
