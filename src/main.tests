@@ -73,3 +73,25 @@ test "a reading with a unit is reported with its line" {
   expect main() == 1 and Stdout.out.is_empty()
   expect Log.lines[0].starts_with(`whylight: "events.log", line 1: 12lx isn't a number`)
 }
+
+test "a mistake with a fade or a rounding is reported with its line" {
+  run_as_written()
+  Stdin.after(2s, "q")
+  lines = each(
+    "fade pir 1s",
+    "fade ghost 1s",
+    "fade lamp",
+    "fade lamp -1s",
+    "rounding house 1",
+    "rounding lamp -1",
+    "rounding lamp x",
+    "fade lamp 1s\nfade lamp 1s",
+    "rounding lamp 1\nrounding lamp 1",
+    "rule r\nwhen pir is on\nset house away over 1s",
+    "rule r\nwhen pir is on\nset lamp 25 over",
+  )
+  rules = "light lamp in Hall\nlight spot in Hall\nsensor pir in Hall\nmode house in Hall\n{lines}"
+  Fs.files["home.rules"] = copy rules.bytes
+  expect main() == 1 and Stdout.out.is_empty()
+  expect Log.lines[0].starts_with("whylight: \"home.rules\", line {rules.lines().size}: ")
+}
