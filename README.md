@@ -100,7 +100,8 @@ in is guessed from the line before it. Unless the times have offsets, that guess
 no warning, and can leave a device in the wrong state.
 
 A line that can't be read, or that names an undeclared device, stops the program with the line's
-number. A million lines load in about a second, in under 300 MB.
+number. A million lines load in about a second, in under 300 MB. Each step of a fade is compared
+with the steps before it, so a single fade of 20,000 steps takes about as long.
 
 If a trigger or a condition tests a device with `above` or `below`, the log can't give that device a
 value that begins with a digit, or a minus and a digit, but isn't a number. So `12lx`, `12,5` and
@@ -130,13 +131,19 @@ The proofs begin once the two files have been read, and end at the lists and lin
 to the screen. They hold for any home and log, but don't rule out a panic.
 
 - **Causes.** A rule is found to be a cause just when its trigger came first, its conditions held at
-  the trigger's time, and it sets that value at that delay, give or take the tolerance. So none is
-  missed, and no change causes itself. A `for` timer that's started again before it's over
-  counts only from its new start.
+  the trigger's time, and it can set that value at that delay, give or take the tolerance, or during
+  a fade that hasn't ended. So none is missed, and no change causes itself. A `for` timer that's
+  started again before it's over counts only from its new start.
+- **Rounding and fades.** No rule is found to cause a value that it doesn't set, unless that's within
+  the light's rounding, or is a step of a fade that hasn't ended. With neither, an action goes by
+  its value and its delay alone. Comparing the levels themselves is only tested.
+- **Dropouts.** A light's change is found to have one of these three causes just when its values
+  were as above, so it came back lit just when it was off, dropped out, and returned lit. No other
+  device has them, nor does a light that's never unavailable.
 - **Local time.** A daily timer goes off at just the instants when the home's clock shows its time.
   `if time is` and `if day is` go by that clock too. The time zone's own data is trusted.
 - **Chains.** A change's chain has a link for each of its causes, and no others. A light's or a
-  mode's change is unexplained just when no cause fits it.
+  mode's change is unexplained just when no rule or dropout fits it.
 - **Groups.** Each change that passes the filter is in exactly one group. Two are in the same group
   just when both are unexplained, or they're of one device and have the same causes all the way
   back, in whatever order those were triggered.
@@ -144,10 +151,10 @@ to the screen. They hold for any home and log, but don't rule out a panic.
   and alters no chain. The groups and the open list always match it, and a group's list is its
   members, each once and in order.
 - **Every cause is shown.** The page of a light's or a mode's change has the rule and the trigger of
-  each of its causes, and a group's summary has a line for each link of its chain. That the page
-  blames no other rule, and how it draws the chain further back, are only tested.
-- **Other rules.** Each rule that isn't a cause is found, if it sets that value or was triggered in
-  time. It's given one reason, which is true, and it isn't called stopped if it may have made the
+  each of its causes, and its dropout, and a group's summary has a line for each of those. That the
+  page names no other cause, and how it draws the chain further back, are only tested.
+- **Other rules.** Each rule that isn't a cause is found, if it can set that value or was triggered
+  in time. It's given one reason, which is true, and it isn't called stopped if it may have made the
   change. If the reason is that it was stopped, or may have fired, the page says so, with a line
   under it for each of its conditions. Putting the other reasons on the page is only tested.
 - **Rules that a change triggered.** Each is on the change's page, with what came of it and a line
@@ -157,19 +164,21 @@ to the screen. They hold for any home and log, but don't rule out a panic.
   it's known to have failed. A device's "(was …)" is the value that it was judged by. A rule is said
   to be stopped just when one of its conditions is known to have failed.
 - **States.** A device's state at a point in the log is its last change before that point, or else
-  its starting value. No starting value gets a rule blamed, or called stopped, for a trigger more
-  than the tolerance before the log begins. Finding when it begins is only tested.
+  its starting value. No condition is judged by a starting value for a trigger more than the
+  tolerance before the log begins. Finding when it begins is only tested.
 
 ## What's only tested
 - Reading the log, with its direction, its order, its repeats, its local times and the readings that
-  it refuses, and reading the rules, with their scenes and waits. The log's order and the scenes are
-  also compared with plain models, and drawn logs with their reverses.
+  it refuses, and reading the rules, with their scenes, waits, fades and rounding. The log's order
+  and the scenes are also compared with plain models, and drawn logs with their reverses.
 - Comparing a value with a test, as when a level of 20 counts as `on`, or `on` doesn't say
-  whether a light is below 50. The proofs use that as it is.
+  whether a light is below 50. So is telling whether a value is off, lit or unavailable, within a
+  rounding of another, or between two others. The proofs use all of that as it is.
+- Marking a step as "(on the way)", the length of a dropout, and which change its line opens.
 - The words for rules, times and summaries, the chart of the day, the order of the rules that didn't
   cause a change, and which trigger is shown for one that was triggered several times.
 - That a page lists no rule as triggered that wasn't, and its table of states.
 - The keys, and all that's drawn on the screen.
 
-The tests also compare the causes with those of a simulated hub, and the groups with chains that are
-spelled out in full.
+The tests also compare the causes with those of a simulated hub, with and without fades, and the
+groups with chains that are spelled out in full.
