@@ -130,6 +130,8 @@ pub fn misses_of(known: Home, log: Timeline, index: Size) -> List<Miss> {
 
   found = misses_by_effect(known, log, index)
   kept = closest_of_each_rule(known, log, index, found)
+
+  // The miss that's kept for a rule is its nearest, so it hides nothing that the others show.
   prove every miss in kept {
     every other in found {
       if is_same_rule(known, miss.effect, other.effect) {
