@@ -1,16 +1,18 @@
 # Notes
 
 ## Open questions
-- Should the Cause column name a dropout that's further back in a chain? For now it names only a
-  change's own causes, as it does with rules. The group and the page name those further back.
-- Is a change from `off` to a bare `on` a rise, for `set LIGHT on`? For now it isn't a step, since
-  `on` has no level. It still fits the action, but ends its fade if it comes after the tolerance.
+- Which group has an incident whose changes have different chains, as when a second rule fits only
+  some steps of a fade? Rules 3 and 4 keep each change in its own chain's group. So for now the
+  incident counts once in each of those groups, and its row there has just that group's changes.
+- What's shown of an incident that's partly outside the chosen hours? Rule 7 hides just the changes
+  outside them. So for now it counts once if any of it is left, and its row has what's left. The
+  row's time, and the page that it opens, are then those of the first change that's shown.
 
 ## Rules that must always hold
 1. A rule is blamed for a change only if its trigger came first, and its conditions held then.
 2. When several causes fit a change, I'm shown all of them.
 3. Every change is in exactly one group. Those that nothing explains share a group.
-4. Incidents fold together when their chains are the same, and only then.
+4. Changes fold into one group when their chains are the same, and only then.
 5. When I'm told that a condition stopped a rule, that condition really didn't hold.
 6. A device's state at any moment is the last thing that the log said about it, never a later one.
 7. Narrowing by room and hour hides just the changes outside them, and never alters a chain.
@@ -24,6 +26,10 @@
 12. I'm told that a light came back lit just when it was off, dropped out, and returned lit.
 13. Rounding, fades and dropouts change no answer for a home with no rounding, no fade and no
     unavailable light.
+14. Changes are counted as one incident only if fades link them: one and the same firing of an action
+    with a fade is blamed both for a light's change and for its previous one.
+15. The list by time has a row for each change, and incidents don't alter what a page says of one.
+16. Counting incidents changes no screen for a home with no fade.
 
 ## Other rules that a user would notice
 - It reads only its own two formats, and no hub's export.
@@ -52,11 +58,20 @@
   differ at all.
 - A level that's within the rounding, but short of the one being set, is still a step. So it doesn't
   end the fade, though it isn't shown as "(on the way)".
+- A change from `off` to a bare `on` isn't a step, since `on` has no level. It still fits
+  `set LIGHT on`, but ends its fade if it comes after the tolerance.
 - A dropout's length is shown when the light comes back, and not on the page of the dropout itself.
 - A sensor's, a switch's or a button's changes are one group for each device, and aren't unexplained.
 - A change that a rule made is explained even if that rule's trigger isn't.
 - A chain's times and exact levels don't count in folding. Its length does, so rules that trigger
   each other in a circle make a group for each turn.
+- A group's `×` count is its incidents, and the group with the most comes first. Of two with as many,
+  the one whose first change is earlier comes first, however many changes each has.
+- A group's list has a row for each incident, which opens its first change. ← and → go from row to
+  row, so from the list by time they go from change to change, and the page's title counts those.
+- Headings, a list's too, and the chart of the day count changes. A group's `last` is the time of
+  its latest change.
+- The Cause column names only a change's own causes. The group and the page name those further back.
 - A chain is drawn six rules back, and opening its last line goes on from there. A group's summary
   goes four back.
 - A group that's taller than the screen, or a list's Cause column, is cut short. The change's own
