@@ -2,6 +2,7 @@
 import ./causes { Cause }
 import ./dropouts { Dropout }
 import ./home { DeviceId, Home }
+import ./incidents
 import ./timeline { Timeline }
 
 pub type ChainId = index of Analysis.chains
@@ -20,6 +21,8 @@ pub type Analysis {
   pub readonly chains: List<Chain> = [],
   // The chain of each change in the log.
   pub readonly chain_of: List<ChainId> = [],
+  // For each change in the log, the position of the change that starts its incident.
+  pub readonly incident_of: List<Size> = [],
 }
   claim @chain_of.size <= @log.changes.size
   claim every index, id in @chain_of {
@@ -93,25 +96,28 @@ pub fn Analysis.new(take known: Home, take log: Timeline) -> Analysis {
 
     invariant every chain in analysis.chains { ids.has(chain) }
 
-    chain = analysis.next_chain(index)
+    found = causes.causes_of(analysis.home, analysis.log, index)
+    previous = incidents.continued_from(analysis.home, analysis.log, index, found)
+    chain = analysis.next_chain(index, found)
     id = ids.get_or_insert_by(chain, () => {
       analysis.chains.push(chain)
       ChainId.at(analysis.chains, analysis.chains.size - 1)
     })
 
     analysis.chain_of.push(id)
+    analysis.incident_of.push(previous.map(earlier => analysis.incident_of[earlier]) else index)
   }
 
   analysis
 }
 
 // A sensor that flickers can trigger a rule twice in the same way, which is still one link.
-fn Analysis.next_chain(self, index: Size) -> Chain {
+fn Analysis.next_chain(self, index: Size, found: [Cause]) -> Chain {
   require index < @log.changes.size
   claim is_chain_of(@home, @log, @chain_of, index, result)
   claim is_in_order(result.links)
 
-  var links = causes.causes_of(@home, @log, index).map(cause => Link {
+  var links = found.map(cause => Link {
     effect: cause.effect,
     source: cause.triggering.source.map(source => @chain_of[source]),
   })

@@ -1,3 +1,4 @@
+import ./analysis { Analysis }
 import ./helpers { load, saturday }
 
 // Names the rules that are blamed for the log's last change.
@@ -201,10 +202,15 @@ test "a dimmer's causes are the actions of a simulated hub that are still runnin
 
   var events = start.map(reading => "start lamp {reading.written()}\n") else ""
   var state = start, now = 0, running = List<Firing>(), expected = List<List<Firing>>()
+
+  // The start of each change's incident, and the lamp's latest incident with the fades that it's
+  // in.
+  var starts = List<Size>(), incident: Size = 0, fading = List<Firing>()
   for (pause, report) in [(Pause(0), none)] + reports {
     now += pause
     if report is none {
       events.add("00:00:{now.zero_pad(2)} bell pressed\n")
+      starts.push(expected.size)
       expected.push([])
       for rule in 0..actions.size {
         running.push(Firing { rule, second: now, seen: expected.size })
@@ -226,10 +232,14 @@ test "a dimmer's causes are the actions of a simulated hub that are still runnin
       if is_a_step or late <= 1 { going_on.push(firing) }
     }
 
+    if not fitting.any(firing => fading.has(firing)) { incident = expected.size }
+    fading = fitting.filter(firing => (actions[firing.rule].fade else fade) > 0)
+    starts.push(incident)
     expected.push(fitting.sorted_by(firing => firing.rule))
     (state, running) = (reading, going_on)
   }
 
   (known, log) = load(text, events)
   expect List.filled_by(log.changes.size, index => firings_behind(known, log, index)) == expected
+  expect Analysis.new(known, log).incident_of == starts
 }
