@@ -70,7 +70,7 @@ pub fn App.new(take study: Analysis) -> App {
   App { study: Frozen.of(study), filter, count_by_hour, groups: folded }
 }
 
-// Selects the group that's open, if any of it is left, and otherwise the largest.
+// Selects the group that's open, if any of it is left, and otherwise the first.
 pub fn App.narrow(edit self, take wanted: Filter) {
   claim @filter == wanted
 

@@ -3,8 +3,9 @@ import ./analysis { Analysis, ChainId }
 
 pub type Reason = chain(ChainId) | unexplained
 
-// `members` are positions in the log, the earliest first.
-pub data Group { reason: Reason, members: List<Size> }
+// `members` are positions in the log, the earliest first. An incident counts if any of its changes
+// is a member. The rest may have another chain, or be hidden by the filter.
+pub data Group { reason: Reason, members: List<Size>, incident_count: Size }
 
 pub spec fn is_ascending(changes: [Size]) -> Bool {
   every j in 0..changes.size {
@@ -34,7 +35,15 @@ pub fn reason_for(study: Analysis, index: Size) -> Reason {
   if study.is_unexplained(index) { :unexplained } else { :chain(study.chain_of[index]) }
 }
 
-// Returns the groups of the changes in `shown`, the largest first.
+// Returns where each incident starts among a group's members. An incident's changes are neighbors
+// there, since they follow each other on one light, and a chain's group has only one device.
+pub fn incident_starts(study: Analysis, members: [Size]) -> List<Size> {
+  List
+    .filled_by(members.size, at => Size(at))
+    .filter(at => at == 0 or study.incident_of[members[at - 1]] != study.incident_of[members[at]])
+}
+
+// Returns the groups of the changes in `shown`, the one with the most incidents first.
 pub fn fold(study: Analysis, shown: [Size]) -> List<Group> {
   // Each change is in a group, and in no other.
   claim every index in shown {
@@ -76,7 +85,7 @@ pub fn fold(study: Analysis, shown: [Size]) -> List<Group> {
     every group in result { is_ascending(group.members) }
   }
 
-  claim every i in 1..result.size { result[i - 1].members.size >= result[i].members.size }
+  claim every i in 1..result.size { result[i - 1].incident_count >= result[i].incident_count }
 
   by_reason = shown.group_by(index => reason_for(study, index))
   prove every index in shown { reason_for(study, index) returns _ }
@@ -89,8 +98,11 @@ pub fn fold(study: Analysis, shown: [Size]) -> List<Group> {
     if is_ascending(shown) { is_ascending(members) }
   }
 
-  var groups = by_reason.map((reason, members) => Group { reason, members })
-  groups.sort_by(group => -group.members.size)
+  var groups = by_reason.map((reason, members) => {
+    Group { reason, members, incident_count: incident_starts(study, members).size }
+  })
+
+  groups.sort_by(group => -group.incident_count)
   prove every group in groups {
     every index in group.members { has_reason(study, index, group.reason) }
   }

@@ -56,7 +56,7 @@ fn groups_page(edit app: App) {
 fn group_item(study: Analysis, group: Group) {
   last = study.log.changes[group.members[group.members.size - 1]]
   ui.row(gap: 1, () => {
-    ui.label("{group.members.size}×".pad_start(5), style: bold)
+    ui.label("{group.incident_count}×".pad_start(5), style: bold)
     ui.column(width: :fill, () => {
       ui.row(gap: 1, () => {
         style = if group.reason is :unexplained { warning } else { bold }

@@ -293,3 +293,129 @@ test "Enter on a light's coming back opens its dropout" {
   expect opened.starts_with("╭ Sat 2027-01-09 02:00:00 · line 2 ")
     and opened.contains("└ dropped out")
 }
+
+fn hall_with(rules: Str, events: Str) -> App {
+  known = rules_file.parse("light lamp in Hall\nlight spot in Hall\nsensor pir in Hall\n{rules}")
+  log = log_file.parse(known, dated("start lamp off\nstart spot off\n{events}"))
+  App.new(Analysis.new(known, log))
+}
+
+// Returns the count and the title of each group on the screen, from the top.
+fn group_lines(take app: App, keys: Str = "") -> List<Text> {
+  lines = bare_screen(app, keys).lines().map(line => copy line.cut_text(" last ").0.trim())
+  lines.filter(line => line.contains("×"))
+}
+
+const fading_walk = "fade lamp 3s\nrule walk\nwhen pir is on\nset lamp 25"
+const one_fade = "02:00:00 pir on\n02:00:01 lamp 8\n02:00:03 lamp 17\n02:00:05 lamp 25"
+
+test "a fade counts once, while the heading and the group's last time go by its changes" {
+  expect bare_screen(hall_with(fading_walk, one_fade), "").ends_with("""
+    ╭ 3 changes in 1 group ╮
+       1× lamp → 25                              last Sat 2027-01-09 02:00:05
+          pir is on → rule walk
+    """)
+}
+
+fn three_walks() -> App {
+  hall_with(fading_walk, """
+    {one_fade}
+    02:10:00 pir off
+    02:10:30 lamp off
+    03:00:00 pir on
+    03:00:01 lamp 12
+    03:00:02 lamp 25
+    03:10:00 pir off
+    03:10:30 lamp off
+    04:00:00 pir on
+    04:00:01 lamp 25
+    """)
+}
+
+test "a group counts its incidents, and the chart counts their changes" {
+  expect group_lines(three_walks()) == ["3× lamp → 25", "2× Unexplained"]
+  expect bare_screen(three_walks(), "").contains("8 changes in 2 groups")
+  expect three_walks().count_by_hour[2..5] == [4, 3, 1]
+}
+
+test "the group with the most incidents comes first" {
+  app = hall_with(fading_walk, "{one_fade}\n02:20:00 spot on\n02:21:00 spot off")
+  expect group_lines(app) == ["2× Unexplained", "1× lamp → 25"]
+}
+
+test "of two groups with as many incidents, the one that began earlier comes first" {
+  expect group_lines(hall_with(fading_walk, "01:00:00 spot on\n{one_fade}"))
+    == ["1× Unexplained", "1× lamp → 25"]
+  expect group_lines(hall_with(fading_walk, "{one_fade}\n02:00:04 spot on"))
+    == ["1× lamp → 25", "1× Unexplained"]
+}
+
+fn evening_scene() -> App {
+  rules = "scene glow\nset lamp 40 over 4s\nset spot 60 over 4s\nrule eve\nwhen pir is on\nrun glow"
+  hall_with(rules, """
+    02:00:00 pir on
+    02:00:01 lamp 10
+    02:00:01 spot 15
+    02:00:02 lamp 20
+    02:00:04 lamp 40
+    02:00:04 spot 60
+    """)
+}
+
+test "a scene that fades two lights is an incident for each" {
+  expect group_lines(evening_scene()) == ["1× lamp → 40", "1× spot → 60"]
+}
+
+fn resumed_walk() -> App {
+  hall_with(fading_walk, """
+    02:00:00 pir on
+    02:00:01 lamp 8
+    02:00:30 pir off
+    02:01:00 pir on
+    02:01:01 lamp 17
+    02:01:02 lamp 25
+    """)
+}
+
+test "steps of two firings are two incidents" {
+  expect group_lines(resumed_walk()) == ["2× lamp → 25"]
+}
+
+fn entering(fade: Str) -> App {
+  events = "02:00:00 pir on\n02:00:00.500 lamp 40\n02:00:01 lamp 100"
+  hall_with("{fade}\nrule enter\nwhen pir is on\nset lamp on", events)
+}
+
+test "a ramp is one incident only if the rules give a fade" {
+  expect group_lines(entering("")) == ["2× lamp → on"]
+  expect group_lines(entering("fade lamp 1s")) == ["1× lamp → on"]
+}
+
+fn interrupted_waking() -> App {
+  events = "06:46:00 lamp 8\n06:47:00 lamp 16\n06:48:00 lamp off\n06:50:00 lamp 40"
+  hall_with("rule wake\nwhen time is 06:45\nset lamp 80 over 10m", events)
+}
+
+test "an incident ends with its fade" {
+  expect group_lines(interrupted_waking()) == ["2× Unexplained", "1× lamp → 80"]
+}
+
+// A second rule fits the middle of the fade too, so that change has another chain.
+fn walk_with_a_rival() -> App {
+  hall_with("{fading_walk}\nrule dim\nwhen pir is on\nwait 3s\nset lamp 17 over 0s", one_fade)
+}
+
+test "an incident with two chains counts once in the group of each" {
+  expect group_lines(walk_with_a_rival()) == ["1× lamp → 25", "1× lamp → 25 or 17"]
+}
+
+fn waking_at_seven() -> App {
+  events = "06:56:00 lamp 8\n06:59:00 lamp 32\n07:00:00 lamp 40\n07:05:00 lamp 80"
+  hall_with("rule wake\nwhen time is 06:55\nset lamp 80 over 10m", events)
+}
+
+test "an incident counts in each hour that it has a change in" {
+  keys = "h".repeat(each(7, 8))
+  expect group_lines(waking_at_seven(), keys) == ["1× lamp → 80"]
+  expect bare_screen(waking_at_seven(), keys).contains("2 changes in 1 group")
+}
