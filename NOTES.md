@@ -71,6 +71,8 @@
   row, so from the list by time they go from change to change, and the page's title counts those.
 - Headings, a list's too, and the chart of the day count changes. A group's `last` is the time of
   its latest change.
+- In a list where a row has several changes, the Change column is as wide as it needs to be, and the
+  Cause column gets what's left.
 - The Cause column names only a change's own causes. The group and the page name those further back.
 - A chain is drawn six rules back, and opening its last line goes on from there. A group's summary
   goes four back.

@@ -5,7 +5,22 @@ import ./groups { Group, Reason }
 import ./story { Line }
 
 // The changes that pass the filter, in order of time: one group's, or with no reason, all of them.
-pub data Listing { reason: Reason?, changes: Frozen<List<Size>>, selected: Size = 0 }
+// They're cut into rows, one for each of a group's incidents, or else one for each change.
+pub data Listing {
+  reason: Reason?,
+  changes: Frozen<List<Size>>,
+  // The position among `changes` at which each row starts.
+  row_starts: Frozen<List<Size>>,
+  selected: Size = 0,
+}
+
+pub fn Listing.row_count(self) -> Size { @row_starts.value.size }
+
+// Returns the changes that are in this row.
+pub fn Listing.row(self, row: Size) -> [Size] {
+  end = @row_starts.value.get(row + 1) else @changes.value.size
+  @changes.value[@row_starts.value[row]..end]
+}
 
 // A change that has been opened.
 pub data Opened { change: Size, lines: Frozen<List<Line>>, selected: Size }
@@ -100,7 +115,13 @@ pub fn App.list(edit self, reason: Reason?) {
     none => @filter.apply(@study.value)
   }
 
-  @listing = Listing { reason, changes: Frozen.of(changes) }
+  row_starts = if reason is none {
+    List.filled_by(changes.size, at => Size(at))
+  } else {
+    groups.incident_starts(@study.value, changes)
+  }
+
+  @listing = Listing { reason, changes: Frozen.of(changes), row_starts: Frozen.of(row_starts) }
 }
 
 pub fn App.select_listed(edit self, selected: Size) {
@@ -114,10 +135,11 @@ pub fn App.open(edit self, change: Size) {
   @trail.push(Opened { change, lines: Frozen.of(lines), selected })
 }
 
-// Opens the listing's change that's `step` after the selected one, if there is one.
+// Opens the first change of the row that's `step` after the selected one, if there is such a row.
 pub fn App.open_listed(edit self, step: Int) {
   edit listing = @listing else return
-  change = listing.changes.value.get(listing.selected + step) else return
+  start = listing.row_starts.value.get(listing.selected + step) else return
+  change = listing.changes.value[start]
   listing.selected += step
   @trail.clear()
   @open(change)

@@ -39,7 +39,7 @@ fn title(app: App, opened: Opened) -> Text {
   study = app.study.value
   change = study.log.changes[opened.change]
   place = if app.listing is some(listing) and app.trail.size == 1 {
-    "{listing.selected + 1} of {listing.changes.value.size} · "
+    "{listing.selected + 1} of {listing.row_count()} · "
   } else {
     ""
   }

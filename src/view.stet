@@ -12,13 +12,6 @@ const bold = Style { bold: true }
 const dim = Style { dim: true }
 const warning = Style { color: :yellow, bold: true }
 
-const listing_columns = [
-  ui.TableColumn { title: "Time", width: :fit },
-  ui.TableColumn { title: "Room", width: :at_most(12) },
-  ui.TableColumn { title: "Change", width: :weighted(3) },
-  ui.TableColumn { title: "Cause", width: :weighted(2) },
-]
-
 // This runs again after every key, so change the state only inside a handler.
 pub fn show(edit app: App) {
   if app.trail.last() is some(opened) {
@@ -91,10 +84,10 @@ fn listing_page(edit app: App, listing: Listing) {
   ui.panel("{title}: {changes.size.with_noun("change", "changes")}", height: :fill, () => {
     selected = ui.table_list(
       "changes",
-      listing_columns,
-      changes.size,
+      listing_columns(listing),
+      listing.row_count(),
       listing.selected,
-      (row, column) => { listing_cell(app.study.value, changes[row], column) },
+      (row, column) => { listing_cell(app.study.value, listing.row(row), column) },
     )
     app.select_listed(selected)
   })
@@ -103,12 +96,25 @@ fn listing_page(edit app: App, listing: Listing) {
   if ui.is_pressed(:escape, help: "back") { app.go_back() }
 }
 
-fn listing_cell(study: Analysis, index: Size, column: Size) {
+// A fade's row ends in its number of changes, so the Cause column is cut short before that is.
+fn listing_columns(listing: Listing) -> [ui.TableColumn; 4] {
+  has_fades = listing.row_count() < listing.changes.value.size
+  [
+    ui.TableColumn { title: "Time", width: :fit },
+    ui.TableColumn { title: "Room", width: :at_most(12) },
+    ui.TableColumn { title: "Change", width: if has_fades { :fit } else { :weighted(3) } },
+    ui.TableColumn { title: "Cause", width: :weighted(2) },
+  ]
+}
+
+// A row's changes all have one device and one chain, so the first can stand for them.
+fn listing_cell(study: Analysis, row: [Size], column: Size) {
+  index = row[0]
   change = study.log.changes[index]
   match column {
     0 => ui.label(wording.date_and_time(study.home, change.at))
     1 => ui.label(study.home.devices[change.device].room)
-    2 => ui.label(wording.change(study, index))
+    2 => ui.label(wording.incident(study, row))
     else => {
       style = if study.is_unexplained(index) { warning } else { Style {} }
       ui.label(wording.culprits(study, study.chain_of[index]), style: style)

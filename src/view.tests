@@ -419,3 +419,88 @@ test "an incident counts in each hour that it has a change in" {
   expect group_lines(waking_at_seven(), keys) == ["1× lamp → 80"]
   expect bare_screen(waking_at_seven(), keys).contains("2 changes in 1 group")
 }
+
+// Returns the Change column of the list that's on the screen after these keys.
+fn listed(take app: App, keys: Str) -> List<Text> {
+  lines = screen_of(app, keys).lines()
+  header = lines[4].char_list()
+  from = header.find('C') else panic("the list has a Change column")
+  to = header.find_last_where(c => c == 'C') else panic("the list has a Cause column")
+  lines
+    .filter(line => line.starts_with("│Sat "))
+    .map(row => copy row.char_list()[from..to].map(c => "{c}").join("").trim_end())
+}
+
+test "a fade has one row, which opens its first change" {
+  app = hall_with(fading_walk, one_fade)
+  expect bare_screen(app, "\r").ends_with("""
+    ╭ lamp → 25: 3 changes ╮
+    Time                    Room Change                    Cause
+    Sat 2027-01-09 02:00:01 Hall lamp off → 25 (3 changes) walk
+    """)
+  opened = bare_screen(app, "\r\r")
+  expect opened.starts_with("╭ 1 of 1 · Sat 2027-01-09 02:00:01 ")
+  expect opened.contains("lamp off → 8 (light, Hall)")
+  expect bare_screen(app, "\r\r{right}") == opened
+}
+
+test "the list by time has a row for each step of a fade, and the arrows go through them" {
+  app = hall_with(fading_walk, one_fade)
+  expect listed(app, "l") == ["lamp off → 8", "lamp 8 → 17", "lamp 17 → 25"]
+  expect bare_screen(app, "l\r{right}").starts_with("╭ 2 of 3 · Sat 2027-01-09 02:00:03 ")
+  expect bare_screen(app, "l\r").lines()[1..] == bare_screen(app, "\r\r").lines()[1..]
+}
+
+test "the arrows go from incident to incident" {
+  app = three_walks()
+  expect listed(app, "\r")
+    == ["lamp off → 25 (3 changes)", "lamp off → 25 (2 changes)", "lamp off → 25"]
+  second = bare_screen(app, "\r\r{right}")
+  expect second.starts_with("╭ 2 of 3 · ") and second.contains("lamp off → 12 (light, Hall)")
+  expect bare_screen(app, "\r{down}\r") == second
+  expect bare_screen(app, "\r\r{right.repeat(5)}{left}") == second
+  expect bare_screen(app, "\r\r{right}{escape}\r") == second
+}
+
+test "a row runs from the value before its incident to the last one" {
+  expect listed(evening_scene(), "\r") == ["lamp off → 40 (3 changes)"]
+  expect listed(evening_scene(), "{down}\r") == ["spot off → 60 (2 changes)"]
+  expect listed(resumed_walk(), "\r") == ["lamp off → 8", "lamp 8 → 25 (2 changes)"]
+  expect listed(entering(""), "\r") == ["lamp off → 40", "lamp 40 → 100"]
+  expect listed(entering("fade lamp 1s"), "\r") == ["lamp off → 100 (2 changes)"]
+  expect listed(interrupted_waking(), "{down}\r") == ["lamp off → 16 (2 changes)"]
+  expect listed(interrupted_waking(), "\r") == ["lamp 16 → off", "lamp off → 40"]
+}
+
+test "a row can start from a value that isn't known" {
+  events = "02:00:00 pir on\n02:00:01 lamp 40\n02:00:02 lamp 100"
+  app = App.new(analyze("fade lamp 1s\n{walk}", events))
+  expect listed(app, "\r") == ["lamp ? → 100 (2 changes)"]
+}
+
+test "a row has just the changes of its incident that are in its group" {
+  expect listed(walk_with_a_rival(), "\r") == ["lamp off → 25 (2 changes)"]
+  expect listed(walk_with_a_rival(), "{down}\r") == ["lamp 8 → 17"]
+}
+
+test "a row has just the changes of its incident that are in the chosen hours" {
+  app = waking_at_seven()
+  seven = "\r{"h".repeat(8)}"
+  expect listed(app, "\r") == ["lamp off → 80 (4 changes)"]
+  expect listed(app, "\r{"h".repeat(7)}") == ["lamp off → 32 (2 changes)"]
+  expect listed(app, seven) == ["lamp 32 → 80 (2 changes)"]
+  expect bare_screen(app, "{seven}\r").starts_with("╭ 1 of 1 · Sat 2027-01-09 07:00:00 ")
+}
+
+test "a row's number of changes fits on a screen of 80 columns" {
+  known = rules_file.parse("""
+    light bedroom_light in Bedroom
+    rule wake
+      when time is 06:45
+      set bedroom_light 100 over 10m
+    """)
+  steps = List.filled_by(100, step => "06:50:00 bedroom_light {step + 1}")
+  log = log_file.parse(known, dated("start bedroom_light off\n{steps.join("\n")}"))
+  screen = screen_of(App.new(Analysis.new(known, log)), "\r", (80, 24))
+  expect screen.contains("bedroom_light off → 100 (100 changes) wake")
+}

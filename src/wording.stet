@@ -3,6 +3,7 @@ import ./analysis { Analysis, ChainId, Link }
 import ./clock
 import ./dropouts { Dropout }
 import ./home { Condition, DeviceId, Effect, Home, Step, Trigger }
+import ./value { Value }
 
 // How many rules back a one-line summary of a chain goes.
 const summary_rules = 4
@@ -31,8 +32,20 @@ pub fn change(study: Analysis, index: Size) -> Text {
   logged = study.log.changes[index]
   device = study.home.devices[logged.device]
   if device.kind is :button { return "{device.name} {logged.value.label()}" }
-  before = study.log.state(logged.device, index)?.label() else "?"
-  "{device.name} {before} → {logged.value.label()}"
+  transition(study, index, logged.value)
+}
+
+// Runs from the value before the first of a light's changes to the value of the last.
+pub fn incident(study: Analysis, changes: [Size]) -> Text {
+  if changes is [only] { return change(study, only) }
+  last = study.log.changes[changes[changes.size - 1]]
+  "{transition(study, changes[0], last.value)} ({changes.size.with_noun("change", "changes")})"
+}
+
+fn transition(study: Analysis, from: Size, to: Value) -> Text {
+  device = study.log.changes[from].device
+  before = study.log.state(device, from)?.label() else "?"
+  "{study.home.devices[device].name} {before} → {to.label()}"
 }
 
 // Names the rules that could have made a change, and then its dropout.
