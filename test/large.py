@@ -1,6 +1,7 @@
 #!/usr/bin/env python3
-"""Opens three logs of a million lines in the built program: a large house over a year, two rules
-that trigger each other without end, and a house whose lights all fade and drop out together."""
+"""Opens four logs of a million lines in the built program: a large house over a year, two rules
+that trigger each other without end, a house whose lights all fade and drop out together, and a
+wake-up light that fades every morning."""
 import datetime, fcntl, os, pty, re, select, struct, subprocess, termios, time
 
 START = datetime.datetime(2026, 1, 1)
@@ -66,6 +67,19 @@ def dimmer_log():
                 yield entry(hour * 3600 + step * 6, f"lamp{room}", level)
 
 
+def waking_rules():
+    yield "light lamp in Bedroom\nrule wake\nwhen time is 06:55\nset lamp 99 over 10m"
+
+
+def waking_log():
+    yield "start lamp off"
+    for day in range(LINES // 100):
+        alarm = day * 86400 + 6 * 3600 + 55 * 60
+        for level in range(1, 100):
+            yield entry(alarm + level * 6, "lamp", level)
+        yield entry(alarm + 3600, "lamp", "off")
+
+
 def run(rules, log, steps):
     """Each step is some keys, and text that the screen then has to show."""
     write("home.rules", rules)
@@ -102,5 +116,12 @@ run(circle_rules(), circle_log(), [
 ])
 run(dimmer_rules(), dimmer_log(), [
     ("", "990,000 changes in 401 groups"),
-    ("\x1b[B\r\r", "set 96 over 10m (on the way)"),
+    # A lamp fades the 51 times that it begins from off. That puts it below its 100 dropouts.
+    ("r", "51× lamp0 → 96"),
+    ("\x1b[B\x1b[B\r\r", "set 96 over 10m (on the way)"),
+])
+run(waking_rules(), waking_log(), [
+    ("", "10000× lamp → 99"),
+    ("\r", "(99 changes)"),
+    ("\x1b[F\r", "10000 of 10000"),
 ])
