@@ -35,6 +35,13 @@ pub type Analysis {
     every i in 0..j { @chains[i] != @chains[j] }
   }
 
+  // An incident goes back as far as fades link it, and no further.
+  claim @incident_of.size == @chain_of.size
+  claim every index, first in @incident_of {
+    incidents.are_linked(@home, @log, first, index)
+      and not incidents.continues_fade(@home, @log, first)
+  }
+
 pub fn Chain.cause_count(self) -> Int {
   @links.size + if @dropout is none { 0 } else { 1 }
 }
@@ -114,6 +121,7 @@ pub fn Analysis.new(take known: Home, take log: Timeline) -> Analysis {
 // A sensor that flickers can trigger a rule twice in the same way, which is still one link.
 fn Analysis.next_chain(self, index: Size, found: [Cause]) -> Chain {
   require index < @log.changes.size
+  proved require causes.are_all_causes(@home, @log, index, found)
   claim is_chain_of(@home, @log, @chain_of, index, result)
   claim is_in_order(result.links)
 
@@ -159,6 +167,27 @@ pub proof fn alike_changes_share_a_chain(study: Analysis, a: Size, b: Size) {
   if study.are_alike(a, b) {
     same_members_sorted(first, second, (x, y) => x.key() < y.key())
   }
+}
+
+pub fn Analysis.are_one_incident(self, earlier: Size, later: Size) -> Bool {
+  claim if earlier <= later { result == incidents.are_linked(@home, @log, earlier, later) }
+
+  // Two lights never share an incident, nor does a change that nothing explains, and in a home with
+  // no fade, no change does.
+  claim if result and earlier < later {
+    @log.changes[earlier].device == @log.changes[later].device
+      and not @lacks_a_cause(earlier)
+      and not @lacks_a_cause(later)
+      and not incidents.has_no_fade(@home)
+  }
+
+  prove if earlier < later and incidents.are_linked(@home, @log, earlier, later) {
+    not @lacks_a_cause(earlier)
+  } by {
+    incidents.first_has_a_cause(@home, @log, earlier, later)
+  }
+
+  @incident_of[earlier] == @incident_of[later]
 }
 
 pub fn Analysis.is_input(self, index: Size) -> Bool {

@@ -43,6 +43,11 @@ pub type App {
     is_list_for(@study.value, @filter, listing.reason, listing.changes.value)
   }
 
+  // A group's list has a row for each incident, and the list by time has one for each change.
+  claim if @listing is some(listing) {
+    are_rows_for(@study.value, listing.reason, listing.changes.value, listing.row_starts.value)
+  }
+
   // Nothing that the installer does alters a chain.
   claim every method { identical(@study, old @study) }
 
@@ -55,6 +60,11 @@ spec fn is_list_for(study: Analysis, wanted: Filter, reason: Reason?, changes: [
   }
 }
 
+spec fn are_rows_for(study: Analysis, reason: Reason?, changes: [Size], starts: [Size]) -> Bool {
+  if reason is not none { return groups.are_incident_starts(study, changes, starts) }
+  starts.size == changes.size and every row, start in starts { start == row }
+}
+
 // Each change that passes the filter is in a group, and each group is the only one for its reason.
 spec fn are_groups_for(study: Analysis, wanted: Filter, folded: [Group]) -> Bool {
   (every index: Size {
@@ -63,7 +73,9 @@ spec fn are_groups_for(study: Analysis, wanted: Filter, folded: [Group]) -> Bool
     }
   })
     and (every group in folded {
-      group.members.size > 0 and is_list_for(study, wanted, group.reason, group.members)
+      group.members.size > 0
+        and is_list_for(study, wanted, group.reason, group.members)
+        and group.incident_count == groups.incident_starts(study, group.members).size
     })
     and every j in 0..folded.size {
       every i in 0..j { folded[i].reason != folded[j].reason }
@@ -102,7 +114,9 @@ pub fn App.list(edit self, reason: Reason?) {
   claim @listing is some(listing) and listing.reason == reason
   claim every group in @groups.value {
     if reason == group.reason {
-      @listing is some(listing) and listing.changes.value == group.members
+      @listing is some(listing)
+        and listing.changes.value == group.members
+        and listing.row_count() == group.incident_count
     }
   }
 

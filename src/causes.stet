@@ -140,6 +140,13 @@ pub spec fn fits(known: Home, log: Timeline, index: Size, cause: Cause) -> Bool 
     and is_settable(known, log, index, effect)
 }
 
+// `found` has each cause that fits the change, and no others.
+pub spec fn are_all_causes(known: Home, log: Timeline, index: Size, found: [Cause]) -> Bool {
+  (every cause in found { fits(known, log, index, cause) }) and every cause: Cause {
+    if fits(known, log, index, cause) { found.has(cause) }
+  }
+}
+
 // With no rounding and no fade, an effect goes by just its value and its delay, whatever else the
 // device has done.
 pub proof fn plain_effects_are_exact(

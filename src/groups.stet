@@ -1,5 +1,6 @@
 // Folds changes that have the same chain into groups.
 import ./analysis { Analysis, ChainId }
+import ./incidents
 
 pub type Reason = chain(ChainId) | unexplained
 
@@ -35,12 +36,37 @@ pub fn reason_for(study: Analysis, index: Size) -> Reason {
   if study.is_unexplained(index) { :unexplained } else { :chain(study.chain_of[index]) }
 }
 
+// `starts` has the position of each member that fades link to none before it, once and in order.
+// Each of the others is linked to the member just before it.
+pub spec fn are_incident_starts(study: Analysis, members: [Size], starts: [Size]) -> Bool {
+  is_ascending(starts)
+    and (every at in starts {
+      at < members.size and every earlier in 0..at {
+        not incidents.are_linked(study.home, study.log, members[earlier], members[at])
+      }
+    })
+    and every at in 0..members.size {
+      starts.has(at)
+        or (at > 0 and incidents.are_linked(study.home, study.log, members[at - 1], members[at]))
+    }
+}
+
 // Returns where each incident starts among a group's members. An incident's changes are neighbors
 // there, since they follow each other on one light, and a chain's group has only one device.
 pub fn incident_starts(study: Analysis, members: [Size]) -> List<Size> {
+  claim every reason: Reason {
+    if is_ascending(members) and every index in members { has_reason(study, index, reason) } {
+      are_incident_starts(study, members, result)
+    }
+  }
+
+  claim if is_ascending(members) and incidents.has_no_fade(study.home) {
+    result.size == members.size
+  }
+
   List
     .filled_by(members.size, at => Size(at))
-    .filter(at => at == 0 or study.incident_of[members[at - 1]] != study.incident_of[members[at]])
+    .filter(at => at == 0 or not study.are_one_incident(members[at - 1], members[at]))
 }
 
 // Returns the groups of the changes in `shown`, the one with the most incidents first.
@@ -83,6 +109,10 @@ pub fn fold(study: Analysis, shown: [Size]) -> List<Group> {
 
   claim if is_ascending(shown) {
     every group in result { is_ascending(group.members) }
+  }
+
+  claim every group in result {
+    group.incident_count == incident_starts(study, group.members).size
   }
 
   claim every i in 1..result.size { result[i - 1].incident_count >= result[i].incident_count }

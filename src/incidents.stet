@@ -16,9 +16,44 @@ pub spec fn continues_fade(known: Home, log: Timeline, index: Size) -> Bool {
   }
 }
 
+// The two changes are of one device, and each of its changes after `first`, as far as `last`,
+// continues a fade.
+pub spec fn are_linked(known: Home, log: Timeline, first: Size, last: Size) -> Bool {
+  first <= last < log.changes.size
+    and log.changes[first].device == log.changes[last].device
+    and every index, change in log.changes {
+      if first < index <= last and change.device == log.changes[last].device {
+        continues_fade(known, log, index)
+      }
+    }
+}
+
+// Even the first change of a fade has a cause: the one that it shares with the second.
+pub proof fn first_has_a_cause(known: Home, log: Timeline, first: Size, last: Size) {
+  require first < last, are_linked(known, log, first, last)
+  decreases last
+
+  claim any cause: Cause { causes.fits(known, log, first, cause) }
+
+  if log.last_change(log.changes[last].device, last) is some(previous) and first < previous {
+    first_has_a_cause(known, log, first, previous)
+  }
+}
+
+pub spec fn has_no_fade(known: Home) -> Bool {
+  every device in known.devices {
+    every effect in device.effects { effect.fade == 0s }
+  }
+}
+
 // Returns the device's previous change, if the one at `index` continues a fade. `found` has the
 // causes of the change at `index`.
 pub fn continued_from(known: Home, log: Timeline, index: Size, found: [Cause]) -> Size? {
+  proved require index < log.changes.size and causes.are_all_causes(known, log, index, found)
+  spec light = log.changes[index].device
+  claim result
+    == if continues_fade(known, log, index) { log.last_change(light, index) } else { none }
+
   for cause in found {
     effect = causes.effects_on(known, log, index)[cause.effect]
     if effect.fade == 0s { continue }
