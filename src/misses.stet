@@ -139,6 +139,7 @@ pub fn misses_of(known: Home, log: Timeline, index: Size) -> List<Miss> {
       }
     }
   } by {
+    // The better a miss ranks, the less it clears its rule of.
     closer_is_fair(known, log, index, miss, other)
   }
 
