@@ -65,12 +65,11 @@
 - A change that a rule made is explained even if that rule's trigger isn't.
 - A chain's times and exact levels don't count in folding. Its length does, so rules that trigger
   each other in a circle make a group for each turn.
-- A group's `×` count is its incidents, and the group with the most comes first. Of two with as many,
-  the one whose first change is earlier comes first, however many changes each has.
-- A group's list has a row for each incident, which opens its first change. ← and → go from row to
-  row, so from the list by time they go from change to change, and the page's title counts those.
-- Headings, a list's too, and the chart of the day count changes. A group's `last` is the time of
-  its latest change.
+- Of two groups with as many incidents, the one whose first change is earlier comes first, however
+  many changes each has.
+- The `2 of 3` in a page's title counts the rows of the list that it was opened from: a group's
+  incidents, or the changes in the list by time.
+- A group's `last` is the time of its latest change, even if that's the end of an incident.
 - In a list where a row has several changes, the Change column is as wide as it needs to be, and the
   Cause column gets what's left.
 - The Cause column names only a change's own causes. The group and the page name those further back.

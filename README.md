@@ -7,7 +7,7 @@ have caused it. It's a full-screen terminal program, which only reads its two fi
     tmp/main demo/home.rules demo/events.log
 
 The demo's customer says that the hall light comes on at night. Press `r` twice for the hall, `n`
-for the night, and Enter twice to open the first incident of the largest group. It's the cat:
+for the night, and Enter twice to open the first incident of the top group. It's the cat:
 
     Mon 02:20:21.566 hall_light off → 20 (light, Hall)
                      └ rule follow_kitchen → wait 2s → scene night_path → set 20
@@ -26,7 +26,7 @@ triggered, and the state of every device just before it.
 |-|-|
 | ↑ ↓, Page Up, Page Down, Home, End | Move |
 | Enter, Esc | Open a group, an incident or the change behind a line, and go back |
-| ← → | The previous or next incident, while one is open |
+| ← → | While an incident is open, the previous or next one. From the list by time, the previous or next change |
 | `l` | List the changes by time, and not by group |
 | `r` `R` | The next or previous room |
 | `h` `H`, `+` `-` | Move the hours later or earlier, and take an hour more or less |
@@ -126,6 +126,20 @@ A light, and no other device, has three causes that need no rule:
 Each ends a chain, and is shown after any rules that fit too. If the dropout is in the log, the page
 says how long it lasted, as in `came back lit after 20s`, and that line opens it.
 
+## Incidents
+A light's change *continues a fade* if one and the same firing of an action with a fade is blamed
+both for it and for that light's previous change. It then joins that change's incident. Every other
+change starts an incident.
+
+A group's `×` count is its number of incidents, and the group with the most comes first. Its list
+has a row for each, such as `lamp off → 25 (3 changes)`, which has the time of the first change and
+opens it. To get to the later steps, use the list by time (`l`), which has a row for each change.
+Headings and the chart of the day count changes.
+
+Grouping and narrowing go by each change. So if an incident's changes have different chains, it
+counts once in each of their groups, and its row has just the changes that are in that group and in
+the chosen hours.
+
 ## What's proved
 The proofs begin once the two files have been read, and end at the lists and lines that are handed
 to the screen. They hold for any home and log, but don't rule out a panic.
@@ -147,6 +161,12 @@ to the screen. They hold for any home and log, but don't rule out a panic.
 - **Groups.** Each change that passes the filter is in exactly one group. Two are in the same group
   just when both are unexplained, or they're of one device and have the same causes all the way
   back, in whatever order those were triggered.
+- **Incidents.** Two changes are one incident just when they're of one device, and each of its
+  changes after the first of them, as far as the second, continues a fade. So an unexplained change
+  is an incident by itself, as is every change in a home with no fade. In a group's list, a row
+  starts at just those changes that share an incident with none above them, and each of the others
+  shares one with the change before it. A group's count is its number of rows, and no group comes
+  after one with a lower count. In the list by time, a row starts at every change.
 - **Narrowing.** The filter passes just the changes in its room and hours, apart from hidden inputs,
   and alters no chain. The groups and the open list always match it, and a group's list is its
   members, each once and in order.
@@ -175,10 +195,12 @@ to the screen. They hold for any home and log, but don't rule out a panic.
   whether a light is below 50. So is telling whether a value is off, lit or unavailable, within a
   rounding of another, or between two others. The proofs use all of that as it is.
 - Marking a step as "(on the way)", the length of a dropout, and which change its line opens.
+- Taking a row's changes from where it starts, its words, which change it opens, and the order of
+  groups that have the same count.
 - The words for rules, times and summaries, the chart of the day, the order of the rules that didn't
   cause a change, and which trigger is shown for one that was triggered several times.
 - That a page lists no rule as triggered that wasn't, and its table of states.
 - The keys, and all that's drawn on the screen.
 
-The tests also compare the causes with those of a simulated hub, with and without fades, and the
-groups with chains that are spelled out in full.
+The tests also compare the causes with those of a simulated hub, with and without fades, the groups
+with chains that are spelled out in full, and the incidents with that hub's and with a plain search.
