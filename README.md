@@ -141,19 +141,20 @@ counts once in each of their groups, and its row has just the changes that are i
 the chosen hours.
 
 ## What's proved
-The proofs begin once the two files have been read, and end at the lists and lines that are handed
-to the screen. They hold for any home and log, but don't rule out a panic.
+The proofs hold for any home and log, but don't rule out a panic. They begin once the two files have
+been read, and end before anything is drawn. They also trust the code that reads and compares
+values. That's only tested, and it can mistake one long numeric code for another (see REVIEWS.md).
 
-- **Causes.** A rule is found to be a cause just when its trigger came first, its conditions held at
-  the trigger's time, and it can set that value at that delay, give or take the tolerance, or during
-  a fade that hasn't ended. So none is missed, and no change causes itself. A `for` timer that's
-  started again before it's over counts only from its new start.
-- **Rounding and fades.** No rule is found to cause a value that it doesn't set, unless that's within
-  the light's rounding, or is a step of a fade that hasn't ended. With neither, an action goes by
-  its value and its delay alone. Comparing the levels themselves is only tested.
-- **Dropouts.** A light's change is found to have one of these three causes just when its values
-  were as above, so it came back lit just when it was off, dropped out, and returned lit. No other
-  device has them, nor does a light that's never unavailable.
+- **Causes.** A rule is a cause of a change just when its trigger came first, its conditions are
+  known to have held at the trigger, and it can set that value at that time. That time is when the
+  action is due, give or take the tolerance, or before its fade has ended. Every such rule is found,
+  and no change causes itself. A `for` timer that's restarted counts only from its new start.
+- **Rounding and fades.** No rule is blamed for a value that it doesn't set, unless that's within
+  the light's rounding, or is a step of a fade that hasn't ended. With no rounding and no fade, only
+  an action's value and its delay count.
+- **Dropouts.** `dropped out`, `came back lit` and `came back` are given just as described above. So
+  a light came back lit just when it was off, dropped out, and returned lit. No other device has
+  these causes, nor does a light that's never unavailable.
 - **Local time.** A daily timer goes off at just the instants when the home's clock shows its time.
   `if time is` and `if day is` go by that clock too. The time zone's own data is trusted.
 - **Chains.** A change's chain has a link for each of its causes, and no others. A light's or a
@@ -161,31 +162,33 @@ to the screen. They hold for any home and log, but don't rule out a panic.
 - **Groups.** Each change that passes the filter is in exactly one group. Two are in the same group
   just when both are unexplained, or they're of one device and have the same causes all the way
   back, in whatever order those were triggered.
-- **Incidents.** Two changes are one incident just when they're of one device, and each of its
-  changes after the first of them, as far as the second, continues a fade. So an unexplained change
-  is an incident by itself, as is every change in a home with no fade. In a group's list, a row
-  starts at just those changes that share an incident with none above them, and each of the others
-  shares one with the change before it. A group's count is its number of rows, and no group comes
-  after one with a lower count. In the list by time, a row starts at every change.
-- **Narrowing.** The filter passes just the changes in its room and hours, apart from hidden inputs,
-  and alters no chain. The groups and the open list always match it, and a group's list is its
-  members, each once and in order.
+- **Incidents.** Two changes are one incident just when they're of one light, and fades link each of
+  its changes to the next, from the one to the other. So an unexplained change is an incident by
+  itself, as is every change in a home with no fade.
+- **Counts and rows.** A group's list has one row for each incident that has a change in the group,
+  and its count is that number of rows. The list by time has a row for each change. Groups are
+  sorted with the highest count first. That they reach the screen in that order is only tested.
+- **Narrowing.** The filter passes just the changes in its room and hours, leaving out sensors,
+  switches and buttons while they're hidden. It alters no chain. The groups and the open list always
+  match it, and a group's list has each of its changes once, in order.
 - **Every cause is shown.** The page of a light's or a mode's change has the rule and the trigger of
-  each of its causes, and its dropout, and a group's summary has a line for each of those. That the
-  page names no other cause, and how it draws the chain further back, are only tested.
-- **Other rules.** Each rule that isn't a cause is found, if it can set that value or was triggered
-  in time. It's given one reason, which is true, and it isn't called stopped if it may have made the
-  change. If the reason is that it was stopped, or may have fired, the page says so, with a line
-  under it for each of its conditions. Putting the other reasons on the page is only tested.
-- **Rules that a change triggered.** Each is on the change's page, with what came of it and a line
-  for each of its conditions, unless it's shown as still waiting when the log ends. Which rules are
-  still waiting, here and among the other rules, is only tested.
-- **Conditions.** For a given trigger, a condition is marked ✓ just when it held, and ✗ just when
-  it's known to have failed. A device's "(was …)" is the value that it was judged by. A rule is said
-  to be stopped just when one of its conditions is known to have failed.
+  each of its causes, and its dropout. A group's summary has a line for each different cause. The
+  rest of the chain on the page is only tested: its times, that it lists each cause's conditions,
+  how it goes further back, and that it names no other cause.
+- **Other rules.** A rule that sets the device but isn't a cause is always found, if it can set that
+  value or was triggered in time. It's given one reason, which is true, and it isn't called stopped
+  if it may have made the change. If it was stopped, or may have fired, the page says so and lists
+  all of its conditions. Putting the other reasons on the page is only tested.
+- **Rules that a change triggered.** Each is on the change's page, with what came of it and all of
+  its conditions. Here and among the other rules, one that's "still waiting when the log ends" gets
+  just those words. Telling which are still waiting is only tested.
+- **Conditions.** A condition is marked ✓ just when it held at the trigger that's shown, and ✗ just
+  when it's known to have failed then. A device's "(was …)" is the value that it was judged by. A
+  rule is called stopped only if one of its conditions is known to have failed.
 - **States.** A device's state at a point in the log is its last change before that point, or else
-  its starting value. No condition is judged by a starting value for a trigger more than the
-  tolerance before the log begins. Finding when it begins is only tested.
+  its `start` value. No condition is judged by a `start` value for a trigger more than the tolerance
+  before the log begins. Finding when the log begins, and putting the states in a page's table, are
+  only tested.
 
 ## What's only tested
 - Reading the log, with its direction, its order, its repeats, its local times and the readings that
@@ -193,13 +196,13 @@ to the screen. They hold for any home and log, but don't rule out a panic.
   and the scenes are also compared with plain models, and drawn logs with their reverses.
 - Comparing a value with a test, as when a level of 20 counts as `on`, or `on` doesn't say
   whether a light is below 50. So is telling whether a value is off, lit or unavailable, within a
-  rounding of another, or between two others. The proofs use all of that as it is.
+  rounding of another, or between two others.
 - Marking a step as "(on the way)", the length of a dropout, and which change its line opens.
-- Taking a row's changes from where it starts, its words, which change it opens, and the order of
-  groups that have the same count.
+- Gathering a row's changes, its words, such as `off → 25 (3 changes)`, which change it opens, and
+  the order of groups that have the same count.
 - The words for rules, times and summaries, the chart of the day, the order of the rules that didn't
   cause a change, and which trigger is shown for one that was triggered several times.
-- That a page lists no rule as triggered that wasn't, and its table of states.
+- That a page lists no rule as triggered that wasn't.
 - The keys, and all that's drawn on the screen.
 
 The tests also compare the causes with those of a simulated hub, with and without fades, the groups
