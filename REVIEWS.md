@@ -73,3 +73,65 @@ None of these breaks a written rule, and most are deliberate, but each can misle
 - **A million lines can take longer than README.md's "about a second".** It was 11 to 16 s for 20
   lights that fade to a new level every quarter of an hour, from 96 timers, and 10 s for a light
   that follows each of another's 255 steps. One fade of 60,000 steps took 10 s.
+
+## 2027-01-09, a second look at the same code
+The review above looked mostly at causes and groups. This one looked at the rest of a change's page,
+at the keys, and at odd text in a rule. Inputs are written as above, and all of it was seen in the
+built program, in a terminal. The two bugs above haven't been fixed yet.
+
+### What I tried
+- About 2,400 random keys and resizes, on 12 drawn homes in four time zones, against a separate
+  model. The chart, the selected group or row, and each page's title and log line all agreed.
+- 20,000 keys and clicks in bursts on the demo, Ctrl-C, SIGTERM, SIGHUP, closing the terminal, and
+  emptying a linked log while it's open. Nothing panicked or hung, and the terminal was put back.
+- By hand: rules with several triggers and actions, a chain of nine rules, 30 causes at once, times
+  under a millisecond apart, waits of centuries, Latin-1, and the repeated hour with offsets.
+- A million lines of lights that mirror each other's fades, of a sensor that triggers a fade every
+  second, and of 124 rules that run one scene of 100 lights. The slowest loaded in 9 s, in under
+  200 MB, and no key took over 0.3 s.
+
+### Bugs
+1. **A rule that fired in time is shown as "stopped by a condition".** This takes a level that the
+   rule doesn't quite set, and another triggering of the rule that was stopped. The installer is
+   sent away from the guilty rule, and never learns that it needs a `rounding` line.
+   - Rules: `light lamp in Hall` / `sensor pir in Hall` / `rule night` / `when pir is on` /
+     `if time is 22:00-06:00` / `set lamp 20` / `wait 5m` / `set lamp off over 10m`.
+   - Log: `start lamp off` / `21:50:00 pir on` / `21:51:00 pir off` / `22:01:00 pir on` /
+     `22:01:00.300 lamp 21`. Press Enter twice.
+   - Right: `rule night fired, but sets it to 20`, at 22:01:00, which is what the page says without
+     the lines at 21:50 and 21:51. NOTES.md lists a rule for the trigger and action that came
+     closest, and this one fired 300ms before the change, as the sensor's own page says.
+   - Seen: `rule night was stopped by a condition` and `✗ if time is 22:00-06:00 (was 21:50:00)`.
+     That's true of 21:50, but the firing at 22:01 is nowhere on the page.
+   - It needs no fade. Add `sensor door in Hall`, and use `rule enter` / `when door is open` /
+     `when pir is on` / `if lamp is off` / `set lamp on` / `wait 5m` / `set lamp 20`. Log:
+     `start lamp off` / `02:00:00 door open` / `02:00:00.300 lamp on` / `02:00:01 pir on` /
+     `02:05:00.300 lamp 21`. The last page says that `enter` was stopped, though the door fired it.
+     If the door itself opens again in place of `pir on`, the page is right.
+
+### For the owner to decide
+None of these breaks a written rule, but each can mislead an installer.
+
+- **A trigger just over the tolerance after a change isn't mentioned.** For `when time is 06:45`
+  and `06:44:57 lamp on`, the page says "was triggered 23h59m57s before the change". A sensor that's
+  logged 3s after its light is passed over too, for its triggering an hour earlier.
+- **The page doesn't say that a fade was ended early.** In the ticket's case 7, `lamp off → 40` gets
+  just "rule wake was triggered 5m before the change", which sounds in time for a fade of 10m.
+- **A value in a rule can be any word, so a slip in one clears the rule.** I was shown
+  `✗ if lux is <30 (was 12)`, `✗ if house is home,night (was night)` and
+  `✗ if house is "night" (was night)`. And `set lamp +10` is read as the level 10. Should these be
+  refused?
+- **Values that look the same can differ.** With the accent as a separate character in one file, the
+  page has `✗ if house is soirée (was soirée)`. A no-break space after `night` does the same.
+- **A `start` line holds from the log's beginning, wherever it is.** If two exports are joined, and
+  only the second has `start house night`, a rule in the first is blamed with `✓ if house is night`.
+- **At 80 columns, a long name hides the values in a list with no fades.** Turning on and turning
+  off both read `living_room_floor_lamp …`. This is akin to bug 2 above, but NOTES.md promises the
+  Change column's width only where a row has several changes.
+- **Some times on the screen can't be told apart.** The two passes of the repeated hour look alike,
+  even if the log has offsets. A chain has only weekdays, so both ends of `for 7d` are
+  `Sat 02:00:00.000`.
+- **Changing the filter in a list goes back to its top.** So pressing `s`, to see the sensors around
+  the selected change, loses the place.
+- **A log whose lines end in a bare CR is one line.** If it begins with a comment, it opens as
+  `0 changes`, with no warning.
