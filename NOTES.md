@@ -1,12 +1,7 @@
 # Notes
 
 ## Open questions
-- Which group has an incident whose changes have different chains, as when a second rule fits only
-  some steps of a fade? Rules 3 and 4 keep each change in its own chain's group. So for now the
-  incident counts once in each of those groups, and its row there has just that group's changes.
-- What's shown of an incident that's partly outside the chosen hours? Rule 7 hides just the changes
-  outside them. So for now it counts once if any of it is left, and its row has what's left. The
-  row's time, and the page that it opens, are then those of the first change that's shown.
+None.
 
 ## Rules that must always hold
 1. A rule is blamed for a change only if its trigger came first, and its conditions held then.
@@ -67,6 +62,8 @@
   each other in a circle make a group for each turn.
 - Of two groups with as many incidents, the one whose first change is earlier comes first, however
   many changes each has.
+- A row for an incident that's partly outside the chosen hours has the time of the first change
+  that's shown, and opens that change.
 - The `2 of 3` in a page's title counts the rows of the list that it was opened from: a group's
   incidents, or the changes in the list by time.
 - A group's `last` is the time of its latest change, even if that's the end of an incident.
