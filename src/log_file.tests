@@ -210,10 +210,10 @@ test "a line that can't be trusted is refused, and not skipped" {
     == "1: the clocks skipped 2026-03-29 02:30:00 when they went forward"
 }
 
-test "a reading with a unit is refused if a rule compares it with a limit" {
+test "a code or a reading with a unit is refused if a rule compares it with a limit" {
   known =
     rules_file.parse("{devices}\nsensor lux in Hall\nrule r\nwhen pir is on\nif lux is below 30")
-  reading = each("12lx", "12,5", "-3C")
+  reading = each("12lx", "12,5", "-3C", "1e1", "36103254567890051")
   expect parse(known, "start lux {reading}\n2027-01-09 02:13:07 pir on") fails syntax.BadLine {
     line: 1,
     message: "{reading} isn't a number, and a rule tests lux with `above` or `below`",

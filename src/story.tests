@@ -656,3 +656,29 @@ test "a dropout ends a fade, and no step starts from it" {
   events = "start lamp 10\n06:46 lamp unavailable\n06:47 lamp 20\n06:48 lamp 30"
   expect causes_by_change(sunrise, events) == ["dropped out", "came back after 1m", no_rule]
 }
+
+fn fob_rule(kind: Str, code: Str) -> Text {
+  "{kind} tag in Hall\nrule mum\nwhen tag is {code}\nset lamp on"
+}
+
+fn fob_used(code: Str) -> Text { "start lamp off\n02:00:00 tag {code}\n02:00:01 lamp on" }
+
+test "another key fob doesn't get a rule blamed, and is shown as it was logged" {
+  (wanted, used, shown) =
+    each(("36103254567890052", "36103254567890051", "36103254567890051"), ("00E1", "00E7", "00e7"))
+  rules = fob_rule("button", wanted)
+  expect chain(rules, fob_used(used)).ends_with(no_rule)
+  expect section("The home just before it", rules, fob_used(used)).contains("tag    {shown} ")
+}
+
+test "a rule's own key fob gets it blamed, as does a short number without its zeros" {
+  (wanted, used) =
+    each(("36103254567890052", "36103254567890052"), ("00E1", "00e1"), ("0042", "42"))
+  expect chain(fob_rule("button", wanted), fob_used(used)).contains("└ rule mum → set on")
+}
+
+test "a reading with a long fraction or a signed exponent is a number" {
+  rules = "rule walk\nwhen pir is on\nif lux is below 30\nset lamp on"
+  events = "start lux {each("23.400000000000002", "1e-05")}\n02:00:00 pir on\n02:00:01 lamp on"
+  expect chain(rules, events).contains("└ rule walk → set on")
+}

@@ -504,3 +504,20 @@ test "a row's number of changes fits on a screen of 80 columns" {
   screen = screen_of(App.new(Analysis.new(known, log)), "\r", (80, 24))
   expect screen.contains("bedroom_light off → 100 (100 changes) wake")
 }
+
+fn two_fobs() -> App {
+  hall_with(
+    "sensor tag in Hall\nrule mum\nwhen tag is 36103254567890052\nset lamp on",
+    """
+      01:00:00 tag 36103254567890051
+      02:00:00 tag 36103254567890052
+      02:00:01 lamp on
+      """,
+  )
+}
+
+test "a sensor's change from one code to the next is listed" {
+  expect listed(two_fobs(), "sl")
+    == ["tag ? → 36103254567890051", "tag 36103254567890051 → 36103254567890052", "lamp off → on"]
+  expect screen_of(two_fobs(), "l\r").contains("└ rule mum → set on")
+}
