@@ -25,6 +25,8 @@ None.
     with a fade is blamed both for a light's change and for its previous one.
 15. The list by time has a row for each change, and incidents don't alter what a page says of one.
 16. Counting incidents changes no screen for a home with no fade.
+17. Two codes that differ in more than capitals are never taken for one.
+18. Telling codes from numbers changes no cause, group or incident for a home with no codes.
 
 ## Other rules that a user would notice
 - It reads only its own two formats, and no hub's export.
@@ -33,6 +35,8 @@ None.
   change that it causes, or below it if the newest line is first. A timer goes off before any change
   that's logged at its own instant.
 - Capitals don't count in a value. They do in the name of a device, a room, a scene or a rule.
+- A whole number of 16 digits or more is a code even with a sign, and its leading zeros count among
+  its digits. With a decimal point or a `%`, it's a number. So is `-1e3`.
 - A word other than `on` and `off` is neither above nor below a limit. That goes for `unavailable`,
   and for `+3C` and `.5lx`, which aren't refused since they don't begin with a digit or a minus.
 - A report that repeats a device's value isn't a change, except from a button.

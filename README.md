@@ -70,6 +70,9 @@ triggered, and the state of every device just before it.
 - **Tests:** `is VALUE`, `is not VALUE`, `is above N` and `is below N`. A value is one word or a
   number. Any level above 0 counts as `on`, and 0 as `off`. If the log only says `on`, a condition
   that needs the level is marked `?`.
+- **Codes:** here and in the log, a whole number of 16 digits or more is a code, such as a key fob's
+  ID. So are digits around an `E` with nothing else, as in `00E1` or `1e3`. A code is a word like any
+  other, and isn't a number. But `1e-05` is a number, and `0042` is the number `42`.
 - **Actions,** in a rule or a scene: `set DEVICE VALUE`, `wait TIME` and `run SCENE`. Only lights
   and modes can be set. Declare each device and scene before it's used.
 - **Rounding:** with `rounding LIGHT N`, a logged level fits a rule's if both are above 0 and they
@@ -104,8 +107,8 @@ number. A million lines load in about a second, in under 300 MB. Each step of a 
 with the steps before it, so a single fade of 20,000 steps takes about as long.
 
 If a trigger or a condition tests a device with `above` or `below`, the log can't give that device a
-value that begins with a digit, or a minus and a digit, but isn't a number. So `12lx`, `12,5` and
-`-3C` stop the program too, even at `start`, while `12%` and `unavailable` are read.
+value that begins with a digit, or a minus and a digit, but isn't a number. So `12lx`, `12,5`, `-3C`
+and the code `1e1` stop the program too, even at `start`, while `12%` and `unavailable` are read.
 
 A `start` value holds from the tolerance before the earliest timed line, even if that line repeats a
 value. For a daily timer any earlier, a condition on a device is marked `?`. A step of a fade may
@@ -143,7 +146,7 @@ the chosen hours.
 ## What's proved
 The proofs hold for any home and log, but don't rule out a panic. They begin once the two files have
 been read, and end before anything is drawn. They also trust the code that reads and compares
-values. That's only tested, and it can mistake one long numeric code for another (see REVIEWS.md).
+values, which is only tested.
 
 - **Causes.** A rule is a cause of a change just when its trigger came first, its conditions are
   known to have held at the trigger, and it can set that value at that time. That time is when the
@@ -196,7 +199,7 @@ values. That's only tested, and it can mistake one long numeric code for another
   and the scenes are also compared with plain models, and drawn logs with their reverses.
 - Comparing a value with a test, as when a level of 20 counts as `on`, or `on` doesn't say
   whether a light is below 50. So is telling whether a value is off, lit or unavailable, within a
-  rounding of another, or between two others.
+  rounding of another, or between two others, and telling codes from numbers and from each other.
 - Marking a step as "(on the way)", the length of a dropout, and which change its line opens.
 - Gathering a row's changes, its words, such as `off → 25 (3 changes)`, which change it opens, and
   the order of groups that have the same count.

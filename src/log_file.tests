@@ -220,16 +220,18 @@ test "a code or a reading with a unit is refused if a rule compares it with a li
   }
 }
 
-const numbers: List<Text> = ["0", "12", "-3.5", "12%", "1e3", "+4", ".5"]
+const numbers: List<Text> = ["0", "12", "-3.5", "12%", "1e+3", "+4", ".5"]
+const codes: List<Text> = ["1e3", "00E1", "36103254567890051", "-36103254567890051"]
 const other_words: List<Text> = ["on", "unavailable", "-", "-x", "--3", "lx12", "+3C", ".5lx"]
 const units: List<Text> = ["lx", "C", ",5", "°", "%%", "_single", ".1.2", "e", "e999", "-1"]
 
-type Reading = number(u8) | word(u8) | with_unit(Bool, u8, u8)
+type Reading = number(u8) | word(u8) | code(u8) | with_unit(Bool, u8, u8)
 
 fn Reading.written(self) -> Text {
   match self {
     :number(pick) => numbers[pick % numbers.size]
     :word(pick) => other_words[pick % other_words.size]
+    :code(pick) => codes[pick % codes.size]
     :with_unit(is_negative, amount, pick) =>
       "{if is_negative { "-" } else { "" }}{Int(amount) + 1}{units[pick % units.size]}"
   }
@@ -257,7 +259,7 @@ fn rule_with(place: Place, name: Name, check: Check) -> Text {
 type Checks = List<(Place, Name, Check)> where it.size <= 4
 type Readings = List<(Name, Reading)> where it.size <= 4
 
-test "a log is refused just when a device with a limit has a reading with a unit, on any line" (
+test "a log is refused just when a device with a limit has a code or a unit, on any line" (
   checks: Checks,
   readings: Readings,
   has_start: Bool,
@@ -273,8 +275,9 @@ test "a log is refused just when a device with a limit has a reading with a unit
   }
 
   limited = checks.filter(((_, _, check)) => check is :above | :below).map(((_, name, _)) => name)
-  expected =
-    readings.find_where(((name, reading)) => limited.has(name) and reading is :with_unit(..))
+  expected = readings.find_where(
+    ((name, reading)) => limited.has(name) and reading is :code(_) | :with_unit(..)
+  )
   known = rules_file.parse(rules)
   _ = parse(known, text) catch e {
     expect expected is some(row)

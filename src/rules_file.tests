@@ -52,6 +52,7 @@ test complaint {
   "rule r\nwhen time is 25:00"      => "4: expected a time such as 06:30"
   "rule r\nwhen pir is on for"      => "4: expected a length of time after `for`"
   "rule r\nif pir is above dark"    => "4: dark isn't a number"
+  "rule r\nif pir is above 1e3"     => "4: 1e3 isn't a number"
   "rule r\nif day is someday"       => "4: expected a day from mon to sun, not someday"
   "rule r\nset lamp 1\nif pir is 1" => "5: `if` has to come before the rule's actions"
 }

@@ -1,13 +1,30 @@
 // What a device can report, and the tests that a rule can put to it.
 import unicode
 
-// A word such as "on" or "away", or a number such as a brightness or a lux reading.
+// A word such as "on", "away" or a key fob's code, or a number such as a brightness or a reading.
 pub type Value = word(Text) | number(F64)
 
 pub type Test = equals(Value) | differs(Value) | above(F64) | below(F64)
 
-// Reads a number such as "20", "-3.5" or "20%".
+// An F64 can tell apart all whole numbers that have fewer digits than this.
+const code_digits = 16
+
+fn is_digits(text: Str) -> Bool { not text.is_empty() and text.bytes.all(b => b.is_digit()) }
+
+// Returns whether the text is an ID that only looks like a number, such as "36103254567890051" or
+// "00E1".
+fn is_code(text: Str) -> Bool {
+  if text.bytes.find_where(b => b is 'e' | 'E') is some(at) {
+    return is_digits(text[..at]) and is_digits(text[at + 1..])
+  }
+
+  unsigned = text.strip_prefix("+") else text.trim_prefix("-")
+  unsigned.size >= code_digits and is_digits(unsigned)
+}
+
+// Reads a number such as "20", "-3.5" or "20%". A code isn't one.
 pub fn parse_number(text: Str) -> F64? {
+  if is_code(text) { return none }
   number = try text.trim_suffix("%").to_float()
   if number.is_finite() { number + 0.0 } else { none }  // Adding 0 turns -0 into 0.
 }

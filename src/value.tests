@@ -4,6 +4,24 @@ expect Value.parse("20%") == :number(20.0)
 expect Value.parse("-0").label() == "0"
 expect Value.parse("NaN") == :word("nan") and Value.parse("inf") == :word("inf")
 
+fn is_number(text: Str) -> Bool { Value.parse(text) is :number(_) }
+
+test is_number {
+  "999999999999999"    => true
+  "-999999999999999"   => true
+  "1000000000000000"   => false
+  "-1000000000000000"  => false
+  "0000000000000042"   => false
+  "1000000000000000.0" => true
+  "1000000000000000%"  => true
+  "1e1"                => false
+  "00E1"               => false
+  "1e+1"               => true
+  "-1e1"               => true
+  "1.0e1"              => true
+  "1e1%"               => true
+}
+
 fn counts(actual: Str, wanted: Str) -> Bool? { Value.parse(actual).counts_as(Value.parse(wanted)) }
 
 test counts {
