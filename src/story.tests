@@ -738,3 +738,58 @@ test "digits around an E are one just when they're written alike, but for capita
   expect_one_just_when(first == second and ends[0] == end, "{first}E{ends[0]}", code)
   expect chain("", "02:00 pir {code}") == "pir ? → {second}e{end} (sensor, Hall)"
 }
+
+fn night_rule(condition: Str) -> Text {
+  "rule night\nwhen pir is on\nif {condition}\nset lamp 20\nwait 5m\nset lamp off over 10m"
+}
+
+const early_walk = "21:50:00 pir on\n21:51:00 pir off"
+const late_walk = "22:01:00 pir on\n22:01:00.300 lamp 21"
+
+test "a rule that fired in time is shown as firing, though it was stopped in time for another action" {
+  rules = night_rule("time is 22:00-06:00")
+  start = "start lamp {each("off", "50")}\n{early_walk}"
+  expect chain(rules, "{start}\n{late_walk}").ends_with(no_rule)
+  expect not_causes(rules, "{start}\n{late_walk}") == """
+    rule night fired, but sets it to 20
+      ✓ if time is 22:00-06:00 (was 22:01:00)
+      when pir is on (Sat 22:01:00.000)
+    """
+  expect not_causes(rules, "{start}\n22:01:00.300 lamp 21") == """
+    rule night was stopped by a condition
+      ✗ if time is 22:00-06:00 (was 21:50:00)
+      when pir is on (Sat 21:50:00.000)
+    """
+}
+
+test "a triggering with a ? comes ahead of a firing only if it may have made the change" {
+  rules = night_rule("house is night")
+  events = "{early_walk}\n22:00:00 house night\n{late_walk}"
+  expect not_causes(rules, "start lamp 50\n{events}").starts_with("rule night may have fired")
+  expect not_causes(rules, "start lamp off\n{events}").starts_with("rule night fired, but sets")
+}
+
+test "a rule that one trigger fired in time isn't shown as stopped for another" {
+  rules = """
+    sensor door in Hall
+    rule enter
+      when door is open
+      when pir is on
+      if lamp is off
+      set lamp on
+      wait 5m
+      set lamp 20
+    """
+  events = """
+    start lamp off
+    02:00:00 door open
+    02:00:00.300 lamp on
+    02:00:01 pir on
+    02:05:00.300 lamp 21
+    """
+  expect not_causes(rules, events) == """
+    rule enter fired, but sets it to 20
+      ✓ if lamp is off (was off)
+      when door is open (Sat 02:00:00.000)
+    """
+}
