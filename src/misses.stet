@@ -89,11 +89,23 @@ spec fn may_have_made(
     and not triggers.is_stopped(known, log, rule, event)
 }
 
+// The effect's rule was triggered in time for the change, and all of its conditions held.
+spec fn has_fired(known: Home, log: Timeline, index: Size, effect: Effect) -> Bool {
+  rule = known.rules.get(Int(effect.rule)) else return false
+  any event: Triggering {
+    is_chance(known, log, index, effect, event) and triggers.fires(known, log, rule, event)
+  }
+}
+
 // The miss's reason doesn't clear its rule of something that the rule's `other` effect shows.
 spec fn is_fair_to(known: Home, log: Timeline, index: Size, miss: Miss, other: Effect) -> Bool {
   (if miss.why is :untriggered and causes.is_settable(known, log, index, other) {
     is_true(known, log, index, other, :untriggered)
   })
+    and (if has_fired(known, log, index, other) {
+      miss.why is :sets_other(_)
+        or (miss.why is :stopped(shown) and may_have_made(known, log, index, miss.effect, shown))
+    })
     and (every event: Triggering {
       if is_chance(known, log, index, other, event) { miss.why is :stopped(_) | :sets_other(_) }
     })
@@ -118,6 +130,18 @@ pub fn misses_of(known: Home, log: Timeline, index: Size) -> List<Miss> {
   claim every miss in result {
     every other in causes.effects_on(known, log, index) {
       if is_same_rule(known, miss.effect, other) { is_fair_to(known, log, index, miss, other) }
+    }
+  }
+
+  // A rule that fired in time, by any trigger and for any action, is never said to have been
+  // stopped.
+  claim every miss in result {
+    every other in causes.effects_on(known, log, index) {
+      if is_same_rule(known, miss.effect, other)
+          and has_fired(known, log, index, other)
+          and miss.why is :stopped(event) {
+        not triggers.is_stopped(known, log, known.rules[miss.effect.rule], event)
+      }
     }
   }
 
