@@ -27,6 +27,8 @@ None.
 16. Counting incidents changes no screen for a home with no fade.
 17. Two codes that differ in more than capitals are never taken for one.
 18. Telling codes from numbers changes no cause, group or incident for a home with no codes.
+19. A rule that fired in time for a change is never shown as stopped among the rules that didn't
+    cause it.
 
 ## Other rules that a user would notice
 - It reads only its own two formats, and no hub's export.
@@ -83,6 +85,8 @@ None.
   listed once, for whichever of its triggers and actions came closest, with its conditions as they
   were at that trigger. For an action with a fade, the day counts back from a whole fade earlier,
   and the closest trigger is the one that's nearest to any that would have been in time.
+- If such a rule fired in time, by any of its triggers and actions, that firing is what's shown. Only
+  a triggering that may have made the change, with a `?` condition, comes ahead of it.
 - When the clocks go back, a time with no offset is taken as the earlier one, unless that would put
   it over a minute before the line that's read before it, and the later one wouldn't. A daily timer
   in that hour goes off twice.

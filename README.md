@@ -180,8 +180,10 @@ values, which is only tested.
   how it goes further back, and that it names no other cause.
 - **Other rules.** A rule that sets the device but isn't a cause is always found, if it can set that
   value or was triggered in time. It's given one reason, which is true, and it isn't called stopped
-  if it may have made the change. If it was stopped, or may have fired, the page says so and lists
-  all of its conditions. Putting the other reasons on the page is only tested.
+  if it may have made the change, or fired in time by any of its triggers and actions. If it fired
+  in time, its reason is a firing, or else a triggering that may have made the change. If its reason
+  is that it was stopped, or may have fired, the page says so and lists all of its conditions.
+  Putting the other reasons on the page is only tested.
 - **Rules that a change triggered.** Each is on the change's page, with what came of it and all of
   its conditions. Here and among the other rules, one that's "still waiting when the log ends" gets
   just those words. Telling which are still waiting is only tested.

@@ -117,7 +117,8 @@ spec fn is_fair_to(known: Home, log: Timeline, index: Size, miss: Miss, other: E
 }
 
 // Returns a miss for each rule that isn't a cause of the change at `index`, if it can set that
-// value or was triggered in time to set another. The nearest misses come first.
+// value or was triggered in time to set another. Those that a condition may have stopped come
+// first, and then the nearest.
 pub fn misses_of(known: Home, log: Timeline, index: Size) -> List<Miss> {
   claim every miss in result { is_true(known, log, index, miss.effect, miss.why) }
   claim every miss in result { not is_blamed(known, log, index, miss.effect) }
@@ -167,7 +168,7 @@ pub fn misses_of(known: Home, log: Timeline, index: Size) -> List<Miss> {
     closer_is_fair(known, log, index, miss, other)
   }
 
-  kept
+  kept.sorted_by(miss => miss.why is not :stopped(_))
 }
 
 // A miss that ranks no worse than another hides nothing that the other shows.
@@ -259,15 +260,16 @@ fn misses_by_effect(known: Home, log: Timeline, index: Size) -> List<Miss> {
   found
 }
 
-// The lower it is, the closer the rule came to making the change.
+// The lower it is, the closer the rule came to making the change. Only a triggering that may have
+// made it comes ahead of a firing.
 fn rank(known: Home, log: Timeline, index: Size, miss: Miss) -> Int {
   match miss.why {
     :stopped(event) if causes.can_set(known, log, index, miss.effect) => {
       rule = known.rules[miss.effect.rule]
-      if triggers.is_stopped(known, log, rule, event) { 1 } else { 0 }
+      if triggers.is_stopped(known, log, rule, event) { 2 } else { 0 }
     }
-    :stopped(_) => 2
-    :sets_other(_) => 3
+    :sets_other(_) => 1
+    :stopped(_) => 3
     :mistimed(_) => 4
     :untriggered => 5
   }

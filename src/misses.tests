@@ -74,6 +74,11 @@ test "the misses go from the nearest to the furthest, whatever the order of the 
     ]
 }
 
+test "a rule that fired comes after one that was stopped, whatever value that one sets" {
+  events = "start house home\n01:00 bell pressed\n01:00 pir on\n01:00 lamp {each("20", "dim")}"
+  expect excuses("{ring}{walk}", events) == "walk stopped at 01:00:00, ring sets 50"
+}
+
 test "a trigger is looked for up to a day before it would have been needed" {
   slow = "rule slow\nwhen bell is pressed\nwait 2h\nset lamp on"
   expect excuses(slow, "2027-01-08 01:00 bell pressed\n03:00 lamp on")
