@@ -95,3 +95,19 @@ test "a mistake with a fade or a rounding is reported with its line" {
   expect main() == 1 and Stdout.out.is_empty()
   expect Log.lines[0].starts_with("whylight: \"home.rules\", line {rules.lines().size}: ")
 }
+
+test "a slip in a trigger's or a condition's value is reported with its line" {
+  run_as_written()
+  Stdin.after(2s, "q")
+  (lines, line, value) = each(
+    ("when pir is on\nif lux is <30", 7, "<30"),
+    ("when pir is on\nif house is home,night", 7, "home,night"),
+    ("when pir is on\nif house is \"night\"", 7, "\"night\""),
+    ("when pir is on\nif house is not =night", 7, "=night"),
+    ("when lux is <30", 6, "<30"),
+  )
+  devices = "light lamp in Hall\nsensor pir in Hall\nsensor lux in Hall\nmode house in Hall"
+  Fs.files["home.rules"] = copy "{devices}\nrule walk\n{lines}\nset lamp on".bytes
+  expect main() == 1 and Stdout.out.is_empty()
+  expect Log.lines[0].starts_with("whylight: \"home.rules\", line {line}: {value} ")
+}

@@ -793,3 +793,8 @@ test "a rule that one trigger fired in time isn't shown as stopped for another" 
       when door is open (Sat 02:00:00.000)
     """
 }
+
+test "an action and the log can have a value that a test can't" {
+  expect chain("rule walk\nwhen pir is on\nset house a,b", "02:00:00 pir on\n02:00:01 house a,b")
+    .contains("└ rule walk → set a,b")
+}
