@@ -272,3 +272,44 @@ test "mistakes with fades are refused" {
   expect complaint("fade lamp {length}").starts_with("3: expected a length of time such as")
   expect complaint("scene s\nset lamp 25 over {length}").starts_with("4: expected a length of time")
 }
+
+type Printable = u8 where '!' <= it <= '~'
+type Affix = List<Printable> where it.size <= 2
+
+fn spelled_out(affix: Affix) -> Text { affix.map(b => "{Char(b)}").join("") }
+
+test "a test's value is refused just when it has an operator, a comma or a quote anywhere in it" (
+  before: Affix,
+  after: Affix,
+) {
+  value = "{spelled_out(before)}{each("30", "night")}{spelled_out(after)}"
+  if value.starts_with("#") { return }  // That's a comment.
+  is_slip = ["<", ">", "=", "!", ",", "|", "\""].any(mark => value.contains(mark))
+  for verb in ["is", "is not"] {
+    for line in [
+      "when pir {verb} {value}",
+      "when pir {verb} {value} for 2m",
+      "if pir {verb} {value}",
+    ] {
+      told = complaint("rule r\nwhen time is 06:30\n{line}")
+      expect if is_slip { told.starts_with("5: {value} ") } else { told == "accepted" }
+    }
+  }
+
+  for start in [
+    "if pir is above", "when pir is below", "when time is", "if time is", "if day is sat",
+  ] {
+    if is_slip {
+      expect complaint("rule r\n{start} {value}").starts_with("4: {value} ")
+    }
+  }
+
+  expect complaint("rule r\nwhen pir is on\nset lamp {value}") == "accepted"
+}
+
+test "of all the printable characters, just seven get a test's value refused" {
+  refused = List
+    .filled_by(94, at => "{Char(u8(33 + at))}")
+    .filter(mark => complaint("rule r\nwhen pir is a{mark}b") != "accepted")
+  expect refused.join(" ") == "! \" , < = > |"
+}
