@@ -70,6 +70,9 @@ triggered, and the state of every device just before it.
 - **Tests:** `is VALUE`, `is not VALUE`, `is above N` and `is below N`. A value is one word or a
   number. Any level above 0 counts as `on`, and 0 as `off`. If the log only says `on`, a condition
   that needs the level is marked `?`.
+  - A value in a trigger or a condition can't have any of `<`, `>`, `=`, `!`, `,`, `|` or `"`. So
+    `if lux is <30` stops the program, with the line's number and the value. Any other word is taken
+    as written, even if it's misspelled. `set` and the log accept those characters.
 - **Codes:** here and in the log, a whole number of 16 digits or more is a code, such as a key fob's
   ID. So are digits around an `E` with nothing else, as in `00E1` or `1e3`. A code is a word like any
   other, and isn't a number. But `1e-05` is a number, and `0042` is the number `42`.
@@ -197,8 +200,9 @@ values, which is only tested.
 
 ## What's only tested
 - Reading the log, with its direction, its order, its repeats, its local times and the readings that
-  it refuses, and reading the rules, with their scenes, waits, fades and rounding. The log's order
-  and the scenes are also compared with plain models, and drawn logs with their reverses.
+  it refuses, and reading the rules, with their scenes, waits, fades, rounding and the values that
+  they refuse. The log's order and the scenes are also compared with plain models, and drawn logs
+  with their reverses.
 - Comparing a value with a test, as when a level of 20 counts as `on`, or `on` doesn't say
   whether a light is below 50. So is telling whether a value is off, lit or unavailable, within a
   rounding of another, or between two others, and telling codes from numbers and from each other.

@@ -101,12 +101,20 @@ fn Reader.open(edit self, take block: Block) {
   @blocks.push(block)
 }
 
+// A test for a word such as <30 or home,night would never pass, and so would wrongly clear its
+// rule.
+fn has_slip(word: Str) -> Bool {
+  word.bytes.any(b => b is '<' | '>' | '=' | '!' | ',' | '|' | '"')
+}
+
 // A block can run only the scenes in `earlier`, so no scene can lead back to itself.
 fn Block.read(edit self, known: Home, earlier: [Block], words: [Str]) {
   match words {
     ["when" | "if", ..] if @kind is :scene => fail mistake("`{words[0]}` belongs in a rule")
     ["when" | "if", ..] if not @actions.is_empty() or @waited > 0s =>
       fail mistake("`{words[0]}` has to come before the rule's actions")
+    ["when" | "if", _, "is", ..] if words[3..].first_where(has_slip) is some(word) =>
+      fail mistake("{word} can't be tested for, since it has one of < > = ! , | \"")
     ["when", ..] => @triggers.push_unique(parse_trigger(known, words[1..]))
     ["if", ..] => @conditions.push(parse_condition(known, words[1..]))
     ["set", name, wanted] => {

@@ -307,6 +307,8 @@ test "a test's value is refused just when it has an operator, a comma or a quote
   expect complaint("rule r\nwhen pir is on\nset lamp {value}") == "accepted"
 }
 
+expect complaint("sensor a=b in Hall\nrule r\nwhen a=b is on # a, b\nif a=b is on") == "accepted"
+
 test "of all the printable characters, just seven get a test's value refused" {
   refused = List
     .filled_by(94, at => "{Char(u8(33 + at))}")
