@@ -798,3 +798,38 @@ test "an action and the log can have a value that a test can't" {
   expect chain("rule walk\nwhen pir is on\nset house a,b", "02:00:00 pir on\n02:00:01 house a,b")
     .contains("└ rule walk → set a,b")
 }
+
+test "a timer that's due just after a change is shown, and not the day before's" {
+  rules = "rule wake\nwhen time is 06:45\nset lamp on"
+  events = "start lamp off\n2027-01-08 06:00:00 pir on\n06:44:57 lamp on\n07:00:00 pir off"
+  page = tell(analyze(rules, events), 1)
+  expect page.any(line => line.text == no_rule)
+  expect page.any(line => line.text == "rule wake was triggered 3s after the change")
+}
+
+test "a hold that ends within a minute of a change, but after the log, is still waiting" {
+  empty = "rule empty\nwhen pir is off for 2m\nset lamp off"
+  expect not_causes(empty, "start lamp on\n02:00:00 pir off\n02:01:00 lamp off")
+    == "rule empty is still waiting when the log ends"
+  expect not_causes(empty, "start lamp on\n02:00:00 pir off\n02:00:59.999 lamp off")
+    .starts_with("rule empty wasn't triggered in time")
+}
+
+// Says when the rule was triggered, given a trigger before the lamp's change and one after it.
+fn closest_trigger(tolerance: Str, before: Str, after: Str) -> Text {
+  rules = "tolerance {tolerance}\nrule walk\nwhen pir is on\nset lamp on"
+  events = "start lamp off\n{before} pir on\n01:59:55 pir off\n02:00:00 lamp on\n{after} pir on"
+  page = tell(analyze(rules, events), 2)
+  expect page.any(line => line.text == no_rule)
+  section_of(page, "Rules that didn't cause it").lines()[0].trim_prefix("rule walk was triggered ")
+}
+
+test closest_trigger {
+  "2s", "01:00:00", "02:00:03" => "3s after the change"
+  "2s", "01:00:00", "02:01:00" => "1m after the change"
+  "2s", "01:00:00", "02:01:01" => "1h before the change"
+  "2s", "01:59:50", "02:00:30" => "10s before the change"
+  "2s", "01:59:50", "02:00:10" => "10s before the change"
+  "5m", "01:00:00", "02:05:00" => "5m after the change"
+  "5m", "01:00:00", "02:05:01" => "1h before the change"
+}
