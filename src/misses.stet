@@ -31,9 +31,24 @@ spec fn is_chance(
     and causes.is_in_time(known, log, index, effect, event)
 }
 
+// The effect's rule was triggered then: at most a day before it would have been needed, and at most
+// a minute after the change, or the tolerance if that's longer.
+spec fn is_nearby(
+  known: Home,
+  log: Timeline,
+  index: Size,
+  effect: Effect,
+  event: Triggering,
+) -> Bool {
+  change = log.changes.get(index) else return false
+  rule = known.rules.get(Int(effect.rule)) else return false
+  triggers.is_triggering(known, log, rule.trigger, event)
+    and change.at - effect.delay - effect.fade - look_back <= event.at
+    and (event.at <= change.at + 1m or event.at <= change.at + known.tolerance)
+}
+
 // What the miss says about the rule is so.
 spec fn is_true(known: Home, log: Timeline, index: Size, effect: Effect, why: Why) -> Bool {
-  change = log.changes.get(index) else return false
   rule = known.rules.get(Int(effect.rule)) else return false
   match why {
     :stopped(event) =>
@@ -43,11 +58,7 @@ spec fn is_true(known: Home, log: Timeline, index: Size, effect: Effect, why: Wh
       and not causes.is_settable(known, log, index, effect)
     :mistimed(event) => triggers.is_triggering(known, log, rule.trigger, event)
       and every other: Triggering { not is_chance(known, log, index, effect, other) }
-    :untriggered => every event: Triggering {
-      if change.at - effect.delay - effect.fade - look_back <= event.at <= change.at {
-        not triggers.is_triggering(known, log, rule.trigger, event)
-      }
-    }
+    :untriggered => every event: Triggering { not is_nearby(known, log, index, effect, event) }
   }
 }
 

@@ -1,5 +1,5 @@
 import time
-import ./helpers { load }
+import ./helpers { load, saturday }
 
 // Says why each rule didn't make the log's last change to the lamp.
 fn excuses(rules: Str, events: Str) -> Text {
@@ -86,6 +86,54 @@ test "a trigger is looked for up to a day before it would have been needed" {
   expect excuses(slow, "2027-01-08 00:59:59 bell pressed\n03:00 lamp on") == "slow untriggered"
   expect excuses(slow, "00:50 bell pressed\n02:59 bell pressed\n03:00 lamp on")
     == "slow mistimed at 00:50:00"
+}
+
+type Offset = Int where -16 <= it <= 16
+type Pause = Int where 0 <= it <= 12
+type Presses = List<(Offset, Bool)> where it.size <= 5
+
+// Times are in tens of seconds from the lamp's change. Either button triggers the rule, which sets
+// the lamp at once and again after a wait.
+test "the trigger that's shown is the closest, up to a minute or the tolerance after the change" (
+  presses: Presses,
+  wait: Pause,
+  tolerance: Pause,
+) {
+  rules = """
+    tolerance {10 * tolerance}s
+    button knock in Porch
+    rule ring
+      when bell is pressed
+      when knock is pressed
+      set lamp on
+      wait {10 * wait}s
+      set lamp on
+    """
+  noon = saturday("12:00:00")
+  var reports: List<(Int, Text)> = [(0, "lamp on")]
+  for (offset, is_bell) in presses {
+    reports.push((offset, if is_bell { "bell pressed" } else { "knock pressed" }))
+  }
+
+  lines = reports
+    .sorted_by(report => report.0)
+    .map(((offset, report)) => "{time.time_of_day(noon + 10s * offset)} {report}")
+  errors = presses
+    .filter(((offset, _)) => offset <= max(6, tolerance))
+    .map(((offset, _)) => (min(offset.abs(), (offset + wait).abs()), offset))
+  is_in_time = errors.any(((gap, offset)) => offset < 0 and gap <= tolerance)
+  least = errors.map(((gap, _)) => gap).min()
+  right: List<Text> = if is_in_time {
+    [""]
+  } else if least is none {
+    ["ring untriggered"]
+  } else {
+    errors
+      .filter(((gap, _)) => gap == least)
+      .map(((_, offset)) => "ring mistimed at {time.time_of_day(noon + 10s * offset)}")
+  }
+
+  expect right.has(excuses(rules, lines.join("\n")))
 }
 
 test "a rule that was stopped twice shows the later time" {
