@@ -51,8 +51,9 @@ None.
 - Nothing cancels a `wait`, not even another trigger of its rule. `for` is the timer that restarts,
   and each press of a button restarts it.
 - A `for` hold that ends after the log's latest line is shown as "still waiting when the log ends",
-  on any page, and without its conditions. A daily timer that's due just after that line is shown
-  as triggered, since nothing could have kept it from going off.
+  without its conditions, on the page of the change that began it, and on any where it's its rule's
+  closest trigger. A daily timer that's due just after that line is shown as triggered, since
+  nothing could have kept it from going off.
 - `run` waits for its scene to finish before the next action.
 - One firing can be a cause of several changes that fit it, as when a dimmer ramps up.
 - `rounding LIGHT 0` lets levels differ by less than half a thousandth. With no line, they can't
@@ -81,10 +82,11 @@ None.
 - A group that's taller than the screen, or a list's Cause column, is cut short. The change's own
   page scrolls to every cause.
 - A rule that didn't cause a change is listed if it can set that value, or was triggered in time to
-  set another. Its nearest trigger is looked for in the day before it would have been needed. It's
-  listed once, for whichever of its triggers and actions came closest, with its conditions as they
-  were at that trigger. For an action with a fade, the day counts back from a whole fade earlier,
-  and the closest trigger is the one that's nearest to any that would have been in time.
+  set another. Its nearest trigger is looked for in the day before it would have been needed, and
+  up to and including a minute after the change, or the tolerance if that's longer. It's listed
+  once, for whichever of its triggers and actions came closest, with its conditions as they were at
+  that trigger. For an action with a fade, the day counts back from a whole fade earlier, and the
+  closest trigger is the one that's nearest to any that would have been in time.
 - If such a rule fired in time, by any of its triggers and actions, that firing is what's shown. Only
   a triggering that may have made the change, with a `?` condition, comes ahead of it.
 - When the clocks go back, a time with no offset is taken as the earlier one, unless that would put

@@ -187,6 +187,9 @@ values, which is only tested.
   in time, its reason is a firing, or else a triggering that may have made the change. If its reason
   is that it was stopped, or may have fired, the page says so and lists all of its conditions.
   Putting the other reasons on the page is only tested.
+- **Triggers that weren't in time.** A rule that can set the value is called untriggered only if it
+  had no trigger from a day before one was needed until a minute after the change, or the tolerance
+  if that's longer. That the closest of those is the one that's shown is only tested.
 - **Rules that a change triggered.** Each is on the change's page, with what came of it and all of
   its conditions. Here and among the other rules, one that's "still waiting when the log ends" gets
   just those words. Telling which are still waiting is only tested.

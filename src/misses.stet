@@ -18,6 +18,9 @@ pub data Miss { effect: Effect, why: Why }
 // How far back to look for a triggering that's worth a mention.
 pub const look_back = 24h
 
+// How far past the change to look for one, unless the tolerance is longer.
+const look_ahead = 1m
+
 // The effect's rule was triggered then, in time to have made the change.
 spec fn is_chance(
   known: Home,
@@ -334,7 +337,8 @@ fn why_not(known: Home, log: Timeline, index: Size, effect: Effect) -> Why? {
   if (unsettled else in_time.last()) is some(event) { return :stopped(event) }
   if not causes.can_set(known, log, index, effect) { return none }
   from = change.at - effect.delay - effect.fade - look_back
-  nearby = triggers.between(known, log, rule.trigger, from, change.at + known.tolerance)
+  to = change.at + max(look_ahead, known.tolerance)
+  nearby = triggers.between(known, log, rule.trigger, from, to)
   fading = causes.fading_time(log, index, effect)
   nearest =
     nearby.min_by(event => timing_error(change.at, effect, fading, event)) else return :untriggered
