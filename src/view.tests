@@ -521,3 +521,49 @@ test "a sensor's change from one code to the next is listed" {
     == ["tag ? → 36103254567890051", "tag 36103254567890051 → 36103254567890052", "lamp off → on"]
   expect screen_of(two_fobs(), "l\r").contains("└ rule mum → set on")
 }
+
+// Returns the rows of the list that's on a screen of 80 columns after these keys.
+fn rows_of(take app: App, keys: Str) -> List<Text> {
+  screen_of(app, keys, (80, 24))
+    .lines()
+    .filter(line => line.starts_with("│Sat "))
+    .map(row => copy row)
+}
+
+// Returns whether the word is the name, or its start and its end with … between them.
+fn stands_for(word: Str, name: Str) -> Bool {
+  (start, some(end)) = word.cut_text("…") else return word == name
+  start != "" and end != "" and name.starts_with(start) and name.ends_with(end)
+}
+
+// Returns the word just before these values, if the row has them.
+fn name_before(row: Str, values: Str) -> Text? {
+  (before, some(_)) = row.cut_text(" {values} ") else return none
+  copy try before.words().last()
+}
+
+test "at 80 columns, a long name gives way to a row's time, its values, its count and its cause" {
+  (name, room) = each(
+    ("upstairs_landing_ceiling_light", "Upstairs landing"),
+    ("living_room_floor_lamp", "Living room"),
+  )
+  app = hall_with(
+    "light {name} in {room}\nfade {name} 3s\nrule walk\nwhen pir is on\nset {name} 100",
+    "start {name} off\n02:00:00 pir on\n02:00:01 {name} 8\n02:00:02 {name} 50\n02:00:03 {name} 100",
+  )
+  [fade] = rows_of(app, "\r") else panic("the fade has one row")
+  expect fade.starts_with("│Sat 2027-01-09 02:00:01 ") and fade.contains("(3 changes) walk")
+  expect name_before(fade, "off → 100 (3 changes)") is some(word)
+    and word.contains("…")
+    and stands_for(word, name)
+  steps = rows_of(app, "l")
+  for step, values in ["off → 8", "8 → 50", "50 → 100"] {
+    expect steps[step].starts_with("│Sat 2027-01-09 02:00:0{step + 1} ")
+    expect name_before(steps[step], values) is some(word) and stands_for(word, name)
+    expect steps[step].contains(" walk")
+  }
+}
+
+test "at 80 columns, long values take room from the Cause column" {
+  expect rows_of(two_fobs(), "sl")[1].contains(" tag 36103254567890051 → 36103254567890052 (sen")
+}
