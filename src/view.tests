@@ -1,4 +1,6 @@
 // A Session runs the view with no terminal, on the demo's home.
+import arrays
+import unicode
 import ./helpers { analyze, dated, rivals, two_dropouts }
 import ./log_file
 import ./rules_file
@@ -566,4 +568,158 @@ test "at 80 columns, a long name gives way to a row's time, its values, its coun
 
 test "at 80 columns, long values take room from the Cause column" {
   expect rows_of(two_fobs(), "sl")[1].contains(" tag 36103254567890051 → 36103254567890052 (sen")
+}
+
+type NameSize = Int where 1 <= it <= 60
+type RoomSize = Int where 1 <= it <= 16
+type LevelSize = Int where 1 <= it <= 15
+type Columns = Int where 80 <= it <= 130
+type Rows = Int where 9 <= it <= 24
+
+// A light, and the rule that sets it when the sensor changes. These give the lengths of its words.
+data Fitting { name: NameSize, is_wide: Bool, room: RoomSize, rule: NameSize, level: LevelSize }
+
+// Each visit lights one of the lights in two steps, and something unknown then turns it off.
+type Visits = List<Bool> where it.size <= 16
+
+fn word_of(letters: Str, size: Int) -> Text { unicode.first_graphemes(letters.repeat(size), size) }
+
+fn fitted_home(lights: [Fitting; 2], has_fades: Bool, visits: Visits) -> App {
+  var rules = "", events = "", names = List<Text>()
+  for number, light in lights {
+    name = word_of("{number}{if light.is_wide { "居間の灯" } else { "_light" }}", light.name)
+    names.push(name)
+    rules.add("light {name} in {word_of("{number}Room", light.room)}\n")
+    rules.add("rule {word_of("{number}_rule", light.rule)}\nwhen pir changes\n")
+    rules.add("set {name} on over {if has_fades { "3s" } else { "0s" }}\n")
+  }
+
+  for minute, is_second in [false] + visits {
+    (number, at) = (if is_second { 1 } else { 0 }, "02:{minute.zero_pad(2)}")
+    events.add("{at}:00 pir {minute}\n")
+    for step in 1..=2 {
+      events.add("{at}:0{step} {names[number]} {word_of("{step}", lights[number].level)}\n")
+    }
+
+    events.add("{at}:30 {names[number]} off\n")
+  }
+
+  hall_with(rules, events)
+}
+
+table Move  | keys: Str {
+  next_row  | "\x1b[B"
+  next_page | "\x1b[6~"
+  last_row  | "\x1b[F"
+  first_row | "\x1b[H"
+  room      | "r"
+  sensors   | "s"
+}
+
+type Moves = List<Move> where it.size <= 4
+
+// The cells of the row at this time, in full: its device's name, its values and its cause.
+fn whole_row(app: App, time: Str) -> (Text, Text, Text)? {
+  (study, listing) = (app.study.value, try app.listing)
+  for row in 0..listing.row_count() {
+    changes = listing.row(row)
+    if wording.date_and_time(study.home, study.log.changes[changes[0]].at) != time { continue }
+    (name, values) = wording.incident(study, changes).cut(' ')
+    return (name, try values, wording.culprits(study, study.chain_of[changes[0]]))
+  }
+
+  none
+}
+
+test "a row has its whole time, and its values and the start of its cause if there's room for them" (
+  lights: [Fitting; 2],
+  has_fades: Bool,
+  visits: Visits,
+  moves: Moves,
+  size: (Columns, Rows),
+) {
+  var app = fitted_home(lights, has_fades, visits), session = ui.Session.new(size)
+  for keys in [each("l", "\r")] + moves.map(move => move.keys) {
+    session.send_keys(keys)
+    for line in render(edit session, edit app).text().lines() {
+      row = line.strip_prefix("│S") else continue
+      time = "S{row.first_bytes(22)}"
+      (name, values, cause) = whole_row(app, time) else panic("this time is cut: {line}")
+
+      // That leaves room for the frame, the time, any room, a name of three columns and five of
+      // the cause.
+      if values.char_count() > size.0 - 50 { continue }
+      word = name_before(row, values) else panic("these values are cut: {line}")
+
+      // A wide character may not fit after the …, in the shortest of names.
+      expect stands_for(word, name) or (not name.is_ascii() and word == "{name[..1]}…")
+      expect (row.cut_text(" {values} ").1 else "").trim_start().starts_with(cause.first_bytes(4))
+    }
+  }
+}
+
+// The list as the library lays it out, with no name shortened.
+fn show_plain_list(edit app: App) {
+  filter_view.show(edit app)
+  listing = app.listing else panic("a list is open")
+  study = app.study.value
+  has_fades = listing.row_count() < listing.changes.value.size
+  columns = [
+    ui.TableColumn { title: "Time", width: :fit },
+    ui.TableColumn { title: "Room", width: :at_most(12) },
+    ui.TableColumn { title: "Change", width: if has_fades { :fit } else { :weighted(3) } },
+    ui.TableColumn { title: "Cause", width: :weighted(2) },
+  ]
+  var selected = listing.selected
+  ui.panel("", height: :fill, () => {
+    selected = ui.table_list("plain", columns, listing.row_count(), selected, (row, column) => {
+      changes = listing.row(row)
+      first = study.log.changes[changes[0]]
+      ui.label(match column {
+        0 => wording.date_and_time(study.home, first.at)
+        1 => study.home.devices[first.device].room
+        2 => wording.incident(study, changes)
+        else => wording.culprits(study, study.chain_of[changes[0]])
+      })
+    })
+  })
+
+  app.select_listed(selected)
+  ui.label("keys")
+}
+
+fn list_lines(frame: tui.Frame) -> List<Text> {
+  frame.text().lines().filter(line => line.starts_with("│")).map(line => copy line)
+}
+
+test "a list in which no more than the rooms have to be cut is laid out as a plain table" (
+  lights: [Fitting; 2],
+  has_fades: Bool,
+  visits: Visits,
+  moves: Moves,
+  size: (Columns, Rows),
+) {
+  // Shorter words are likelier to fit.
+  shrink = each(1, 3)
+  shorter = arrays.map(lights, light => Fitting {
+    ..light,
+    name: light.name.ceil_div(shrink),
+    rule: light.rule.ceil_div(shrink),
+    level: light.level.ceil_div(shrink),
+  })
+
+  var app = fitted_home(shorter, has_fades, visits)
+  app.list(each(none, app.groups.value[0].reason))
+  var plain = copy app, session = ui.Session.new(size), plain_session = ui.Session.new(size)
+  for keys in [""] + moves.map(move => move.keys) {
+    session.send_keys(keys)
+    plain_session.send_keys(keys)
+    expected = list_lines(plain_session.render((edit provider) => with ui.View = edit provider {
+      show_plain_list(edit plain)
+    }))
+
+    found = list_lines(render(edit session, edit app))
+    is_whole = expected.all(line => line.count("…") == line.count("Room0…") + line.count("Room1…"))
+    if is_whole { expect found == expected }
+  }
 }
