@@ -74,8 +74,12 @@ None.
 - The `2 of 3` in a page's title counts the rows of the list that it was opened from: a group's
   incidents, or the changes in the list by time.
 - A group's `last` is the time of its latest change, even if that's the end of an incident.
-- In a list where a row has several changes, the Change column is as wide as it needs to be, and the
-  Cause column gets what's left.
+- In a list where a row has several changes, the Change column is as wide as it needs to be, so long
+  as eight columns of the cause stay. In other lists it has three fifths of what Time and Room leave,
+  and more if the causes on the screen don't need it.
+- A name in a list is shortened as far as three columns. If the values and the count still don't
+  fit, the Cause column gives way down to five, and only then are they cut. The Room column never
+  gives way, and is cut at twelve.
 - The Cause column names only a change's own causes. The group and the page name those further back.
 - A chain is drawn six rules back, and opening its last line goes on from there. A group's summary
   goes four back.

@@ -34,6 +34,10 @@ triggered, and the state of every device just before it.
 | `s` | Show or hide the changes of sensors, switches and buttons |
 | `q` | Quit |
 
+At 80 columns or more, a list always shows a row's whole time. Where a row doesn't fit, the device's
+name is shortened in the middle, as in `living_…r_lamp`, so that its values, its count and the start
+of its cause stay. Those are cut only if they still don't fit. The change's page has them in full.
+
 ## The rules file
 
     zone Europe/London          # Optional. Without it, the clocks never change.
@@ -215,7 +219,7 @@ values, which is only tested.
 - The words for rules, times and summaries, the chart of the day, the order of the rules that didn't
   cause a change, and which trigger is shown for one that was triggered several times.
 - That a page lists no rule as triggered that wasn't.
-- The keys, and all that's drawn on the screen.
+- The keys, and all that's drawn on the screen, such as fitting a list's rows to its width.
 
 The tests also compare the causes with those of a simulated hub, with and without fades, the groups
 with chains that are spelled out in full, and the incidents with that hub's and with a plain search.

@@ -5,6 +5,7 @@ import ./analysis { Analysis }
 import ./app { App, Listing }
 import ./filter_view
 import ./groups { Group, Reason }
+import ./list_view
 import ./story_view
 import ./wording
 
@@ -82,42 +83,9 @@ fn listing_page(edit app: App, listing: Listing) {
   changes = listing.changes.value
   title = if listing.reason is some(reason) { group_title(app.study.value, reason) } else { "Log" }
   ui.panel("{title}: {changes.size.with_noun("change", "changes")}", height: :fill, () => {
-    selected = ui.table_list(
-      "changes",
-      listing_columns(listing),
-      listing.row_count(),
-      listing.selected,
-      (row, column) => { listing_cell(app.study.value, listing.row(row), column) },
-    )
-    app.select_listed(selected)
+    app.select_listed(list_view.show(app.study.value, listing))
   })
 
   if ui.is_pressed(:enter, help: "open") { app.open_listed(0) }
   if ui.is_pressed(:escape, help: "back") { app.go_back() }
-}
-
-// A fade's row ends in its number of changes, so the Cause column is cut short before that is.
-fn listing_columns(listing: Listing) -> [ui.TableColumn; 4] {
-  has_fades = listing.row_count() < listing.changes.value.size
-  [
-    ui.TableColumn { title: "Time", width: :fit },
-    ui.TableColumn { title: "Room", width: :at_most(12) },
-    ui.TableColumn { title: "Change", width: if has_fades { :fit } else { :weighted(3) } },
-    ui.TableColumn { title: "Cause", width: :weighted(2) },
-  ]
-}
-
-// A row's changes all have one device and one chain, so the first can stand for them.
-fn listing_cell(study: Analysis, row: [Size], column: Size) {
-  index = row[0]
-  change = study.log.changes[index]
-  match column {
-    0 => ui.label(wording.date_and_time(study.home, change.at))
-    1 => ui.label(study.home.devices[change.device].room)
-    2 => ui.label(wording.incident(study, row))
-    else => {
-      style = if study.is_unexplained(index) { warning } else { Style {} }
-      ui.label(wording.culprits(study, study.chain_of[index]), style: style)
-    }
-  }
 }

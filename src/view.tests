@@ -624,8 +624,12 @@ fn whole_row(app: App, time: Str) -> (Text, Text, Text)? {
   for row in 0..listing.row_count() {
     changes = listing.row(row)
     if wording.date_and_time(study.home, study.log.changes[changes[0]].at) != time { continue }
-    (name, values) = wording.incident(study, changes).cut(' ')
-    return (name, try values, wording.culprits(study, study.chain_of[changes[0]]))
+    name = wording.device_name(study, changes[0])
+    return (
+      name,
+      wording.values(study, changes),
+      wording.culprits(study, study.chain_of[changes[0]]),
+    )
   }
 
   none
@@ -678,7 +682,7 @@ fn show_plain_list(edit app: App) {
       ui.label(match column {
         0 => wording.date_and_time(study.home, first.at)
         1 => study.home.devices[first.device].room
-        2 => wording.incident(study, changes)
+        2 => "{wording.device_name(study, changes[0])} {wording.values(study, changes)}"
         else => wording.culprits(study, study.chain_of[changes[0]])
       })
     })

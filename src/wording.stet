@@ -3,7 +3,6 @@ import ./analysis { Analysis, ChainId, Link }
 import ./clock
 import ./dropouts { Dropout }
 import ./home { Condition, DeviceId, Effect, Home, Step, Trigger }
-import ./value { Value }
 
 // How many rules back a one-line summary of a chain goes.
 const summary_rules = 4
@@ -27,25 +26,22 @@ pub fn rough_span(length: Duration) -> Text {
 
 pub fn date_and_time(known: Home, at: Moment) -> Text { known.zone.format("%a %F %T", at) }
 
-// The value before a device's first report isn't known, and a button has none between presses.
+pub fn device_name(study: Analysis, index: Size) -> Str {
+  study.home.devices[study.log.changes[index].device].name
+}
+
 pub fn change(study: Analysis, index: Size) -> Text {
-  logged = study.log.changes[index]
-  device = study.home.devices[logged.device]
-  if device.kind is :button { return "{device.name} {logged.value.label()}" }
-  transition(study, index, logged.value)
+  "{device_name(study, index)} {values(study, [index])}"
 }
 
-// Runs from the value before the first of a light's changes to the value of the last.
-pub fn incident(study: Analysis, changes: [Size]) -> Text {
-  if changes is [only] { return change(study, only) }
+// Runs from the value before the first of a device's changes to the value of the last. The value
+// before a device's first report isn't known, and a button has none between presses.
+pub fn values(study: Analysis, changes: [Size]) -> Text {
   last = study.log.changes[changes[changes.size - 1]]
-  "{transition(study, changes[0], last.value)} ({changes.size.with_noun("change", "changes")})"
-}
-
-fn transition(study: Analysis, from: Size, to: Value) -> Text {
-  device = study.log.changes[from].device
-  before = study.log.state(device, from)?.label() else "?"
-  "{study.home.devices[device].name} {before} → {to.label()}"
+  if study.home.devices[last.device].kind is :button { return last.value.label() }
+  before = study.log.state(last.device, changes[0])?.label() else "?"
+  text = "{before} → {last.value.label()}"
+  if changes.size == 1 { text } else { "{text} ({changes.size.with_noun("change", "changes")})" }
 }
 
 // Names the rules that could have made a change, and then its dropout.
