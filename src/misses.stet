@@ -46,7 +46,7 @@ spec fn is_nearby(
   change = log.changes.get(index) else return false
   rule = known.rules.get(Int(effect.rule)) else return false
   triggers.is_triggering(known, log, rule.trigger, event)
-    and change.at - effect.delay - effect.fade - look_back <= event.at
+    and change.at - effect.delay - effect.fade - 24h <= event.at
     and (event.at <= change.at + 1m or event.at <= change.at + known.tolerance)
 }
 
