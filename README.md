@@ -36,7 +36,7 @@ triggered, and the state of every device just before it.
 
 At 80 columns or more, a list always shows a row's whole time. Where a row doesn't fit, the device's
 name is shortened in the middle, as in `living_…r_lamp`, so that its values, its count and the start
-of its cause stay. Those are cut only if they still don't fit. The change's page has them in full.
+of its cause stay. Those are cut only if they still don't fit.
 
 ## The rules file
 

@@ -1,5 +1,4 @@
 // A Session runs the view with no terminal, on the demo's home.
-import arrays
 import unicode
 import ./helpers { analyze, dated, rivals, two_dropouts }
 import ./log_file
@@ -584,7 +583,7 @@ type Visits = List<Bool> where it.size <= 16
 
 fn word_of(letters: Str, size: Int) -> Text { unicode.first_graphemes(letters.repeat(size), size) }
 
-fn fitted_home(lights: [Fitting; 2], has_fades: Bool, visits: Visits) -> App {
+fn fitted_home(lights: [Fitting], has_fades: Bool, visits: Visits) -> App {
   var rules = "", events = "", names = List<Text>()
   for number, light in lights {
     name = word_of("{number}{if light.is_wide { "居間の灯" } else { "_light" }}", light.name)
@@ -705,7 +704,7 @@ test "a list in which no more than the rooms have to be cut is laid out as a pla
 ) {
   // Shorter words are likelier to fit.
   shrink = each(1, 3)
-  shorter = arrays.map(lights, light => Fitting {
+  shorter = lights.map(light => Fitting {
     ..light,
     name: light.name.ceil_div(shrink),
     rule: light.rule.ceil_div(shrink),
