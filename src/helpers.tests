@@ -1,12 +1,12 @@
 // Small homes and logs for the tests.
 import time
 import ./analysis { Analysis }
-import ./home { Home }
+import ./home { DeviceId, Home }
 import ./log_file
 import ./rules_file
 import ./timeline { Timeline }
 
-pub const devices = """
+const usual_devices = """
   light lamp in Hall
   light spot in Kitchen
   mode house in House
@@ -15,25 +15,40 @@ pub const devices = """
   button bell in Porch
   """
 
+pub const hall_devices = """
+  light lamp in Hall
+  light spot in Hall
+  sensor pir in Hall
+  mode house in Hall
+  """
+
 // A line of the log that begins with a time of day is on Saturday, 9 January 2027.
-pub fn dated(events: Str) -> Text {
+fn dated(events: Str) -> Text {
   events.lines().map(line => if line.get(2) == ':' { "2027-01-09 {line}" } else { line }).join("\n")
 }
 
-// Reads these rules, after `devices`, and this log.
-pub fn load(rules: Str, events: Str) -> (Home, Timeline) {
-  known = rules_file.parse("{devices}\n{rules}") catch e { panic("rules: {e.message}") }
+// Reads these rules, after the lines that declare the devices.
+pub fn load_home(rules: Str, devices: Str = usual_devices) -> Home {
+  rules_file.parse("{devices}\n{rules}") catch e { panic("rules: {e.message}") }
+}
+
+pub fn load(rules: Str, events: Str, devices: Str = usual_devices) -> (Home, Timeline) {
+  known = load_home(rules, devices)
   log = log_file.parse(known, dated(events)) catch e { panic("log: {e.message}") }
   (known, log)
 }
 
-pub fn saturday(time_of_day: Str) -> Moment {
-  time.parse("2027-01-09T{time_of_day}Z") else panic("that's a time")
+pub fn analyze(rules: Str, events: Str, devices: Str = usual_devices) -> Analysis {
+  (known, log) = load(rules, events, devices)
+  Analysis.new(known, log)
 }
 
-pub fn analyze(rules: Str, events: Str) -> Analysis {
-  (known, log) = load(rules, events)
-  Analysis.new(known, log)
+pub fn device_id(known: Home, name: Str) -> DeviceId {
+  known.find_device(name) else panic("the test's home has no {name}")
+}
+
+pub fn saturday(time_of_day: Str) -> Moment {
+  time.parse("2027-01-09T{time_of_day}Z") else panic("that's a time")
 }
 
 // Rules r0, r1 and so on each turn the spot on when the bell rings, and the lamp follows the spot.

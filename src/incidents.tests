@@ -1,9 +1,9 @@
-import ./helpers { analyze }
+import ./helpers { analyze, device_id }
 
 // Lists the values that the lamp changed to, with a bar between one incident and the next.
 fn lamp_incidents(rules: Str, events: Str) -> Text {
   study = analyze(rules, "start lamp off\n{events}")
-  lamp = study.home.find_device("lamp") else panic("every test's home has a lamp")
+  lamp = device_id(study.home, "lamp")
   study.log.history(lamp)
     .chunks_by(index => study.incident_of[index])
     .map(changes => changes.map(index => study.log.changes[index].value.label()).join(" "))

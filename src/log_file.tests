@@ -1,13 +1,13 @@
 import time
 import ./analysis { Analysis }
-import ./rules_file
+import ./helpers { analyze, device_id, load, load_home }
 import ./story
 
 const devices = "light lamp in Hall\nsensor pir in Hall\nbutton bell in Porch\nsensor idle in Hall"
 
 // Lists the changes, with their times in UTC, or else the mistake.
 fn changes(text: Str, settings: Str = "") -> Text {
-  known = rules_file.parse("{settings}\n{devices}") catch _ { panic("those rules are valid") }
+  known = load_home(settings, devices)
   log = parse(known, text) catch e { return "{e.line}: {e.message}" }
   log.changes
     .map(change => {
@@ -77,9 +77,8 @@ fn forward_lines(count: Size) -> Text {
 
 // Returns the time in UTC of the last of these lines, from the night that Oslo's clocks went back.
 fn last_in_utc(times: [Str]) -> Text {
-  known = rules_file.parse("zone Europe/Oslo\n{devices}") catch _ { panic("those rules are valid") }
   presses = times.map(stamp => "2026-10-25 {stamp} bell pressed\n").join("")
-  log = parse(known, "{presses}{forward_lines(times.size)}") catch _ { panic("that log is valid") }
+  (_, log) = load("zone Europe/Oslo", "{presses}{forward_lines(times.size)}", devices)
   last = log.changes.max_by(change => change.line) else panic("there's a line")
   "{time.time_of_day(last.at)}"
 }
@@ -109,8 +108,7 @@ test "a device's state is the last thing that the log said of it, in any order o
 
   text.add(forward_lines(reports.size))
   if start is some(level) { text.add("start lamp {level + 1}") }
-  known = rules_file.parse(devices)
-  log = parse(known, text)
+  (known, log) = load("", text, devices)
   var said = Map<Name, Int>(), changed_at = List<Int>()
   if start is some(level) { said[:lamp] = level + 1 }
   for now in 0..=3 {
@@ -119,7 +117,7 @@ test "a device's state is the last thing that the log said of it, in any order o
       if name is :bell or said.get(name) != level + 1 { changed_at.push(row + 1) }
       said[name] = level + 1
       for device in Name.all {
-        state = log.state(rules_file.find_device(known, device.name), changed_at.size)
+        state = log.state(device_id(known, device.name), changed_at.size)
         expect state?.label() == said.get(device).map(number => "{number}")
       }
     }
@@ -155,13 +153,8 @@ fn steps(entries: Entries) -> (Int, Int) {
 }
 
 fn analyze_in_oslo(lines: [Text]) -> Analysis {
-  rules = "rule walk\nwhen pir is on\nif bell is on\nset lamp on"
-  known = rules_file.parse("zone Europe/Oslo\n{devices}\n{rules}") catch _ {
-    panic("those rules are valid")
-  }
-
-  log = parse(known, lines.join("\n")) catch _ { panic("that log is valid") }
-  Analysis.new(known, log)
+  rules = "zone Europe/Oslo\nrule walk\nwhen pir is on\nif bell is on\nset lamp on"
+  analyze(rules, lines.join("\n"), devices)
 }
 
 test "a log is read from the bottom just when more of its lines go back than forward" (
@@ -211,8 +204,7 @@ test "a line that can't be trusted is refused, and not skipped" {
 }
 
 test "a code or a reading with a unit is refused if a rule compares it with a limit" {
-  known =
-    rules_file.parse("{devices}\nsensor lux in Hall\nrule r\nwhen pir is on\nif lux is below 30")
+  known = load_home("sensor lux in Hall\nrule r\nwhen pir is on\nif lux is below 30", devices)
   reading = each("12lx", "12,5", "-3C", "1e1", "36103254567890051")
   expect parse(known, "start lux {reading}\n2027-01-09 02:13:07 pir on") fails syntax.BadLine {
     line: 1,
@@ -264,7 +256,7 @@ test "a log is refused just when a device with a limit has a code or a unit, on 
   readings: Readings,
   has_start: Bool,
 ) {
-  var rules: Text = devices, text = ""
+  var rules = "", text = ""
   for number, (place, name, check) in checks {
     rules.add("\nrule r{number}\n{rule_with(place, name, check)}")
   }
@@ -278,7 +270,7 @@ test "a log is refused just when a device with a limit has a code or a unit, on 
   expected = readings.find_where(
     ((name, reading)) => limited.has(name) and reading is :code(_) | :with_unit(..)
   )
-  known = rules_file.parse(rules)
+  known = load_home(rules, devices)
   _ = parse(known, text) catch e {
     expect expected is some(row)
       and e.line == row + 1

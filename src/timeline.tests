@@ -1,9 +1,9 @@
-import ./rules_file
+import ./helpers { load_home }
 
 type Pick = Int where 0 <= it < 3
 
 test "a device's state is what a replay of the changes so far leaves" (steps: List<(Pick, Pick)>) {
-  known = rules_file.parse("light a in Hall\nlight b in Hall\nlight c in Hall")
+  known = load_home("", devices: "light a in Hall\nlight b in Hall\nlight c in Hall")
   ids = [0, 1, 2].map(index => DeviceId.at(known.devices, index))
   var model = Map.of_pairs([(ids[0], Value.word("off"))])
   var log = Timeline.new(model), at = Moment.epoch()

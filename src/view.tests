@@ -1,17 +1,11 @@
 // A Session runs the view with no terminal, on the demo's home.
 import unicode
-import ./helpers { analyze, dated, rivals, two_dropouts }
-import ./log_file
-import ./rules_file
+import ./helpers { analyze, hall_devices, rivals, two_dropouts }
 
 const demo_rules: Str = embed "../demo/home.rules"
 const demo_log: Str = embed "../demo/events.log"
 
-fn demo() -> App {
-  known = rules_file.parse(demo_rules)
-  log = log_file.parse(known, demo_log)
-  App.new(Analysis.new(known, log))
-}
+fn demo() -> App { App.new(analyze(demo_rules, demo_log, devices: "")) }
 
 fn render(edit session: ui.Session, edit app: App) -> tui.Frame {
   session.render((edit provider) => with ui.View = edit provider { show(edit app) })
@@ -217,13 +211,12 @@ test "a log that goes back as often as forward is read from the top" {
 }
 
 test "numbered rooms can each be narrowed to" {
-  known = rules_file.parse("""
+  devices = """
     light a in Bedroom #1
     light b in Bedroom #2 # guests
     light c in Hall #upstairs
-    """)
-  log = log_file.parse(known, dated("02:00:00 a on\n02:00:01 b on\n02:00:02 c on #3"))
-  app = App.new(Analysis.new(known, log))
+    """
+  app = App.new(analyze("", "02:00:00 a on\n02:00:01 b on\n02:00:02 c on #3", devices))
   for presses, room in ["Bedroom #1", "Bedroom #2", "Hall"] {
     screen = screen_of(app, "r".repeat(presses + 1))
     expect screen.contains("Room {room} r/R") and screen.contains("1 change in 1 group")
@@ -250,8 +243,7 @@ test "no keys break any screen, at any size" (choices: Choices, columns: Side, r
 }
 
 test "an empty home can be looked at" {
-  known = rules_file.parse("")
-  var app = App.new(Analysis.new(known, log_file.parse(known, "")))
+  var app = App.new(analyze("", "", devices: ""))
   var session = ui.Session.new((80, 24))
   session.send_keys("rRhn\r")
   expect render(edit session, edit app).text().contains("No changes here.")
@@ -295,10 +287,9 @@ test "Enter on a light's coming back opens its dropout" {
     and opened.contains("└ dropped out")
 }
 
+// Both lights start off.
 fn hall_with(rules: Str, events: Str) -> App {
-  known = rules_file.parse("light lamp in Hall\nlight spot in Hall\nsensor pir in Hall\n{rules}")
-  log = log_file.parse(known, dated("start lamp off\nstart spot off\n{events}"))
-  App.new(Analysis.new(known, log))
+  App.new(analyze(rules, "start lamp off\nstart spot off\n{events}", hall_devices))
 }
 
 // Returns the count and the title of each group on the screen, from the top.
@@ -494,15 +485,11 @@ test "a row has just the changes of its incident that are in the chosen hours" {
 }
 
 test "a row's number of changes fits on a screen of 80 columns" {
-  known = rules_file.parse("""
-    light bedroom_light in Bedroom
-    rule wake
-      when time is 06:45
-      set bedroom_light 100 over 10m
-    """)
+  rules = "rule wake\nwhen time is 06:45\nset bedroom_light 100 over 10m"
   steps = List.filled_by(100, step => "06:50:00 bedroom_light {step + 1}")
-  log = log_file.parse(known, dated("start bedroom_light off\n{steps.join("\n")}"))
-  screen = screen_of(App.new(Analysis.new(known, log)), "\r", (80, 24))
+  events = "start bedroom_light off\n{steps.join("\n")}"
+  app = App.new(analyze(rules, events, devices: "light bedroom_light in Bedroom"))
+  screen = screen_of(app, "\r", (80, 24))
   expect screen.contains("bedroom_light off → 100 (100 changes) wake")
 }
 
