@@ -1,5 +1,5 @@
 import ./analysis { Analysis }
-import ./helpers { load, saturday }
+import ./helpers { load, saturday, walk_to_on }
 
 // Names the rules that are blamed for the log's last change.
 fn blamed(rules: Str, events: Str) -> Text {
@@ -9,18 +9,17 @@ fn blamed(rules: Str, events: Str) -> Text {
   causes_of(known, log, last).map(cause => known.rules[effects[cause.effect].rule].name).join(" ")
 }
 
-const walk = "rule walk\nwhen pir is on\nset lamp on\n"
 const slow = "rule slow\nwhen pir is on\nif house is away\nwait 2m\nset lamp 20\n"
 
 test "a trigger has to come first, even within one second" {
-  expect blamed(walk, "01:00:00 pir on\n01:00:00 lamp on") == "walk"
-  (known, log) = load(walk, "01:00:00 lamp on\n01:00:00 pir on")
+  expect blamed(walk_to_on, "01:00:00 pir on\n01:00:00 lamp on") == "walk"
+  (known, log) = load(walk_to_on, "01:00:00 lamp on\n01:00:00 pir on")
   expect causes_of(known, log, 0).is_empty()
 }
 
 test "the change has to come within the tolerance of when it's due" {
-  expect blamed(walk, "01:00:00 pir on\n01:00:02 lamp on") == "walk"
-  expect blamed(walk, "01:00:00 pir on\n01:00:02.001 lamp on") == ""
+  expect blamed(walk_to_on, "01:00:00 pir on\n01:00:02 lamp on") == "walk"
+  expect blamed(walk_to_on, "01:00:00 pir on\n01:00:02.001 lamp on") == ""
   triggered = "start house away\n01:00:00 pir on\n"
   expect blamed(slow, "{triggered}{each("01:01:58", "01:02:02")} lamp 20") == "slow"
   expect blamed(slow, "{triggered}{each("01:01:57.999", "01:02:02.001")} lamp 20") == ""
@@ -32,13 +31,14 @@ test "conditions count when the trigger goes off, and not after the wait" {
 }
 
 test "a rule isn't blamed for a value that it doesn't set" {
-  expect blamed(walk, "01:00 pir on\n01:00 lamp off") == ""
+  expect blamed(walk_to_on, "01:00 pir on\n01:00 lamp off") == ""
 }
 
 test "every cause that fits is given" {
   timer = "rule timer\nwhen time is 01:02\nset lamp on"
   expect blamed("{slow}{timer}", "start house away\n01:00 pir on\n01:02 lamp 20") == "slow timer"
-  expect blamed(walk, "01:00 pir on\n01:00 pir off\n01:00 pir on\n01:00 lamp on") == "walk walk"
+  expect blamed(walk_to_on, "01:00 pir on\n01:00 pir off\n01:00 pir on\n01:00 lamp on")
+    == "walk walk"
 }
 
 test "a rule that undoes its own trigger doesn't explain that trigger" {

@@ -1,6 +1,6 @@
 import ./causes
 import ./dropouts
-import ./helpers { analyze, two_dropouts }
+import ./helpers { analyze, fading_walk, one_fade, quick_ramp, two_dropouts, walk_and_bright }
 
 const rules = """
   rule walk
@@ -152,19 +152,8 @@ test "two changes share a group just when their chains read the same" (flips: Fl
 }
 
 test "steps fold with the last level when their causes are the same" {
-  walk = "rule walk\nwhen pir is on\nset lamp 25"
-  ramp = "start lamp off\n02:00:00 pir on\n02:00:01 lamp 8\n02:00:03 lamp 17\n02:00:05 lamp 25"
-  expect lines_by_group(ramp, "{walk}\nfade lamp 3s") == [[3, 4, 5]]
-  bright = "fade lamp 1s\n{walk}\nrule bright\nwhen pir is on\nif house is day\nset lamp 100"
-  events = """
-    start lamp off
-    start house day
-    02:00:00 pir on
-    02:00:00.300 lamp 8
-    02:00:00.600 lamp 25
-    02:00:00.900 lamp 60
-    """
-  expect lines_by_group(events, bright) == [[4, 5], [6]]
+  expect lines_by_group("start lamp off\n{one_fade}", fading_walk) == [[3, 4, 5]]
+  expect lines_by_group("start house day\n{quick_ramp}", walk_and_bright) == [[4, 5], [6]]
 }
 
 test "dropping out, coming back lit and coming back are three causes" {

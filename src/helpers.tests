@@ -68,8 +68,28 @@ pub const two_dropouts = """
   02:30:00 house unavailable
   """
 
-pub const walk_and_follow =
-  "rule walk\nwhen pir is on\nset lamp 25\nrule follow\nwhen lamp is on\nset spot on"
+// Each of these is called `walk`, and lights the lamp when the sensor comes on.
+pub const walk_to_on = "rule walk\nwhen pir is on\nset lamp on"
+pub const walk_to_25 = "rule walk\nwhen pir is on\nset lamp 25"
+pub const fading_walk = "fade lamp 3s\n{walk_to_25}"
+
+// The sensor comes on, and the lamp takes as long to reach 25 as `fading_walk` allows.
+pub const one_fade = "02:00:00 pir on\n02:00:01 lamp 8\n02:00:03 lamp 17\n02:00:05 lamp 25"
+
+// The sensor fades the lamp to 25, and by day to 100 as well.
+pub const walk_and_bright =
+  "fade lamp 1s\n{walk_to_25}\nrule bright\nwhen pir is on\nif house is day\nset lamp 100"
+
+// The lamp rises to 25 and past it, within a second of the sensor.
+pub const quick_ramp = """
+  start lamp off
+  02:00:00 pir on
+  02:00:00.300 lamp 8
+  02:00:00.600 lamp 25
+  02:00:00.900 lamp 60
+  """
+
+pub const walk_and_follow = "{walk_to_25}\nrule follow\nwhen lamp is on\nset spot on"
 
 // The lamp comes back lit, just after this line of the log, and the spot follows it.
 pub fn lit_after(line: Str) -> Text {

@@ -1,4 +1,4 @@
-import ./helpers { analyze, device_id }
+import ./helpers { analyze, device_id, fading_walk }
 
 // Lists the values that the lamp changed to, with a bar between one incident and the next.
 fn lamp_incidents(rules: Str, events: Str) -> Text {
@@ -10,12 +10,10 @@ fn lamp_incidents(rules: Str, events: Str) -> Text {
     .join(" | ")
 }
 
-const walk = "fade lamp 3s\nrule walk\nwhen pir is on\nset lamp 25"
-
-expect lamp_incidents(walk, "") == ""
+expect lamp_incidents(fading_walk, "") == ""
 
 test "the steps of a fade and its last level are one incident, whatever is logged between" {
-  expect lamp_incidents(walk, """
+  expect lamp_incidents(fading_walk, """
     02:00:00 pir on
     02:00:01 lamp 8
     02:00:02 spot on
@@ -27,7 +25,7 @@ test "the steps of a fade and its last level are one incident, whatever is logge
 }
 
 test "another firing of the same action starts another incident" {
-  expect lamp_incidents(walk, """
+  expect lamp_incidents(fading_walk, """
     02:00:00 pir on
     02:00:01 lamp 8
     02:00:30 pir off
@@ -39,7 +37,7 @@ test "another firing of the same action starts another incident" {
 }
 
 test "firings that overlap are one incident, if each change shares one with the change before" {
-  expect lamp_incidents(walk, """
+  expect lamp_incidents(fading_walk, """
     02:00:00 pir on
     02:00:01 lamp 8
     02:00:02 pir off
@@ -52,7 +50,7 @@ test "firings that overlap are one incident, if each change shares one with the 
 
 test "a firing doesn't take in a change from just before it, even at the same instant" {
   events = "02:00:00 lamp 8\n02:00:00 pir on\n02:00:00 lamp 17\n02:00:00 lamp 25"
-  expect lamp_incidents(walk, events) == "8 | 17 25"
+  expect lamp_incidents(fading_walk, events) == "8 | 17 25"
 }
 
 test "a firing with no fade links nothing, even if it's blamed for both changes" {
@@ -71,7 +69,7 @@ test "two actions of one firing are two incidents" {
 }
 
 test "a change that the fade isn't blamed for splits it, even if the fade goes on" {
-  rules = "tolerance 5s\n{walk}"
+  rules = "tolerance 5s\n{fading_walk}"
   events = "02:00:00 pir on\n02:00:01 lamp 8\n02:00:02 lamp {each("off", "unavailable")}"
   found = lamp_incidents(rules, "{events}\n02:00:03 lamp 25")
   expect found.starts_with("8 | ") and found.ends_with(" | 25")

@@ -19,18 +19,20 @@ fn excuses(rules: Str, events: Str) -> Text {
     .join(", ")
 }
 
-const walk = "rule walk\nwhen pir is on\nif house is away\nset lamp on\nwait 2m\nset lamp off\n"
+const away_walk =
+  "rule walk\nwhen pir is on\nif house is away\nset lamp on\nwait 2m\nset lamp off\n"
+
 const ring = "rule ring\nwhen bell is pressed\nset lamp 50\n"
 
 test "a rule that a condition stopped comes before one that wasn't triggered" {
-  expect excuses("{ring}{walk}", "start house home\n01:00 pir on\n01:00:01 lamp 50")
+  expect excuses("{ring}{away_walk}", "start house home\n01:00 pir on\n01:00:01 lamp 50")
     == "walk stopped at 01:00:00, ring untriggered"
-  expect excuses(walk, "start house home\n01:00 pir on\n01:02 lamp off")
+  expect excuses(away_walk, "start house home\n01:00 pir on\n01:02 lamp off")
     == "walk stopped at 01:00:00"
 }
 
 test "a cause isn't also a miss, even by another of its triggers or effects" {
-  expect excuses(walk, "start house away\n01:00 pir on\n01:00 lamp on") == ""
+  expect excuses(away_walk, "start house away\n01:00 pir on\n01:00 lamp on") == ""
   either = "rule either\nwhen pir is on\nwhen bell is pressed\nset lamp on"
   expect excuses(either, "01:00 pir on\n01:00 lamp on") == ""
 }
@@ -62,7 +64,7 @@ test "the misses go from the nearest to the furthest, whatever the order of the 
     rule other
       when pir is on
       set lamp off
-    {walk}
+    {away_walk}
     """
   expect excuses(rules, "start house night\n01:00 pir on\n01:00 lamp on").split_text(", ").list()
     == [
@@ -76,7 +78,7 @@ test "the misses go from the nearest to the furthest, whatever the order of the 
 
 test "a rule that fired comes after one that was stopped, whatever value that one sets" {
   events = "start house home\n01:00 bell pressed\n01:00 pir on\n01:00 lamp {each("20", "dim")}"
-  expect excuses("{ring}{walk}", events) == "walk stopped at 01:00:00, ring sets 50"
+  expect excuses("{ring}{away_walk}", events) == "walk stopped at 01:00:00, ring sets 50"
 }
 
 test "a trigger is looked for up to a day before it would have been needed" {
@@ -138,7 +140,7 @@ test "the trigger that's shown is the closest, up to a minute or the tolerance a
 
 test "a rule that was stopped twice shows the later time" {
   events = "start house home\n01:00 pir on\n01:00 pir off\n01:00:01 pir on\n01:00:01 lamp on"
-  expect excuses(walk, events) == "walk stopped at 01:00:01"
+  expect excuses(away_walk, events) == "walk stopped at 01:00:01"
 }
 
 test "a rounded level is one that the rule can set" {

@@ -1,5 +1,8 @@
 import time
-import ./helpers { analyze, lit_after, rivals, saturday, two_dropouts, walk_and_follow }
+import ./helpers {
+  analyze, lit_after, one_fade, quick_ramp, rivals, saturday, two_dropouts, walk_and_bright,
+  walk_and_follow, walk_to_25,
+}
 
 // Returns the part of the story of the log's last change that's under this heading, without times.
 fn section(heading: Str, rules: Str, events: Str) -> Text {
@@ -494,10 +497,8 @@ test "every stopped rule is shown with all of its conditions, wherever those tha
   expect_all_shown(rules.map(((before, after)) => before + [:away] + after))
 }
 
-const walk = "rule walk\nwhen pir is on\nset lamp 25"
-
 test "a level within the light's rounding fits a rule, but a condition goes by the logged level" {
-  rules = "rounding lamp 0.1\n{walk}\nrule copy\nwhen pir is off\nif lamp is 25\nset spot on"
+  rules = "rounding lamp 0.1\n{walk_to_25}\nrule copy\nwhen pir is off\nif lamp is 25\nset spot on"
   level = each("25.1", "24.9")
   events = "start lamp off\n02:00:00 pir on\n02:00:01 lamp {level}"
   expect chain(rules, events).contains("└ rule walk → set 25\n")
@@ -513,8 +514,8 @@ test "no rule is blamed for a level beyond the rounding, for off, or by another 
     ("rounding spot 1", "off", "25.0001"),
   )
   events = "start lamp {start}\n02:00:00 pir on\n02:00:01 lamp {level}"
-  expect chain("{rounding}\n{walk}", events).ends_with("unexplained: no rule fits")
-  expect not_causes("{rounding}\n{walk}", events)
+  expect chain("{rounding}\n{walk_to_25}", events).ends_with("unexplained: no rule fits")
+  expect not_causes("{rounding}\n{walk_to_25}", events)
     .starts_with("rule walk fired, but sets it to 25\n")
 }
 
@@ -543,22 +544,21 @@ fn causes_by_change(rules: Str, events: Str) -> List<Text> {
 }
 
 const no_rule = "unexplained: no rule fits"
-const ramp = "02:00:00 pir on\n02:00:01 lamp 8\n02:00:03 lamp 17\n02:00:05"
 
 test "a fade explains its steps, until it and the tolerance are over" {
-  rules = "{walk}\nfade lamp 3s"
+  rules = "{walk_to_25}\nfade lamp 3s"
   last = "rule walk → set 25 over 3s"
   step = "{last} (on the way)"
-  expect causes_by_change(rules, "start lamp off\n{ramp} lamp 25") == [step, step, last]
-  expect causes_by_change(rules, "start lamp off\n{ramp}.001 lamp 25") == [step, step, no_rule]
-  expect causes_by_change(rules, "{each("start lamp on", "")}\n{ramp} lamp 25")
-    == [no_rule, step, last]
-  expect causes_by_change("{walk} over 0s\nfade lamp 3s", "start lamp off\n{ramp} lamp 25")
+  late = one_fade.replace("02:00:05", "02:00:05.001")
+  expect causes_by_change(rules, "start lamp off\n{one_fade}") == [step, step, last]
+  expect causes_by_change(rules, "start lamp off\n{late}") == [step, step, no_rule]
+  expect causes_by_change(rules, "{each("start lamp on", "")}\n{one_fade}") == [no_rule, step, last]
+  expect causes_by_change("{walk_to_25} over 0s\nfade lamp 3s", "start lamp off\n{one_fade}")
     == [no_rule, no_rule, no_rule]
 }
 
 test "a level within the rounding isn't on the way, and ends the fade only if it overshoots" {
-  rules = "{walk} over 1m\nrounding lamp 0.1"
+  rules = "{walk_to_25} over 1m\nrounding lamp 0.1"
   last = "rule walk → set 25 over 1m"
   start = "start lamp off\n02:00:00 pir on"
   expect causes_by_change(rules, "{start}\n02:00:10 lamp 24.9\n02:00:11 lamp 25") == [last, last]
@@ -592,22 +592,13 @@ test "a step may start from a start value, however early the trigger was" {
   expect causes_by_change(sunrise, "start lamp 10\n06:50:00 lamp 40") == [dawn_step]
 }
 
-const bright = "fade lamp 1s\n{walk}\nrule bright\nwhen pir is on\nif house is day\nset lamp 100"
-const quick_ramp = """
-  start lamp off
-  02:00:00 pir on
-  02:00:00.300 lamp 8
-  02:00:00.600 lamp 25
-  02:00:00.900 lamp 60
-  """
-
 test "one level can be the end of one rule's fade and a step of another's" {
   (low, high) = ("rule walk → set 25 over 1s", "rule bright → set 100 over 1s (on the way)")
-  expect causes_by_change(bright, "start house day\n{quick_ramp}")
+  expect causes_by_change(walk_and_bright, "start house day\n{quick_ramp}")
     == ["{low} (on the way), or {high}", "{low}, or {high}", high]
   night = "start house night\n{quick_ramp}"
-  expect causes_by_change(bright, night) == ["{low} (on the way)", low, no_rule]
-  page = tell(analyze(bright, night), each(1, 2, 3))
+  expect causes_by_change(walk_and_bright, night) == ["{low} (on the way)", low, no_rule]
+  page = tell(analyze(walk_and_bright, night), each(1, 2, 3))
   expect page.any(line => line.text == "rule bright was stopped by a condition")
 }
 

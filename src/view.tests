@@ -1,6 +1,6 @@
 // A Session runs the view with no terminal, on the demo's home.
 import unicode
-import ./helpers { analyze, hall_devices, rivals, two_dropouts }
+import ./helpers { analyze, fading_walk, hall_devices, one_fade, rivals, two_dropouts, walk_to_on }
 
 const demo_rules: Str = embed "../demo/home.rules"
 const demo_log: Str = embed "../demo/events.log"
@@ -194,11 +194,9 @@ test "Enter opens the group, the incident or the device's change that's selected
   expect summer_screen("l\r{down.repeat(12)}\r").starts_with("╭ Sat 2027-07-03 00:10:00 · line 1 ")
 }
 
-const walk = "rule walk\nwhen pir is on\nset lamp on"
-
 test "a log with the newest line first keeps its causes, and its line numbers" {
   events = "02:15:00 lamp off\n02:13:07 lamp on\n02:13:07 pir on\n02:00:00 pir off"
-  app = App.new(analyze(walk, events))
+  app = App.new(analyze(walk_to_on, events))
   expect screen_of(app, "").contains("1× Unexplained")
   expect screen_of(app, "l\r").contains("02:13:07 · line 2 of the log")
   expect screen_of(app, "l\r").contains("└ rule walk → set on")
@@ -207,7 +205,7 @@ test "a log with the newest line first keeps its causes, and its line numbers" {
 
 test "a log that goes back as often as forward is read from the top" {
   events = "02:00:05 lux 5\n02:00:01 pir on\n02:00:01 lamp on\n02:00:09 lux 6"
-  expect screen_of(App.new(analyze(walk, events)), "l\r").contains("└ rule walk → set on")
+  expect screen_of(App.new(analyze(walk_to_on, events)), "l\r").contains("└ rule walk → set on")
 }
 
 test "numbered rooms can each be narrowed to" {
@@ -297,9 +295,6 @@ fn group_lines(take app: App, keys: Str = "") -> List<Text> {
   lines = bare_screen(app, keys).lines().map(line => copy line.cut_text(" last ").0.trim())
   lines.filter(line => line.contains("×"))
 }
-
-const fading_walk = "fade lamp 3s\nrule walk\nwhen pir is on\nset lamp 25"
-const one_fade = "02:00:00 pir on\n02:00:01 lamp 8\n02:00:03 lamp 17\n02:00:05 lamp 25"
 
 test "a fade counts once, while the heading and the group's last time go by its changes" {
   expect bare_screen(hall_with(fading_walk, one_fade), "").ends_with("""
@@ -466,7 +461,7 @@ test "a row runs from the value before its incident to the last one" {
 
 test "a row can start from a value that isn't known" {
   events = "02:00:00 pir on\n02:00:01 lamp 40\n02:00:02 lamp 100"
-  app = App.new(analyze("fade lamp 1s\n{walk}", events))
+  app = App.new(analyze("fade lamp 1s\n{walk_to_on}", events))
   expect listed(app, "\r") == ["lamp ? → 100 (2 changes)"]
 }
 
