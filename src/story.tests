@@ -1,23 +1,11 @@
 import time
+import ./page_helpers {
+  causes_by_change, chain, no_rule, not_causes, section_of, states, triggered,
+}
 import ./helpers {
   analyze, lit_after, one_fade, quick_ramp, rivals, saturday, two_dropouts, walk_and_bright,
   walk_and_follow, walk_to_25,
 }
-
-// Returns the part of the story of the log's last change that's under this heading, without times.
-fn section(heading: Str, rules: Str, events: Str) -> Text {
-  study = analyze(rules, events)
-  section_of(tell(study, study.log.changes.size - 1), heading)
-}
-
-fn section_of(lines: [Line], heading: Str) -> Text {
-  start = lines.find_where(line => line.text == heading) else return "no such section"
-  rest = lines[start + 1..]
-  end = rest.find_where(line => line.tone is :heading) else rest.size
-  rest[..end].map(line => "{line.branches}{line.text}").join("\n").trim_end()
-}
-
-fn chain(rules: Str, events: Str) -> Text { section("What could have caused it", rules, events) }
 
 const home_rules = """
   scene glow
@@ -78,10 +66,6 @@ test "chains that join are drawn once, and a long one can be followed further" {
   expect drawn.count("its causes are shown above") == drawn_rules - 1
   lines = tell(analyze(twice, events.join("\n")), 7)
   expect lines.first_where(line => line.text.starts_with("the chain goes on"))?.opens == 1
-}
-
-fn not_causes(rules: Str, events: Str) -> Text {
-  section("Rules that didn't cause it", rules, events)
 }
 
 test "a rule that didn't fire shows which of its conditions stopped it" {
@@ -154,19 +138,17 @@ test "a trigger that's just after the change is too late even if the wait is wit
 }
 
 test "a sensor's change shows what came of the rules that it triggered" {
-  heading = "Rules that it triggered"
-  expect section(heading, home_rules, "start house away\n03:00 pir on")
-    .starts_with("rule walk fired")
-  expect section(heading, home_rules, "start house away\n12:00 pir on")
+  expect triggered(home_rules, "start house away\n03:00 pir on").starts_with("rule walk fired")
+  expect triggered(home_rules, "start house away\n12:00 pir on")
     .contains("✗ if time is 22:00-06:00 (was 12:00:00)")
-  expect section(heading, home_rules, "12:00 pir off") == "no such section"
-  expect section(heading, "rule idle\nwhen pir is off for 2m", "12:00 pir off")
+  expect triggered(home_rules, "12:00 pir off") == "no such section"
+  expect triggered("rule idle\nwhen pir is off for 2m", "12:00 pir off")
     == "rule idle is still waiting when the log ends"
 }
 
 test "the home is shown as it was before the change" {
   events = "start house home\n01:00 lamp 20\n01:30 lux 7\n02:00 lamp off"
-  expect section("The home just before it", "", events) == """
+  expect states("", events) == """
     Hall     lamp   20                1h before
     Kitchen  spot   not yet reported
     House    house  home
@@ -181,7 +163,7 @@ test "in summer, a rule is blamed or stopped by the home's clock, and shows that
   evening = "start house away\n2027-07-03 22:30 pir on\n2027-07-03 22:30:01 spot on"
   expect chain(rules, evening).contains("✓ if time is 22:00-06:00 (was 22:30:00)")
   morning = "start house away\n2027-07-03 06:30 pir on\n2027-07-03 06:30:01 spot on"
-  expect chain(rules, morning).ends_with("unexplained: no rule fits")
+  expect chain(rules, morning).ends_with(no_rule)
   expect not_causes(rules, morning).starts_with("""
     rule walk was stopped by a condition
       ✓ if house is away (was away)
@@ -243,7 +225,7 @@ fn Comparison.written(self) -> Text {
 // Returns how a rule's condition on the spot is marked, when the spot was logged with this value.
 fn mark_for(comparison: Comparison, logged: Str) -> Text {
   rules = "rule r\nwhen pir is on\nif spot {comparison.written()}"
-  told = section("Rules that it triggered", rules, "00:30 spot {logged}\n01:00 pir on")
+  told = triggered(rules, "00:30 spot {logged}\n01:00 pir on")
   told.lines()[1].trim().cut(' ').0
 }
 
@@ -293,14 +275,13 @@ const idle = "rule idle\nwhen pir is off for 2m\nif house is away\nset lamp off"
 
 test "a hold is over if the log goes on past it, even with only repeats" {
   events = "start house home\n01:00 pir off\n02:00 pir off\n03:00 house home"
-  expect section("Rules that it triggered", idle, events)
-    .starts_with("rule idle was stopped by a condition")
+  expect triggered(idle, events).starts_with("rule idle was stopped by a condition")
 }
 
 test "a hold that ends just after the log does is still waiting, on the light's page too" {
   empty = "rule empty\nwhen pir is off for 2m\nset lamp off"
   events = "start lamp on\nstart pir on\n02:00:00 pir off\n02:01:59 lamp off"
-  expect chain(empty, events).ends_with("unexplained: no rule fits")
+  expect chain(empty, events).ends_with(no_rule)
   expect not_causes(empty, events) == "rule empty is still waiting when the log ends"
   expect not_causes(empty, "{events}\n02:02:00 lamp off") == """
     rule empty was triggered 1s after the change
@@ -346,7 +327,7 @@ const eve = "rule eve\nwhen time is 18:00\nif house is away\nwait 8h\nset lamp o
 
 test "a start value neither blames nor stops a timer from the evening before the log" {
   events = "start house {each("away", "home")}\n02:00:00.300 lamp on"
-  expect chain(eve, events).ends_with("unexplained: no rule fits")
+  expect chain(eve, events).ends_with(no_rule)
   expect not_causes(eve, events) == """
     rule eve may have fired, but the log doesn't say if its conditions held
       ? if house is away (was not yet reported)
@@ -363,7 +344,7 @@ test "a start value holds from the tolerance before the log begins" {
   wake = "rule wake\nwhen time is 06:45\nif house is night\nwait 1s\nset lamp on"
   expect chain(wake, "start house night\n06:45:02 lamp on").contains("└ rule wake")
   late = "start house night\n06:45:02.001 lamp on"
-  expect chain(wake, late).ends_with("unexplained: no rule fits")
+  expect chain(wake, late).ends_with(no_rule)
   expect not_causes(wake, late).starts_with("rule wake may have fired")
 }
 
@@ -497,54 +478,6 @@ test "every stopped rule is shown with all of its conditions, wherever those tha
   expect_all_shown(rules.map(((before, after)) => before + [:away] + after))
 }
 
-test "a level within the light's rounding fits a rule, but a condition goes by the logged level" {
-  rules = "rounding lamp 0.1\n{walk_to_25}\nrule copy\nwhen pir is off\nif lamp is 25\nset spot on"
-  level = each("25.1", "24.9")
-  events = "start lamp off\n02:00:00 pir on\n02:00:01 lamp {level}"
-  expect chain(rules, events).contains("└ rule walk → set 25\n")
-  copied = "{events}\n02:00:05 pir off\n02:00:06 spot on"
-  expect chain(rules, copied).ends_with("unexplained: no rule fits")
-  expect not_causes(rules, copied).contains("✗ if lamp is 25 (was {level})")
-}
-
-test "no rule is blamed for a level beyond the rounding, for off, or by another light's rounding" {
-  (rounding, start, level) = each(
-    ("rounding lamp 0.1", "off", "25.11"),
-    ("rounding lamp 30", "50", "off"),
-    ("rounding spot 1", "off", "25.0001"),
-  )
-  events = "start lamp {start}\n02:00:00 pir on\n02:00:01 lamp {level}"
-  expect chain("{rounding}\n{walk_to_25}", events).ends_with("unexplained: no rule fits")
-  expect not_causes("{rounding}\n{walk_to_25}", events)
-    .starts_with("rule walk fired, but sets it to 25\n")
-}
-
-test "a level explains a light that's logged as on, with or without rounding" {
-  rules = "{each("", "rounding lamp 0.1")}\nrule walk\nwhen pir is on\nset lamp 100"
-  expect chain(rules, "start lamp off\n02:00:00 pir on\n02:00:01 lamp on")
-    .contains("└ rule walk → set 100\n")
-}
-
-test "a rounded level doesn't trigger a rule that waits for the exact one" {
-  rules = "rounding lamp 0.1\nrule copy\nwhen lamp is 25\nset spot on"
-  expect chain(rules, "02:00 lamp 25.1\n02:00 spot on").ends_with("unexplained: no rule fits")
-}
-
-// Gives the causes on the page of each change to a light, without what's behind them.
-fn causes_by_change(rules: Str, events: Str) -> List<Text> {
-  study = analyze(rules, events)
-  var found = List<Text>()
-  for index in 0..study.log.changes.size {
-    if study.is_input(index) { continue }
-    lines = tell(study, index).filter(line => line.branches is "├ " | "└ ")
-    found.push(lines.map(line => line.text).join(", "))
-  }
-
-  found
-}
-
-const no_rule = "unexplained: no rule fits"
-
 test "a fade explains its steps, until it and the tolerance are over" {
   rules = "{walk_to_25}\nfade lamp 3s"
   last = "rule walk → set 25 over 3s"
@@ -646,88 +579,6 @@ test "a dropout ends a chain, and is drawn after any rules that fit" {
 test "a dropout ends a fade, and no step starts from it" {
   events = "start lamp 10\n06:46 lamp unavailable\n06:47 lamp 20\n06:48 lamp 30"
   expect causes_by_change(sunrise, events) == ["dropped out", "came back after 1m", no_rule]
-}
-
-fn fob_rule(kind: Str, code: Str) -> Text {
-  "{kind} tag in Hall\nrule mum\nwhen tag is {code}\nset lamp on"
-}
-
-fn fob_used(code: Str) -> Text { "start lamp off\n02:00:00 tag {code}\n02:00:01 lamp on" }
-
-test "another key fob doesn't get a rule blamed, and is shown as it was logged" {
-  (wanted, used, shown) =
-    each(("36103254567890052", "36103254567890051", "36103254567890051"), ("00E1", "00E7", "00e7"))
-  rules = fob_rule("button", wanted)
-  expect chain(rules, fob_used(used)).ends_with(no_rule)
-  expect section("The home just before it", rules, fob_used(used)).contains("tag    {shown} ")
-}
-
-test "a rule's own key fob gets it blamed, as does a short number without its zeros" {
-  (wanted, used) =
-    each(("36103254567890052", "36103254567890052"), ("00E1", "00e1"), ("0042", "42"))
-  expect chain(fob_rule("button", wanted), fob_used(used)).contains("└ rule mum → set on")
-}
-
-test "a reading with a long fraction or a signed exponent is a number" {
-  rules = "rule walk\nwhen pir is on\nif lux is below 30\nset lamp on"
-  events = "start lux {each("23.400000000000002", "1e-05")}\n02:00:00 pir on\n02:00:01 lamp on"
-  expect chain(rules, events).contains("└ rule walk → set on")
-}
-
-table Sign | written: Str {
-  bare     | ""
-  minus    | "-"
-  plus     | "+"
-}
-
-type Digit = Int where 0 <= it <= 9
-type Exponent = List<Digit> where 1 <= it.size <= 3
-type StemSize = Int where 0 <= it <= 23
-
-// Two IDs of 1 to 24 digits, which are alike but for their last digit and an extra 0 in front.
-data Twins { stem: [Digit; 23], stem_size: StemSize, last: (Digit, Digit), is_padded: Bool }
-
-fn Twins.written(self) -> (Text, Text) {
-  stem = @stem[..@stem_size].map(digit => "{digit}").join("")
-  ("{stem}{@last.0}", "{if @is_padded { "0" } else { "" }}{stem}{@last.1}")
-}
-
-// Every use of a value has to agree on whether these two are one: a trigger, a condition, an action
-// and the log's repeats.
-fn expect_one_just_when(are_one: Bool, first: Str, second: Str) {
-  expect chain(fob_rule("button", first), fob_used(second)).contains("rule mum") == are_one
-  guarded = "rule r\nwhen pir is on\nif house is {first}\nset lamp on"
-  expect chain(guarded, "start house {second}\n02:00 pir on\n02:00 lamp on").contains("rule r")
-    == are_one
-  setter = "rule r\nwhen pir is on\nset house {first}"
-  expect chain(setter, "02:00 pir on\n02:00 house {second}").contains("rule r") == are_one
-  expect analyze("", "start pir {first}\n02:00 pir {second}").log.changes.is_empty() == are_one
-}
-
-test "long whole numbers are one just when they're written alike, and short ones when they're equal" (
-  twins: Twins,
-  sign: Sign,
-) {
-  (first, second) = twins.written()
-  is_long = second.size >= 16
-  are_one = if is_long { first == second } else { first.to_int() == second.to_int() }
-  expect_one_just_when(are_one, "{sign.written}{first}", "{sign.written}{second}")
-  if is_long {
-    code = "{sign.written}{second}"
-    expect chain("", "02:00 pir {code}") == "pir ? → {code} (sensor, Hall)"
-  }
-}
-
-test "digits around an E are one just when they're written alike, but for capitals" (
-  twins: Twins,
-  exponents: (Exponent, Exponent),
-) {
-  (first, second) = twins.written()
-  ends = [exponents.0, exponents.1].map(digits => digits.map(digit => "{digit}").join(""))
-  (letter, end) = (each("E", "e"), ends[each(0, 1)])
-  code = "{second}{letter}{end}"
-  expect_one_just_when(first == second and ends[0] == end, "{first}E{ends[0]}", code)
-  expect chain("", "02:00 pir {code}") == "pir ? → {second}e{end} (sensor, Hall)"
 }
 
 fn night_rule(condition: Str) -> Text {
