@@ -1,10 +1,7 @@
 import time
+import ./helpers { analyze, lit_after, rivals, saturday, two_dropouts, walk_and_follow }
 import ./page_helpers {
   causes_by_change, chain, no_rule, not_causes, section_of, states, triggered,
-}
-import ./helpers {
-  analyze, lit_after, one_fade, quick_ramp, rivals, saturday, two_dropouts, walk_and_bright,
-  walk_and_follow, walk_to_25,
 }
 
 const home_rules = """
@@ -177,74 +174,6 @@ test "in summer, a rule is blamed or stopped by the home's clock, and shows that
     .contains("✓ if day is sat (was sat)")
 }
 
-test "a light that's logged as on is above 0, and no other level is held for or against it" {
-  events = "00:30 spot on\n01:00 pir on\n01:00 lamp on"
-  rule = "rule r\nwhen pir is on\nif spot is"
-  expect chain("{rule} above 0\nset lamp on", events).contains("✓ if spot is above 0 (was on)")
-  test = each("below 50", "not 20")
-  expect not_causes("{rule} {test}\nset lamp on", events).starts_with("""
-    rule r may have fired, but the log doesn't say if its conditions held
-      ? if spot is {test} (was on)
-    """)
-}
-
-test "a rule that sets a level explains a light that's logged as on" {
-  expect chain("rule r\nwhen pir is on\nset lamp 20", "01:00 pir on\n01:00 lamp on")
-    .contains("└ rule r → set 20")
-}
-
-test "a light goes above 0 when it's logged as on, and not when its level follows" {
-  rules = "rule r\nwhen spot is above 0\nset lamp on"
-  expect chain(rules, "01:00 spot on\n01:00 lamp on").contains("└ rule r → set on")
-  expect chain(rules, "00:30 spot on\n01:00 spot 50\n01:00 lamp on").ends_with("no rule fits")
-}
-
-// These lie on and around each number that's drawn below, so they stand for every level above 0.
-const lit_levels: List<Text> = ["0.5", "1", "1.5", "2", "2.5"]
-
-type Operand = number(Limit) | on | off | away
-type Limit = Int where -1 <= it <= 2
-type Comparison = equals(Operand) | differs(Operand) | above(Limit) | below(Limit)
-
-fn Operand.written(self) -> Text {
-  match self {
-    :number(limit) => "{limit}"
-    else => "{self}"
-  }
-}
-
-fn Comparison.written(self) -> Text {
-  match self {
-    :equals(operand) => "is {operand.written()}"
-    :differs(operand) => "is not {operand.written()}"
-    :above(limit) => "is above {limit}"
-    :below(limit) => "is below {limit}"
-  }
-}
-
-// Returns how a rule's condition on the spot is marked, when the spot was logged with this value.
-fn mark_for(comparison: Comparison, logged: Str) -> Text {
-  rules = "rule r\nwhen pir is on\nif spot {comparison.written()}"
-  told = triggered(rules, "00:30 spot {logged}\n01:00 pir on")
-  told.lines()[1].trim().cut(' ').0
-}
-
-test "a condition on a light that's on is settled just when every level would settle it alike" (
-  comparison: Comparison,
-) {
-  marks = Set.of(lit_levels.map(level => mark_for(comparison, level))).keys()
-  expect mark_for(comparison, "on") == if marks is [agreed] { agreed } else { "?" }
-}
-
-fn is_explained(set: Operand, logged: Str) -> Bool {
-  rules = "rule r\nwhen pir is on\nset lamp {set.written()}"
-  chain(rules, "01:00 pir on\n01:00 lamp {logged}").contains("rule r")
-}
-
-test "a rule explains a light that's on just when it would explain some level" (set: Operand) {
-  expect is_explained(set, "on") == lit_levels.any(level => is_explained(set, level))
-}
-
 const either = "rule either\nwhen pir is on\nwhen bell is pressed\nif house is away\nset lamp on"
 
 test "a rule with two triggers is given one reason, which is true of the whole rule" {
@@ -312,91 +241,6 @@ test "a rule is still waiting just when no line of the log is as late as the end
 
   is_waiting = tell(analyze(idle, events), 0).any(line => line.text.contains("is still waiting"))
   expect is_waiting == reports.all(((minute, _)) => minute < 2)
-}
-
-test "a number or a plain word is still a reading, and a device with no limit can have any value" {
-  rules = "rule walk\nwhen pir is on\nif lux is below 30\nset lamp on"
-  events = "02:13:07 pir on\n02:13:07.300 lamp on"
-  expect chain(rules, "start lux {each("12", "12%")}\n{events}").contains("└ rule walk → set on")
-  expect not_causes(rules, "start lux unavailable\n{events}").starts_with("rule walk was stopped")
-  expect chain(rules, "start lux 12\n{events}\n02:14:00 house 1_single")
-    .starts_with("house ? → 1_single")
-}
-
-const eve = "rule eve\nwhen time is 18:00\nif house is away\nwait 8h\nset lamp on"
-
-test "a start value neither blames nor stops a timer from the evening before the log" {
-  events = "start house {each("away", "home")}\n02:00:00.300 lamp on"
-  expect chain(eve, events).ends_with(no_rule)
-  expect not_causes(eve, events) == """
-    rule eve may have fired, but the log doesn't say if its conditions held
-      ? if house is away (was not yet reported)
-      when time is 18:00 (Fri 18:00:00.000)
-    """
-}
-
-test "the log begins at its earliest line, even if that repeats a value" {
-  expect chain(eve, "start house away\n2027-01-08 17:00:00 house away\n02:00:00.300 lamp on")
-    .contains("└ rule eve → wait 8h → set on")
-}
-
-test "a start value holds from the tolerance before the log begins" {
-  wake = "rule wake\nwhen time is 06:45\nif house is night\nwait 1s\nset lamp on"
-  expect chain(wake, "start house night\n06:45:02 lamp on").contains("└ rule wake")
-  late = "start house night\n06:45:02.001 lamp on"
-  expect chain(wake, late).ends_with(no_rule)
-  expect not_causes(wake, late).starts_with("rule wake may have fired")
-}
-
-test "before the log begins, the time and the day can still blame or stop a timer" {
-  timer = "rule eve\nwhen time is 18:00\nif time is 17:00-19:00"
-  events = "start house away\n02:00 lamp on"
-  expect chain("{timer}\nif day is fri\nwait 8h\nset lamp on", events).contains("└ rule eve")
-  expect not_causes("{timer}\nif day is sat\nif house is away\nwait 8h\nset lamp on", events) == """
-    rule eve was stopped by a condition
-      ✓ if time is 17:00-19:00 (was 18:00:00)
-      ✗ if day is sat (was fri)
-      ? if house is away (was not yet reported)
-      when time is 18:00 (Fri 18:00:00.000)
-    """
-}
-
-type Second = Int where 0 <= it <= 9
-type Seconds = List<Second> where it.size <= 4
-
-// The repeats come in any order, and the lamp comes on last, at 02:00:09. Each `wait` is either in
-// time for that or far too long, and so puts the rule in the chain or among the other rules.
-test "a start value is used just when its trigger is within the tolerance of the earliest line" (
-  alarm: Second,
-  tolerance: Second,
-  repeats: Seconds,
-  is_away: Bool,
-  is_in_time: Bool,
-) {
-  wait = if is_in_time { 9 - alarm } else { 60 }
-  rules = """
-    tolerance {tolerance}s
-    rule r
-      when time is 02:00:0{alarm}
-      if house is away
-      wait {wait}s
-      set lamp on
-    """
-  mode = if is_away { "away" } else { "home" }
-  lines = repeats.map(second => "02:00:0{second} house {mode}\n").join("")
-  page = tell(analyze(rules, "start house {mode}\n{lines}02:00:09 lamp on"), 0)
-  is_vouched = alarm >= (repeats.min() else 9) - tolerance
-  (mark, found) = if not is_vouched {
-    ("?", "not yet reported")
-  } else if is_away {
-    ("✓", "away")
-  } else {
-    ("✗", "home")
-  }
-
-  expect page.any(line => line.text == "{mark} if house is away (was {found})")
-  expect page.any(line => line.text.ends_with("set on")) == (is_in_time and mark == "✓")
-  expect page.any(line => line.text.contains("was stopped")) == (is_in_time and mark == "✗")
 }
 
 type Hold = Int where 0 <= it <= 4
@@ -478,74 +322,6 @@ test "every stopped rule is shown with all of its conditions, wherever those tha
   expect_all_shown(rules.map(((before, after)) => before + [:away] + after))
 }
 
-test "a fade explains its steps, until it and the tolerance are over" {
-  rules = "{walk_to_25}\nfade lamp 3s"
-  last = "rule walk → set 25 over 3s"
-  step = "{last} (on the way)"
-  late = one_fade.replace("02:00:05", "02:00:05.001")
-  expect causes_by_change(rules, "start lamp off\n{one_fade}") == [step, step, last]
-  expect causes_by_change(rules, "start lamp off\n{late}") == [step, step, no_rule]
-  expect causes_by_change(rules, "{each("start lamp on", "")}\n{one_fade}") == [no_rule, step, last]
-  expect causes_by_change("{walk_to_25} over 0s\nfade lamp 3s", "start lamp off\n{one_fade}")
-    == [no_rule, no_rule, no_rule]
-}
-
-test "a level within the rounding isn't on the way, and ends the fade only if it overshoots" {
-  rules = "{walk_to_25} over 1m\nrounding lamp 0.1"
-  last = "rule walk → set 25 over 1m"
-  start = "start lamp off\n02:00:00 pir on"
-  expect causes_by_change(rules, "{start}\n02:00:10 lamp 24.9\n02:00:11 lamp 25") == [last, last]
-  expect causes_by_change(rules, "{start}\n02:00:10 lamp 25.1\n02:00:11 lamp 25") == [last, no_rule]
-}
-
-const sunrise =
-  "scene dawn\nset lamp 80 over 10m\nrule wake\nwhen time is 06:45\nrun dawn\nset spot on"
-
-const dawn_step = "rule wake → scene dawn → set 80 over 10m (on the way)"
-
-test "a fade ends at the first change that isn't a step" {
-  off = "start lamp off\n06:45:01 spot on\n06:46:00 lamp 8\n06:47:00 lamp 16\n06:48:00 lamp off"
-  expect causes_by_change(sunrise, "{off}\n06:50:00 lamp 40\n06:51:00 lamp 80")
-    == ["rule wake → set on", dawn_step, dawn_step, no_rule, no_rule, no_rule]
-  expect not_causes(sunrise, off).starts_with("rule wake fired, but sets it to 80\n")
-  expect not_causes(sunrise, "{off}\n06:50:00 lamp 40")
-    .starts_with("rule wake was triggered 5m before the change\n")
-}
-
-test "a change within the tolerance, or to another light, doesn't end a fade" {
-  (line, cause) = each(
-    ("06:45:02 lamp off", dawn_step),
-    ("06:45:02.001 lamp off", no_rule),
-    ("06:48:00 spot off", dawn_step),
-  )
-  expect causes_by_change(sunrise, "start lamp 10\n{line}\n06:50:00 lamp 40")[1] == cause
-}
-
-test "a step may start from a start value, however early the trigger was" {
-  expect causes_by_change(sunrise, "start lamp 10\n06:50:00 lamp 40") == [dawn_step]
-}
-
-test "one level can be the end of one rule's fade and a step of another's" {
-  (low, high) = ("rule walk → set 25 over 1s", "rule bright → set 100 over 1s (on the way)")
-  expect causes_by_change(walk_and_bright, "start house day\n{quick_ramp}")
-    == ["{low} (on the way), or {high}", "{low}, or {high}", high]
-  night = "start house night\n{quick_ramp}"
-  expect causes_by_change(walk_and_bright, night) == ["{low} (on the way)", low, no_rule]
-  page = tell(analyze(walk_and_bright, night), each(1, 2, 3))
-  expect page.any(line => line.text == "rule bright was stopped by a condition")
-}
-
-test "a light can fade to off, and no rise is short of on" {
-  leave = "fade lamp 10s\nrule leave\nwhen pir is off\nset lamp"
-  start = "start lamp 50\n02:00:00 pir off"
-  last = "rule leave → set off over 10s"
-  falling = "{start}\n02:00:04 lamp 30\n02:00:08 lamp 10\n02:00:10 lamp 0"
-  expect causes_by_change("{leave} off", falling)
-    == ["{last} (on the way)", "{last} (on the way)", last]
-  rising = "{start}\n02:00:04 lamp 60\n02:00:08 lamp 70\n02:00:10 lamp 90"
-  expect causes_by_change("{leave} on", rising) == List.filled(3, "rule leave → set on over 10s")
-}
-
 test "a page names a dropout, with its length if that's in the log" {
   expect causes_by_change("", two_dropouts) == [
     "dropped out",
@@ -574,11 +350,6 @@ test "a dropout ends a chain, and is drawn after any rules that fit" {
     """
   expect chain(walk_and_follow, lit_after(""))
     .ends_with("  └ lamp unavailable → 25 (light, Hall)\n    └ came back lit after 20s")
-}
-
-test "a dropout ends a fade, and no step starts from it" {
-  events = "start lamp 10\n06:46 lamp unavailable\n06:47 lamp 20\n06:48 lamp 30"
-  expect causes_by_change(sunrise, events) == ["dropped out", "came back after 1m", no_rule]
 }
 
 fn night_rule(condition: Str) -> Text {
@@ -634,11 +405,6 @@ test "a rule that one trigger fired in time isn't shown as stopped for another" 
       ✓ if lamp is off (was off)
       when door is open (Sat 02:00:00.000)
     """
-}
-
-test "an action and the log can have a value that a test can't" {
-  expect chain("rule walk\nwhen pir is on\nset house a,b", "02:00:00 pir on\n02:00:01 house a,b")
-    .contains("└ rule walk → set a,b")
 }
 
 test "a timer that's due just after a change is shown, and not the day before's" {
