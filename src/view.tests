@@ -1,23 +1,8 @@
-// A Session runs the view with no terminal, on the demo's home.
 import unicode
-import ./helpers { analyze, fading_walk, hall_devices, one_fade, rivals, two_dropouts, walk_to_on }
-
-const demo_rules: Str = embed "../demo/home.rules"
-const demo_log: Str = embed "../demo/events.log"
-
-fn demo() -> App { App.new(analyze(demo_rules, demo_log, devices: "")) }
-
-fn render(edit session: ui.Session, edit app: App) -> tui.Frame {
-  session.render((edit provider) => with ui.View = edit provider { show(edit app) })
-}
-
-// Returns the text on the screen after these keys are typed.
-fn screen_after(keys: Str) -> Text { screen_of(demo(), keys) }
-
-fn screen_of(take app: App, keys: Str, size: (Int, Int) = (160, 70)) -> Text {
-  var session = ui.Session.new(size)
-  session.send_keys(keys, uses_alt: false)
-  render(edit session, edit app).text()
+import ./helpers { analyze, fading_walk, one_fade, two_dropouts, walk_to_on }
+import ./screen_helpers {
+  bare_screen, demo, down, escape, hall_with, left, list_of, read_list, render, right, screen_after,
+  screen_of, spot_with_causes, summer_screen,
 }
 
 test "the first screen has each chain, and the unexplained" {
@@ -45,9 +30,6 @@ test "with the sensors shown, the groups hold every change in the log" {
   expect screen_after("s").contains("reported by the sensor itself")
 }
 
-const down = "\x1b[B"
-const escape = "\x1b"
-
 test "Enter lists a group's incidents, which can be narrowed further" {
   screen = screen_after("rrn\r")
   expect screen.contains("hall_light → 20: 5 changes")
@@ -64,9 +46,6 @@ test "l lists the changes of every group by time" {
 test "the open group stays selected as the filter changes" {
   expect screen_after("{down}{down}\rs{escape}\r") == screen_after("{down}{down}\rs")
 }
-
-const right = "\x1b[C"
-const left = "\x1b[D"
 
 test "an incident opens into its chain, and the arrows go to the others" {
   screen = screen_after("rrn\r\r")
@@ -86,10 +65,6 @@ test "a line of the chain opens its own change, and Esc comes back to that line"
   expect screen_after("{to_trigger}\r{escape.repeat(3)}") == screen_after("rrn")
 }
 
-fn spot_with_causes(count: Size) -> App {
-  App.new(analyze(rivals(count), "01:00 bell pressed\n01:00 spot on"))
-}
-
 test "every cause is under its group, in the list and on its change's page" {
   app = spot_with_causes(7)
   names = List.filled_by(7, number => "r{number}")
@@ -104,35 +79,6 @@ test "on a small screen, a change's page scrolls to each of its causes" {
     screen = screen_of(app, "\r\r{down.repeat(1 + 3 * number)}", (60, 10))
     expect screen.contains("rule r{number} → set on")
   }
-}
-
-// It's summer, so the home's clock is an hour ahead of UTC, where two of these are on Friday.
-fn summer_home() -> App {
-  rules = """
-    zone Europe/London
-    rule walk
-      when pir is on
-      set lamp on
-    rule ring
-      when bell is pressed
-      set lamp on
-    """
-  App.new(analyze(rules, """
-    2027-07-03 00:10:00.250 pir on
-    2027-07-03 00:10:00.500 bell pressed
-    2027-07-03 00:10:01 lamp on
-    2027-07-03 00:20:00 lamp off
-    2027-07-03 02:00:00 spot on
-    """))
-}
-
-fn summer_screen(keys: Str) -> Text { bare_screen(summer_home(), keys) }
-
-// Returns the screen down to the last of its panel's text, without most of the frame.
-fn bare_screen(take app: App, keys: Str) -> Text {
-  screen = screen_of(app, keys, (76, 24)).replace("─", "")
-  lines = screen.cut_text("╰").0.lines()
-  lines.map(line => line.trim_prefix("│").trim_suffix("│").trim_end()).join("\n").trim_end()
 }
 
 test "the groups are drawn under a chart of the day, on the home's clock" {
@@ -285,11 +231,6 @@ test "Enter on a light's coming back opens its dropout" {
     and opened.contains("└ dropped out")
 }
 
-// Both lights start off.
-fn hall_with(rules: Str, events: Str) -> App {
-  App.new(analyze(rules, "start lamp off\nstart spot off\n{events}", hall_devices))
-}
-
 // Returns the count and the title of each group on the screen, from the top.
 fn group_lines(take app: App, keys: Str = "") -> List<Text> {
   lines = bare_screen(app, keys).lines().map(line => copy line.cut_text(" last ").0.trim())
@@ -407,17 +348,6 @@ test "an incident counts in each hour that it has a change in" {
   expect bare_screen(waking_at_seven(), keys).contains("2 changes in 1 group")
 }
 
-// Returns the Change column of the list that's on the screen after these keys.
-fn listed(take app: App, keys: Str) -> List<Text> {
-  lines = screen_of(app, keys).lines()
-  header = lines[4].char_list()
-  from = header.find('C') else panic("the list has a Change column")
-  to = header.find_last_where(c => c == 'C') else panic("the list has a Cause column")
-  lines
-    .filter(line => line.starts_with("│Sat "))
-    .map(row => copy row.char_list()[from..to].map(c => "{c}").join("").trim_end())
-}
-
 test "a fade has one row, which opens its first change" {
   app = hall_with(fading_walk, one_fade)
   expect bare_screen(app, "\r").ends_with("""
@@ -433,14 +363,14 @@ test "a fade has one row, which opens its first change" {
 
 test "the list by time has a row for each step of a fade, and the arrows go through them" {
   app = hall_with(fading_walk, one_fade)
-  expect listed(app, "l") == ["lamp off → 8", "lamp 8 → 17", "lamp 17 → 25"]
+  expect list_of(app, "l").changes() == ["lamp off → 8", "lamp 8 → 17", "lamp 17 → 25"]
   expect bare_screen(app, "l\r{right}").starts_with("╭ 2 of 3 · Sat 2027-01-09 02:00:03 ")
   expect bare_screen(app, "l\r").lines()[1..] == bare_screen(app, "\r\r").lines()[1..]
 }
 
 test "the arrows go from incident to incident" {
   app = three_walks()
-  expect listed(app, "\r")
+  expect list_of(app, "\r").changes()
     == ["lamp off → 25 (3 changes)", "lamp off → 25 (2 changes)", "lamp off → 25"]
   second = bare_screen(app, "\r\r{right}")
   expect second.starts_with("╭ 2 of 3 · ") and second.contains("lamp off → 12 (light, Hall)")
@@ -450,32 +380,32 @@ test "the arrows go from incident to incident" {
 }
 
 test "a row runs from the value before its incident to the last one" {
-  expect listed(evening_scene(), "\r") == ["lamp off → 40 (3 changes)"]
-  expect listed(evening_scene(), "{down}\r") == ["spot off → 60 (2 changes)"]
-  expect listed(resumed_walk(), "\r") == ["lamp off → 8", "lamp 8 → 25 (2 changes)"]
-  expect listed(entering(""), "\r") == ["lamp off → 40", "lamp 40 → 100"]
-  expect listed(entering("fade lamp 1s"), "\r") == ["lamp off → 100 (2 changes)"]
-  expect listed(interrupted_waking(), "{down}\r") == ["lamp off → 16 (2 changes)"]
-  expect listed(interrupted_waking(), "\r") == ["lamp 16 → off", "lamp off → 40"]
+  expect list_of(evening_scene(), "\r").changes() == ["lamp off → 40 (3 changes)"]
+  expect list_of(evening_scene(), "{down}\r").changes() == ["spot off → 60 (2 changes)"]
+  expect list_of(resumed_walk(), "\r").changes() == ["lamp off → 8", "lamp 8 → 25 (2 changes)"]
+  expect list_of(entering(""), "\r").changes() == ["lamp off → 40", "lamp 40 → 100"]
+  expect list_of(entering("fade lamp 1s"), "\r").changes() == ["lamp off → 100 (2 changes)"]
+  expect list_of(interrupted_waking(), "{down}\r").changes() == ["lamp off → 16 (2 changes)"]
+  expect list_of(interrupted_waking(), "\r").changes() == ["lamp 16 → off", "lamp off → 40"]
 }
 
 test "a row can start from a value that isn't known" {
   events = "02:00:00 pir on\n02:00:01 lamp 40\n02:00:02 lamp 100"
   app = App.new(analyze("fade lamp 1s\n{walk_to_on}", events))
-  expect listed(app, "\r") == ["lamp ? → 100 (2 changes)"]
+  expect list_of(app, "\r").changes() == ["lamp ? → 100 (2 changes)"]
 }
 
 test "a row has just the changes of its incident that are in its group" {
-  expect listed(walk_with_a_rival(), "\r") == ["lamp off → 25 (2 changes)"]
-  expect listed(walk_with_a_rival(), "{down}\r") == ["lamp 8 → 17"]
+  expect list_of(walk_with_a_rival(), "\r").changes() == ["lamp off → 25 (2 changes)"]
+  expect list_of(walk_with_a_rival(), "{down}\r").changes() == ["lamp 8 → 17"]
 }
 
 test "a row has just the changes of its incident that are in the chosen hours" {
   app = waking_at_seven()
   seven = "\r{"h".repeat(8)}"
-  expect listed(app, "\r") == ["lamp off → 80 (4 changes)"]
-  expect listed(app, "\r{"h".repeat(7)}") == ["lamp off → 32 (2 changes)"]
-  expect listed(app, seven) == ["lamp 32 → 80 (2 changes)"]
+  expect list_of(app, "\r").changes() == ["lamp off → 80 (4 changes)"]
+  expect list_of(app, "\r{"h".repeat(7)}").changes() == ["lamp off → 32 (2 changes)"]
+  expect list_of(app, seven).changes() == ["lamp 32 → 80 (2 changes)"]
   expect bare_screen(app, "{seven}\r").starts_with("╭ 1 of 1 · Sat 2027-01-09 07:00:00 ")
 }
 
@@ -500,17 +430,9 @@ fn two_fobs() -> App {
 }
 
 test "a sensor's change from one code to the next is listed" {
-  expect listed(two_fobs(), "sl")
+  expect list_of(two_fobs(), "sl").changes()
     == ["tag ? → 36103254567890051", "tag 36103254567890051 → 36103254567890052", "lamp off → on"]
   expect screen_of(two_fobs(), "l\r").contains("└ rule mum → set on")
-}
-
-// Returns the rows of the list that's on a screen of 80 columns after these keys.
-fn rows_of(take app: App, keys: Str) -> List<Text> {
-  screen_of(app, keys, (80, 24))
-    .lines()
-    .filter(line => line.starts_with("│Sat "))
-    .map(row => copy row)
 }
 
 // Returns whether the word is the name, or its start and its end with … between them.
@@ -534,21 +456,22 @@ test "at 80 columns, a long name gives way to a row's time, its values, its coun
     "light {name} in {room}\nfade {name} 3s\nrule walk\nwhen pir is on\nset {name} 100",
     "start {name} off\n02:00:00 pir on\n02:00:01 {name} 8\n02:00:02 {name} 50\n02:00:03 {name} 100",
   )
-  [fade] = rows_of(app, "\r") else panic("the fade has one row")
-  expect fade.starts_with("│Sat 2027-01-09 02:00:01 ") and fade.contains("(3 changes) walk")
+  [fade] = list_of(app, "\r", (80, 24)).rows() else panic("the fade has one row")
+  expect fade.starts_with("Sat 2027-01-09 02:00:01 ") and fade.contains("(3 changes) walk")
   expect name_before(fade, "off → 100 (3 changes)") is some(word)
     and word.contains("…")
     and stands_for(word, name)
-  steps = rows_of(app, "l")
+  steps = list_of(app, "l", (80, 24)).rows()
   for step, values in ["off → 8", "8 → 50", "50 → 100"] {
-    expect steps[step].starts_with("│Sat 2027-01-09 02:00:0{step + 1} ")
+    expect steps[step].starts_with("Sat 2027-01-09 02:00:0{step + 1} ")
     expect name_before(steps[step], values) is some(word) and stands_for(word, name)
     expect steps[step].contains(" walk")
   }
 }
 
 test "at 80 columns, long values take room from the Cause column" {
-  expect rows_of(two_fobs(), "sl")[1].contains(" tag 36103254567890051 → 36103254567890052 (sen")
+  rows = list_of(two_fobs(), "sl", (80, 24)).rows()
+  expect rows[1].contains(" tag 36103254567890051 → 36103254567890052 (sen")
 }
 
 type NameSize = Int where 1 <= it <= 60
@@ -626,15 +549,14 @@ test "a row has its whole time, and its values and the start of its cause if the
   var app = fitted_home(lights, has_fades, visits), session = ui.Session.new(size)
   for keys in [each("l", "\r")] + moves.map(move => move.keys) {
     session.send_keys(keys)
-    for line in render(edit session, edit app).text().lines() {
-      row = line.strip_prefix("│S") else continue
-      time = "S{row.first_bytes(22)}"
-      (name, values, cause) = whole_row(app, time) else panic("this time is cut: {line}")
+    for row in read_list(render(edit session, edit app)).rows() {
+      time = row.first_bytes(23)
+      (name, values, cause) = whole_row(app, time) else panic("this time is cut: {row}")
 
       // That leaves room for the frame, the time, any room, a name of three columns and five of
       // the cause.
       if values.char_count() > size.0 - 50 { continue }
-      word = name_before(row, values) else panic("these values are cut: {line}")
+      word = name_before(row, values) else panic("these values are cut: {row}")
 
       // A wide character may not fit after the …, in the shortest of names.
       expect stands_for(word, name) or (not name.is_ascii() and word == "{name[..1]}…")
@@ -673,10 +595,6 @@ fn show_plain_list(edit app: App) {
   ui.label("keys")
 }
 
-fn list_lines(frame: tui.Frame) -> List<Text> {
-  frame.text().lines().filter(line => line.starts_with("│")).map(line => copy line)
-}
-
 test "a list in which no more than the rooms have to be cut is laid out as a plain table" (
   lights: [Fitting; 2],
   has_fades: Bool,
@@ -699,12 +617,13 @@ test "a list in which no more than the rooms have to be cut is laid out as a pla
   for keys in [""] + moves.map(move => move.keys) {
     session.send_keys(keys)
     plain_session.send_keys(keys)
-    expected = list_lines(plain_session.render((edit provider) => with ui.View = edit provider {
+    expected = read_list(plain_session.render((edit provider) => with ui.View = edit provider {
       show_plain_list(edit plain)
     }))
 
-    found = list_lines(render(edit session, edit app))
-    is_whole = expected.all(line => line.count("…") == line.count("Room0…") + line.count("Room1…"))
+    found = read_list(render(edit session, edit app))
+    is_whole =
+      expected.lines.all(line => line.count("…") == line.count("Room0…") + line.count("Room1…"))
     if is_whole { expect found == expected }
   }
 }
