@@ -1,6 +1,8 @@
 import time
 import ./analysis { Analysis }
-import ./helpers { analyze, device_id, load, load_home }
+import ./app { App }
+import ./helpers { analyze, device_id, load, load_home, walk_to_on }
+import ./screen_helpers { down, screen_of }
 import ./story
 
 const devices = "light lamp in Hall\nsensor pir in Hall\nbutton bell in Porch\nsensor idle in Hall"
@@ -184,6 +186,20 @@ test "a log that mostly runs one way has the same chains and states with its lin
   expect reversed.log.changes.map(change => Change { ..change, line: lines.size + 1 - change.line })
     == study.log.changes
   expect pages(reversed) == pages(study)
+}
+
+test "a log with the newest line first keeps its causes, and its line numbers" {
+  events = "02:15:00 lamp off\n02:13:07 lamp on\n02:13:07 pir on\n02:00:00 pir off"
+  app = App.new(analyze(walk_to_on, events))
+  expect screen_of(app, "").contains("1× Unexplained")
+  expect screen_of(app, "l\r").contains("02:13:07 · line 2 of the log")
+  expect screen_of(app, "l\r").contains("└ rule walk → set on")
+  expect screen_of(app, "l{down}\r").contains("unexplained: no rule fits")
+}
+
+test "a log that goes back as often as forward is read from the top" {
+  events = "02:00:05 lux 5\n02:00:01 pir on\n02:00:01 lamp on\n02:00:09 lux 6"
+  expect screen_of(App.new(analyze(walk_to_on, events)), "l\r").contains("└ rule walk → set on")
 }
 
 test "an offset is used, but only if the home's zone is known" {
