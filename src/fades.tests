@@ -1,6 +1,6 @@
 // Which steps a fade explains, and what ends it, from the files to the page.
 import ./helpers { analyze, one_fade, quick_ramp, walk_and_bright, walk_to_25 }
-import ./page_helpers { causes_by_change, no_rule, not_causes }
+import ./page_helpers { causes_by_change, chain, no_rule, not_causes }
 import ./story { tell }
 
 test "a fade explains its steps, until it and the tolerance are over" {
@@ -13,6 +13,17 @@ test "a fade explains its steps, until it and the tolerance are over" {
   expect causes_by_change(rules, "{each("start lamp on", "")}\n{one_fade}") == [no_rule, step, last]
   expect causes_by_change("{walk_to_25} over 0s\nfade lamp 3s", "start lamp off\n{one_fade}")
     == [no_rule, no_rule, no_rule]
+}
+
+test "a fade begins when its rule's wait is over" {
+  rules = "rule slow\nwhen pir is on\nwait 5m\nset lamp 50 over 10m"
+  start = "start lamp off\n02:00:00 pir on"
+  expect causes_by_change(rules, "{start}\n02:15:02 lamp 50")
+    == ["rule slow → wait 5m → set 50 over 10m"]
+  late = "{start}\n02:15:03 lamp 50"
+  expect chain(rules, late).ends_with(no_rule)
+  expect not_causes(rules, late)
+    .starts_with("rule slow was triggered 15m3s before the change, and waits 5m\n")
 }
 
 test "a level within the rounding isn't on the way, and ends the fade only if it overshoots" {

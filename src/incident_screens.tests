@@ -1,6 +1,6 @@
 // How incidents are counted among the groups, and listed in rows, from the files to the screen.
 import ./app { App }
-import ./helpers { analyze, fading_walk, one_fade, walk_to_on }
+import ./helpers { analyze, fading_walk, hall_devices, one_fade, walk_to_on }
 import ./screen_helpers { bare_screen, down, escape, hall_with, left, list_of, right }
 
 // Returns the count and the title of each group on the screen, from the top.
@@ -131,6 +131,17 @@ test "a fade has one row, which opens its first change" {
   expect opened.starts_with("╭ 1 of 1 · Sat 2027-01-09 02:00:01 ")
   expect opened.contains("lamp off → 8 (light, Hall)")
   expect bare_screen(app, "\r\r{right}") == opened
+}
+
+test "a fade has one row in a log with the newest line first, and opens its earliest line" {
+  events = "02:00:03 lamp 25\n02:00:01 lamp 17\n02:00:00 lamp 8\n02:00:00 pir on\nstart lamp off"
+  app = App.new(analyze(fading_walk, events, hall_devices))
+  expect bare_screen(app, "").contains("3 changes in 1 group")
+  expect group_lines(app) == ["1× lamp → 25"]
+  [row] = list_of(app, "\r").rows() else panic("the fade has one row")
+  expect row.starts_with("Sat 2027-01-09 02:00:00 Hall lamp off → 25 (3 changes) walk ")
+  expect bare_screen(app, "\r\r")
+    .starts_with("╭ 1 of 1 · Sat 2027-01-09 02:00:00 · line 3 of the log ╮")
 }
 
 test "the list by time has a row for each step of a fade, and the arrows go through them" {

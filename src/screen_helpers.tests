@@ -17,7 +17,7 @@ pub fn render(edit session: ui.Session, edit app: App) -> tui.Frame {
   session.render((edit provider) => with ui.View = edit provider { view.show(edit app) })
 }
 
-fn frame_after(take app: App, keys: Str, size: (Int, Int)) -> tui.Frame {
+pub fn frame_after(take app: App, keys: Str, size: (Int, Int) = roomy) -> tui.Frame {
   var session = ui.Session.new(size)
   session.send_keys(keys, uses_alt: false)
   render(edit session, edit app)

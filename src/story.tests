@@ -1,5 +1,9 @@
 import time
-import ./helpers { analyze, lit_after, rivals, saturday, two_dropouts, walk_and_follow }
+import ./app { App }
+import ./screen_helpers { bare_screen }
+import ./helpers {
+  analyze, hall_devices, lit_after, rivals, saturday, two_dropouts, walk_and_follow,
+}
 import ./page_helpers {
   causes_by_change, chain, no_rule, not_causes, section_of, states, triggered,
 }
@@ -132,6 +136,14 @@ test "a trigger that's logged after the change is shown as too late" {
 test "a trigger that's just after the change is too late even if the wait is within the tolerance" {
   lines = tell(analyze(home_rules, "03:00 lamp 20\n03:00 spot on"), 0)
   expect lines.any(line => line.text == "rule follow was triggered just after the change")
+}
+
+test "a trigger at the change's own instant is too early for a rule that waits" {
+  rules = "rule slow\nwhen pir is on\nwait 5m\nset lamp 50"
+  events = "start lamp off\n02:00:00 pir on\n02:00:00 lamp 50"
+  expect chain(rules, events).ends_with(no_rule)
+  expect not_causes(rules, events)
+    .starts_with("rule slow was triggered 0s before the change, and waits 5m\n")
 }
 
 test "a sensor's change shows what came of the rules that it triggered" {
@@ -335,6 +347,32 @@ test "a page names a dropout, with its length if that's in the log" {
   expect [0, 1, 2, 3].map(index => tell(study, index)[2].opens) == [none, 0, none, 2]
   line = tell(analyze("", "start lamp unavailable\n02:00:20 lamp 100"), 0)[2]
   expect line.text == "came back" and line.opens is none
+}
+
+test "a light that was dim before its dropout didn't come back lit" {
+  (start, cause) = each(("0.5", "came back after 20s"), ("0", "came back lit after 20s"))
+  events = "start lamp {start}\n02:00:00 lamp unavailable\n02:00:20 lamp 100"
+  expect chain("", events) == "lamp unavailable → 100 (light, Hall)\n└ {cause}"
+}
+
+test "a dropout can trigger a rule, and is then the start of its chain and its summary" {
+  rules = "rule backup\nwhen lamp is unavailable\nset spot on"
+  events = "start lamp on\nstart spot off\n02:00:00 lamp unavailable\n02:00:01 spot on"
+  study = analyze(rules, events, hall_devices)
+  expect section_of(tell(study, 1), "What could have caused it") == """
+    spot off → on (light, Hall)
+    └ rule backup → set on
+      │ when lamp is unavailable
+      └ lamp on → unavailable (light, Hall)
+        └ dropped out
+    """
+  expect bare_screen(App.new(study), "").ends_with("""
+    ╭ 2 changes in 2 groups ╮
+       1× lamp                                   last Sat 2027-01-09 02:00:00
+          lamp dropped out
+       1× spot → on                              last Sat 2027-01-09 02:00:01
+          lamp dropped out → lamp is unavailable → rule backup
+    """)
 }
 
 test "a dropout ends a chain, and is drawn after any rules that fit" {

@@ -1,6 +1,7 @@
-import ./helpers { analyze, two_dropouts }
+import ./helpers { analyze, hall_devices, two_dropouts }
 import ./screen_helpers {
-  bare_screen, down, escape, left, right, screen_after, screen_of, spot_with_causes, summer_screen,
+  bare_screen, down, escape, frame_after, left, right, screen_after, screen_of, spot_with_causes,
+  summer_screen,
 }
 
 test "a change's page gives the time of each step in its chain" {
@@ -23,6 +24,18 @@ test "a change's page gives the time of each step in its chain" {
     Hall     lux    not yet reported
     Porch    bell   pressed           500ms before
     """
+}
+
+test "a condition is green if it held, bold red if it failed, and bold yellow if that isn't known" {
+  rules = "rule walk\nwhen pir is on\nif day is sat\nif house is away\nif spot is on\nset lamp on"
+  events = "start house home\n02:00:00 pir on\n02:00:01 lamp on"
+  page = frame_after(App.new(analyze(rules, events, hall_devices)), "\r\r")
+  conditions = page.runs().flat_map(row => row.filter(run => run.text.contains(" if ")))
+  expect conditions.map(run => (run.text.trim(), run.style)) == [
+    ("✓ if day is sat (was sat)", Style { color: :green }),
+    ("✗ if house is away (was home)", Style { color: :red, bold: true }),
+    ("? if spot is on (was not yet reported)", Style { color: :yellow, bold: true }),
+  ]
 }
 
 test "on a small screen, a change's page scrolls to each of its causes" {
