@@ -134,7 +134,7 @@ pub spec fn fits(known: Home, log: Timeline, index: Size, cause: Cause) -> Bool 
   device = known.devices.get(Int(change.device)) else return false
   effect = device.effects.get(cause.effect) else return false
   rule = known.rules.get(Int(effect.rule)) else return false
-  triggers.is_triggering(known, log, rule.trigger, cause.triggering)
+  triggers.is_triggering(known, log, effect.trigger, cause.triggering)
     and is_in_time(known, log, index, effect, cause.triggering)
     and triggers.fires(known, log, rule, cause.triggering)
     and is_settable(known, log, index, effect)
@@ -168,22 +168,21 @@ pub proof fn plain_effects_are_exact(
       and effect.delay - known.tolerance <= change.at - event.at <= effect.delay + known.tolerance)
 }
 
-// Returns the times that the effect's rule was triggered in time to have made this change.
+// Returns the times that the effect's trigger went off in time to have made this change.
 pub fn triggerings_in_time(
   known: Home,
   log: Timeline,
   index: Size,
   effect: Effect,
 ) -> List<Triggering> {
-  require index < log.changes.size, Int(effect.rule) < known.rules.size
-  spec trigger = known.rules[effect.rule].trigger
+  require index < log.changes.size
   claim every event in result {
-    triggers.is_triggering(known, log, trigger, event)
+    triggers.is_triggering(known, log, effect.trigger, event)
       and is_in_time(known, log, index, effect, event)
   }
 
   claim every event: Triggering {
-    if triggers.is_triggering(known, log, trigger, event)
+    if triggers.is_triggering(known, log, effect.trigger, event)
         and is_in_time(known, log, index, effect, event) {
       result.has(event)
     }
@@ -192,7 +191,7 @@ pub fn triggerings_in_time(
   at = log.changes[index].at
   shortest = max(effect.delay - known.tolerance, 0s)
   longest = effect.delay + known.tolerance + fading_time(log, index, effect)
-  triggers.between(known, log, known.rules[effect.rule].trigger, at - longest, at - shortest)
+  triggers.between(known, log, effect.trigger, at - longest, at - shortest)
     .filter(event => event.seen <= index and at - event.at >= shortest)
 }
 

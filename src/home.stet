@@ -27,14 +27,24 @@ pub data Device {
   effects: List<Effect> = [],
 }
 
-// One way for a rule to set a device. Scenes are unfolded as the rules are read, so `route` has
-// the scenes and waits that lead from the rule to the device, and `delay` is the sum of its waits.
-// `fade` is how long the device then takes to reach the value.
-pub data Effect { rule: RuleId, route: List<Step>, delay: Span, value: Value, fade: Span }
+// One way for a rule to set a device: one of its triggers, followed by one of its actions. Scenes
+// are unfolded as the rules are read, so `route` has the scenes and waits that lead from the rule
+// to the device, and `delay` is the sum of its waits. `fade` is how long the device then takes to
+// reach the value.
+pub data Effect {
+  rule: RuleId,
+  trigger: Trigger,
+  route: List<Step>,
+  delay: Span,
+  value: Value,
+  fade: Span,
+}
 
 pub type Step = scene(Text) | wait(Span)
 
-pub data Rule { name: Text, trigger: Trigger, conditions: List<Condition> }
+// A rule as it's written. It fires when any of its triggers goes off, if all of its conditions
+// hold. Its actions are kept as effects, with the devices that they set.
+pub data Rule { name: Text, triggers: List<Trigger>, conditions: List<Condition> }
 
 pub type Trigger = watch(Watch) | timer(time.TimeOfDay)
 
@@ -62,8 +72,10 @@ pub fn Home.find_device(self, name: Str) -> DeviceId? {
 pub fn Home.devices_with_limits(self) -> Set<DeviceId> {
   var found = Set<DeviceId>()
   for rule in @rules {
-    if rule.trigger is :watch(watch) and watch.test is some(:above(_) | :below(_)) {
-      found.add(watch.device)
+    for trigger in rule.triggers {
+      if trigger is :watch(watch) and watch.test is some(:above(_) | :below(_)) {
+        found.add(watch.device)
+      }
     }
 
     for condition in rule.conditions {

@@ -29,8 +29,7 @@ spec fn is_chance(
   effect: Effect,
   event: Triggering,
 ) -> Bool {
-  rule = known.rules.get(Int(effect.rule)) else return false
-  triggers.is_triggering(known, log, rule.trigger, event)
+  triggers.is_triggering(known, log, effect.trigger, event)
     and causes.is_in_time(known, log, index, effect, event)
 }
 
@@ -44,8 +43,7 @@ spec fn is_nearby(
   event: Triggering,
 ) -> Bool {
   change = log.changes.get(index) else return false
-  rule = known.rules.get(Int(effect.rule)) else return false
-  triggers.is_triggering(known, log, rule.trigger, event)
+  triggers.is_triggering(known, log, effect.trigger, event)
     and change.at - effect.delay - effect.fade - 24h <= event.at
     and (event.at <= change.at + 1m or event.at <= change.at + known.tolerance)
 }
@@ -59,20 +57,18 @@ spec fn is_true(known: Home, log: Timeline, index: Size, effect: Effect, why: Wh
     :sets_other(event) => is_chance(known, log, index, effect, event)
       and triggers.fires(known, log, rule, event)
       and not causes.is_settable(known, log, index, effect)
-    :mistimed(event) => triggers.is_triggering(known, log, rule.trigger, event)
+    :mistimed(event) => triggers.is_triggering(known, log, effect.trigger, event)
       and every other: Triggering { not is_chance(known, log, index, effect, other) }
     :untriggered => every event: Triggering { not is_nearby(known, log, index, effect, event) }
   }
 }
 
-// A cause that fits the change is a rule of the same name, though maybe by another of its triggers.
+// A cause that fits the change is the same rule, though maybe by another of its triggers.
 spec fn is_blamed(known: Home, log: Timeline, index: Size, effect: Effect) -> Bool {
   change = log.changes.get(index) else return false
   device = known.devices.get(Int(change.device)) else return false
-  rule = known.rules.get(Int(effect.rule)) else return false
   any cause: Cause {
-    causes.fits(known, log, index, cause)
-      and known.rules[device.effects[cause.effect].rule].name == rule.name
+    causes.fits(known, log, index, cause) and device.effects[cause.effect].rule == effect.rule
   }
 }
 
@@ -80,13 +76,6 @@ spec fn is_blamed(known: Home, log: Timeline, index: Size, effect: Effect) -> Bo
 spec fn is_relevant(known: Home, log: Timeline, index: Size, effect: Effect) -> Bool {
   causes.is_settable(known, log, index, effect)
     or any event: Triggering { is_chance(known, log, index, effect, event) }
-}
-
-// The effects are those of one rule as it's written, though maybe by different triggers.
-spec fn is_same_rule(known: Home, a: Effect, b: Effect) -> Bool {
-  first = known.rules.get(Int(a.rule)) else return false
-  second = known.rules.get(Int(b.rule)) else return false
-  first.name == second.name
 }
 
 // It sets the logged value, was triggered in time, and no condition is known to have failed.
@@ -139,12 +128,12 @@ pub fn misses_of(known: Home, log: Timeline, index: Size) -> List<Miss> {
 
   // A rule is given one reason, which holds whichever of its triggers and actions are looked at.
   claim every j in 0..result.size {
-    every i in 0..j { not is_same_rule(known, result[i].effect, result[j].effect) }
+    every i in 0..j { result[i].effect.rule != result[j].effect.rule }
   }
 
   claim every miss in result {
     every other in causes.effects_on(known, log, index) {
-      if is_same_rule(known, miss.effect, other) { is_fair_to(known, log, index, miss, other) }
+      if miss.effect.rule == other.rule { is_fair_to(known, log, index, miss, other) }
     }
   }
 
@@ -152,7 +141,7 @@ pub fn misses_of(known: Home, log: Timeline, index: Size) -> List<Miss> {
   // stopped.
   claim every miss in result {
     every other in causes.effects_on(known, log, index) {
-      if is_same_rule(known, miss.effect, other)
+      if miss.effect.rule == other.rule
           and has_fired(known, log, index, other)
           and miss.why is :stopped(event) {
         not triggers.is_stopped(known, log, known.rules[miss.effect.rule], event)
@@ -163,7 +152,7 @@ pub fn misses_of(known: Home, log: Timeline, index: Size) -> List<Miss> {
   // No rule is passed over.
   claim every effect in causes.effects_on(known, log, index) {
     if is_relevant(known, log, index, effect) and not is_blamed(known, log, index, effect) {
-      any miss in result { is_same_rule(known, miss.effect, effect) }
+      any miss in result { miss.effect.rule == effect.rule }
     }
   }
 
@@ -173,9 +162,7 @@ pub fn misses_of(known: Home, log: Timeline, index: Size) -> List<Miss> {
   // The miss that's kept for a rule is its nearest, so it hides nothing that the others show.
   prove every miss in kept {
     every other in found {
-      if is_same_rule(known, miss.effect, other.effect) {
-        is_fair_to(known, log, index, miss, other.effect)
-      }
+      if miss.effect.rule == other.effect.rule { is_fair_to(known, log, index, miss, other.effect) }
     }
   } by {
     // The better a miss ranks, the less it clears its rule of.
@@ -206,16 +193,16 @@ fn closest_of_each_rule(known: Home, log: Timeline, index: Size, found: [Miss]) 
   }
 
   claim every miss in found {
-    any kept in result { is_same_rule(known, kept.effect, miss.effect) }
+    any kept in result { kept.effect.rule == miss.effect.rule }
   }
 
   claim every j in 0..result.size {
-    every i in 0..j { not is_same_rule(known, result[i].effect, result[j].effect) }
+    every i in 0..j { result[i].effect.rule != result[j].effect.rule }
   }
 
   claim every miss in result {
     every other in found {
-      if is_same_rule(known, miss.effect, other.effect) {
+      if miss.effect.rule == other.effect.rule {
         rank(known, log, index, miss) <= rank(known, log, index, other)
       }
     }
@@ -226,11 +213,10 @@ fn closest_of_each_rule(known: Home, log: Timeline, index: Size, found: [Miss]) 
   var kept = List<Miss>()
   for position, miss in nearest_first {
     invariant every earlier in nearest_first[..position] {
-      any told in kept { is_same_rule(known, told.effect, earlier.effect) }
+      any told in kept { told.effect.rule == earlier.effect.rule }
     }
 
-    name = known.rules[miss.effect.rule].name
-    if not kept.any(told => known.rules[told.effect.rule].name == name) { kept.push(miss) }
+    if not kept.any(told => told.effect.rule == miss.effect.rule) { kept.push(miss) }
   }
 
   kept
@@ -251,8 +237,7 @@ fn misses_by_effect(known: Home, log: Timeline, index: Size) -> List<Miss> {
   }
 
   effects = causes.effects_on(known, log, index)
-  blamed =
-    causes.causes_of(known, log, index).map(cause => known.rules[effects[cause.effect].rule].name)
+  blamed = causes.causes_of(known, log, index).map(cause => effects[cause.effect].rule)
   var found = List<Miss>()
   for position, effect in effects {
     invariant every earlier in effects[..position] {
@@ -261,7 +246,7 @@ fn misses_by_effect(known: Home, log: Timeline, index: Size) -> List<Miss> {
       }
     }
 
-    if blamed.has(known.rules[effect.rule].name) { continue }
+    if blamed.has(effect.rule) { continue }
 
     // The rule isn't blamed, so none of its firings fits the change.
     prove every event: Triggering {
@@ -319,7 +304,7 @@ fn why_not(known: Home, log: Timeline, index: Size, effect: Effect) -> Why? {
 
   // A rule is called stopped only if it was triggered in time, and a condition wasn't met.
   claim if result is some(:stopped(event)) {
-    triggers.is_triggering(known, log, known.rules[effect.rule].trigger, event)
+    triggers.is_triggering(known, log, effect.trigger, event)
       and causes.is_in_time(known, log, index, effect, event)
       and any condition in known.rules[effect.rule].conditions {
         not triggers.holds(known, log, condition, event)
@@ -338,7 +323,7 @@ fn why_not(known: Home, log: Timeline, index: Size, effect: Effect) -> Why? {
   if not causes.can_set(known, log, index, effect) { return none }
   from = change.at - effect.delay - effect.fade - look_back
   to = change.at + max(look_ahead, known.tolerance)
-  nearby = triggers.between(known, log, rule.trigger, from, to)
+  nearby = triggers.between(known, log, effect.trigger, from, to)
   fading = causes.fading_time(log, index, effect)
   nearest =
     nearby.min_by(event => timing_error(change.at, effect, fading, event)) else return :untriggered

@@ -36,7 +36,7 @@ pub fn parse(text: Str) -> Home {
   var reader = Reader {}
   syntax.each_line(text, is_room_number, (line, words) => reader.read(line, words))
   for block in reader.blocks {
-    if block.kind is :rule { add_rules(edit reader.home, block, reader.fades) }
+    if block.kind is :rule { add_rule(edit reader.home, block, reader.fades) }
   }
 
   reader.home
@@ -156,18 +156,31 @@ fn Block.waits(self) -> List<Step> {
   if @waited > 0s { [:wait(@waited)] } else { [] }
 }
 
-// A block with several triggers becomes a rule for each.
-fn add_rules(edit built: Home, block: Block, fades: Map<DeviceId, Span>) {
+// Each of the rule's actions becomes an effect for each of its triggers.
+fn add_rule(edit built: Home, block: Block, fades: Map<DeviceId, Span>) {
   if block.triggers.is_empty() {
     fail BadLine { line: block.line, message: "rule {block.name} has no `when`" }
   }
 
+  built.rules.push(Rule {
+    name: block.name,
+    triggers: block.triggers,
+    conditions: block.conditions,
+  })
+
+  rule = RuleId.at(built.rules, built.rules.size - 1)
   for trigger in block.triggers {
-    built.rules.push(Rule { name: block.name, trigger, conditions: block.conditions })
-    rule = RuleId.at(built.rules, built.rules.size - 1)
     for action in block.actions {
       fade = action.fade else fades.get(action.device) else 0s
-      effect = Effect { rule, route: action.route, delay: action.delay, value: action.value, fade }
+      effect = Effect {
+        rule,
+        trigger,
+        route: action.route,
+        delay: action.delay,
+        value: action.value,
+        fade,
+      }
+
       built.devices[action.device].effects.push_unique(effect)
     }
   }

@@ -18,7 +18,7 @@ test "devices, settings and a rule are read" {
     == ["light lamp, Living room", "sensor pir, Hall"]
   (lamp, pir) = (find_device(read, "lamp"), find_device(read, "pir"))
   rule = read.rules[0]
-  expect rule.trigger == :watch(Watch { device: pir, test: :equals(:word("off")), hold: 2m })
+  expect rule.triggers == [:watch(Watch { device: pir, test: :equals(:word("off")), hold: 2m })]
   expect rule.conditions[0] == :state(lamp, :above(10.0))
   expect rule.conditions[1] is :window(window) and window.label() == "22:00-06:00"
   expect rule.conditions[2] == :days([:sat, :sun])
@@ -27,8 +27,12 @@ test "devices, settings and a rule are read" {
 
 test "each trigger of a rule has the rule's conditions and effects" {
   read = parse("{devices}rule r\nwhen pir changes\nwhen time is 06:30\nif pir is on\nset lamp on")
-  expect read.rules.map(rule => (rule.name[..], rule.conditions.size)) == [("r", 1), ("r", 1)]
-  expect read.devices[0].effects.map(effect => Int(effect.rule)) == [0, 1]
+  [rule] = read.rules else panic("there's one rule")
+  expect rule.name == "r" and rule.conditions.size == 1
+  [watch, timer] = rule.triggers else panic("it has two triggers")
+  expect watch is :watch(_) and timer is :timer(_)
+  expect read.devices[0].effects.map(effect => (Int(effect.rule), effect.trigger))
+    == [(0, watch), (0, timer)]
 }
 
 // The two lines of `devices` come first.
@@ -118,7 +122,7 @@ test "a line that has the wrong shape says what was expected" {
 
 test "a trigger or an action that's repeated isn't a second cause" {
   read = parse("{devices}rule r\nwhen pir is on\nwhen pir is on\nset lamp on\nset lamp on")
-  expect read.rules.size == 1 and read.devices[0].effects.size == 1
+  expect read.rules.map(rule => rule.triggers.size) == [1] and read.devices[0].effects.size == 1
 }
 
 type Pick = Int where 0 <= it <= 2

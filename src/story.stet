@@ -5,7 +5,7 @@ import ./analysis { Analysis }
 import ./causes { Cause }
 import ./clock
 import ./dropouts { Dropout }
-import ./home { Condition, DeviceId, Rule }
+import ./home { Condition, DeviceId, Rule, Trigger }
 import ./misses { Miss }
 import ./triggers { Triggering }
 import ./wording
@@ -85,9 +85,15 @@ spec fn shows_miss(study: Analysis, lines: [Line], miss: Miss) -> Bool {
   is_accounted_for(study, lines, rule, event, outcome(study, rule, event))
 }
 
-// If the change at `index` triggered the rule, that's shown in full.
-spec fn shows_triggered(study: Analysis, lines: [Line], index: Size, rule: Rule) -> Bool {
-  :watch(watch) = rule.trigger else return true
+// If the change at `index` set off this trigger of the rule, that's shown in full.
+spec fn shows_triggered(
+  study: Analysis,
+  lines: [Line],
+  index: Size,
+  rule: Rule,
+  trigger: Trigger,
+) -> Bool {
+  :watch(watch) = trigger else return true
   every event: Triggering {
     if event.source == index and triggers.is_set_off(study.home, study.log, watch, event) {
       is_accounted_for(study, lines, rule, event, outcome(study, rule, event))
@@ -110,7 +116,9 @@ pub fn tell(study: Analysis, index: Size) -> List<Line> {
     shows_miss(study, result, miss)
   }
 
-  claim every rule in study.home.rules { shows_triggered(study, result, index, rule) }
+  claim every rule in study.home.rules {
+    every trigger in rule.triggers { shows_triggered(study, result, index, rule, trigger) }
+  }
 
   var story = Story { study }
   story.add_heading("What could have caused it")
@@ -206,9 +214,8 @@ fn route_text(study: Analysis, index: Size, cause: Cause) -> Text {
 
 fn trigger_text(study: Analysis, index: Size, cause: Cause) -> Text {
   effect = causes.effects_on(study.home, study.log, index)[cause.effect]
-  trigger = study.home.rules[effect.rule].trigger
-  text = "when {wording.trigger(study.home, trigger)}"
-  if trigger is :timer(_) { "{text} (daily timer)" } else { text }
+  text = "when {wording.trigger(study.home, effect.trigger)}"
+  if effect.trigger is :timer(_) { "{text} (daily timer)" } else { text }
 }
 
 fn Story.add_route(edit self, index: Size, cause: Cause, prefix: Str, branches: Str) {
@@ -254,12 +261,11 @@ fn Story.add_misses(edit self, index: Size) {
     verdict = @excuse(miss, @study.log.changes[index].at)
     match miss.why {
       :stopped(event) | :sets_other(event) | :mistimed(event) =>
-        @add_attempt(rule, event, verdict, event.source)
+        @add_attempt(rule, miss.effect.trigger, event, verdict, event.source)
       :untriggered => {
         @lines.push(Line { text: headline(rule, verdict), tone: :rule })
-        for other in @study.home.rules {
-          if other.name != rule.name { continue }
-          text = "when {wording.trigger(@study.home, other.trigger)}"
+        for trigger in rule.triggers {
+          text = "when {wording.trigger(@study.home, trigger)}"
           @lines.push(Line { text, branches: "  " })
         }
       }
@@ -298,20 +304,24 @@ fn Story.excuse(self, miss: Miss, at: Moment) -> Text {
 
 fn Story.add_triggered(edit self, index: Size) {
   claim identical(@study, old @study) and (old @lines).is_prefix_of(@lines)
-  claim every rule in @study.home.rules { shows_triggered(@study, @lines, index, rule) }
+  claim every rule in @study.home.rules {
+    every trigger in rule.triggers { shows_triggered(@study, @lines, index, rule, trigger) }
+  }
 
   (known, log) = (@study.home, @study.log)
   var has_heading = false
   for position, rule in known.rules {
     invariant every shown in known.rules[..position] {
-      shows_triggered(@study, @lines, index, shown)
+      every trigger in shown.triggers { shows_triggered(@study, @lines, index, shown, trigger) }
     }
 
-    :watch(watch) = rule.trigger else continue
-    event = triggers.set_off_by(known, log, watch, index) else continue
-    if not has_heading { @add_heading("Rules that it triggered") }
-    has_heading = true
-    @add_attempt(rule, event, outcome(@study, rule, event), none)
+    for trigger in rule.triggers {
+      :watch(watch) = trigger else continue
+      event = triggers.set_off_by(known, log, watch, index) else continue
+      if not has_heading { @add_heading("Rules that it triggered") }
+      has_heading = true
+      @add_attempt(rule, trigger, event, outcome(@study, rule, event), none)
+    }
   }
 }
 
@@ -330,7 +340,14 @@ fn headline(rule: Rule, verdict: Str) -> Text { "rule {rule.name} {verdict}" }
 
 // A rule that was triggered, with how each of its conditions came out. If its hold outlasts the
 // log, there's no verdict yet.
-fn Story.add_attempt(edit self, rule: Rule, event: Triggering, verdict: Str, opens: Size?) {
+fn Story.add_attempt(
+  edit self,
+  rule: Rule,
+  trigger: Trigger,
+  event: Triggering,
+  verdict: Str,
+  opens: Size?,
+) {
   claim identical(@study, old @study) and (old @lines).is_prefix_of(@lines)
   claim is_accounted_for(@study, @lines, rule, event, verdict)
 
@@ -341,7 +358,7 @@ fn Story.add_attempt(edit self, rule: Rule, event: Triggering, verdict: Str, ope
 
   @lines.push(Line { text: headline(rule, verdict), tone: :rule, opens })
   for condition in rule.conditions { @lines.push(condition_line(@study, condition, event, "  ")) }
-  text = "when {wording.trigger(@study.home, rule.trigger)} ({@time(event.at)})"
+  text = "when {wording.trigger(@study.home, trigger)} ({@time(event.at)})"
   @lines.push(Line { text, branches: "  ", opens })
 }
 

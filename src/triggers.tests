@@ -4,7 +4,8 @@ import ./helpers { load, saturday }
 // Lists the times on Saturday at which this trigger goes off, with how many changes it has seen.
 fn times(trigger: Str, events: Str) -> Text {
   (known, log) = load("rule r\nwhen {trigger}", events)
-  found = between(known, log, known.rules[0].trigger, saturday("00:00:00"), saturday("23:59:59"))
+  found =
+    between(known, log, known.rules[0].triggers[0], saturday("00:00:00"), saturday("23:59:59"))
   found.map(event => "{time.time_of_day(event.at)}/{event.seen}").join(" ")
 }
 
@@ -41,7 +42,7 @@ test "a timer comes before the changes that are logged at its own instant" {
 fn holds_at_bell(condition: Str, events: Str) -> Bool {
   (known, log) = load("rule r\nwhen bell is pressed\nif {condition}", events)
   rule = known.rules[0]
-  event = between(known, log, rule.trigger, saturday("00:00:00"), saturday("23:59:59"))[0]
+  event = between(known, log, rule.triggers[0], saturday("00:00:00"), saturday("23:59:59"))[0]
   fires(known, log, rule, event)
 }
 

@@ -125,7 +125,7 @@ fn dropout_summary(known: Home, device: DeviceId, dropout: Dropout) -> Text {
 fn summary(study: Analysis, device: DeviceId, link: Link, rules_left: Int) -> Text {
   known = study.home
   effect = known.devices[device].effects[link.effect]
-  own = "{trigger(known, known.rules[effect.rule].trigger)} → {route(known, effect)}"
+  own = "{trigger(known, effect.trigger)} → {route(known, effect)}"
   id = link.source else return own
   source = study.chains[id]
   count = source.cause_count()

@@ -78,7 +78,7 @@ test "a change shows the value before it, if there was one" {
 test "triggers and conditions are shown as they were written" {
   test = each("is on", "is not away", "is above 2.5", "is below -3")
   known = load_home("rule r\nwhen lux {test} for 1m30s\nif lux {test}")
-  expect trigger(known, known.rules[0].trigger) == "lux {test} for 1m30s"
+  expect trigger(known, known.rules[0].triggers[0]) == "lux {test} for 1m30s"
   expect condition(known, known.rules[0].conditions[0]) == "lux {test}"
 }
 
