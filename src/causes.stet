@@ -31,7 +31,9 @@ pub spec fn is_settable(known: Home, log: Timeline, index: Size, effect: Effect)
   is_own_value(known, log, index, effect) or (effect.fade > 0s and is_step(log, index, effect))
 }
 
-pub fn arrives(known: Home, log: Timeline, index: Size, effect: Effect) -> Bool {
+// The next three work out `is_own_value`, `is_step` and `is_settable`. Don't merge them with those
+// specs, or one slip would change both the code and the claims that check it.
+pub fn reaches_own_value(known: Home, log: Timeline, index: Size, effect: Effect) -> Bool {
   claim result == is_own_value(known, log, index, effect)
 
   change = log.changes[index]
@@ -40,7 +42,7 @@ pub fn arrives(known: Home, log: Timeline, index: Size, effect: Effect) -> Bool 
   change.value.is_near(effect.value, device.rounding else return false)
 }
 
-fn approaches(log: Timeline, index: Size, effect: Effect) -> Bool {
+fn takes_step(log: Timeline, index: Size, effect: Effect) -> Bool {
   claim result == is_step(log, index, effect)
 
   change = log.changes[index]
@@ -51,7 +53,8 @@ fn approaches(log: Timeline, index: Size, effect: Effect) -> Bool {
 pub fn can_set(known: Home, log: Timeline, index: Size, effect: Effect) -> Bool {
   claim result == is_settable(known, log, index, effect)
 
-  arrives(known, log, index, effect) or (effect.fade > 0s and approaches(log, index, effect))
+  reaches_own_value(known, log, index, effect)
+    or (effect.fade > 0s and takes_step(log, index, effect))
 }
 
 // The change at `earlier` comes before that at `index`, is of the same device, and isn't a step.
@@ -116,7 +119,7 @@ pub fn fading_time(log: Timeline, index: Size, effect: Effect) -> Span {
 
     // Each step of a fade goes over all those before it, so this saves looking up their states.
     was_step = if position == 0 {
-      approaches(log, history[0], effect)
+      takes_step(log, history[0], effect)
     } else {
       earlier.value.is_between(log.changes[history[position - 1]].value, effect.value)
     }

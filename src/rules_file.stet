@@ -61,13 +61,13 @@ fn Reader.read(edit self, line: Int, words: [Str]) {
       (@home.tolerance, @has_tolerance) = (parse_span(length), true)
     }
     ["rounding", name, amount] => {
-      edit light = @home.devices[find_light(@home, name, "rounding")]
+      edit light = @home.devices[declared_light(@home, name, "rounding")]
       if light.rounding is not none { fail mistake("the rounding of {name} is given twice") }
       light.rounding = parse_rounding(amount)
     }
     ["rounding", ..] => fail mistake("expected `rounding LIGHT N`")
     ["fade", name, length] => {
-      light = find_light(@home, name, "fade")
+      light = declared_light(@home, name, "fade")
       if @fades.has(light) { fail mistake("the fade of {name} is given twice") }
       @fades[light] = parse_span(length)
     }
@@ -118,13 +118,13 @@ fn Block.read(edit self, known: Home, earlier: [Block], words: [Str]) {
     ["when", ..] => @triggers.push_unique(parse_trigger(known, words[1..]))
     ["if", ..] => @conditions.push(parse_condition(known, words[1..]))
     ["set", name, wanted] => {
-      device = find_device(known, name)
+      device = declared_device(known, name)
       kind = known.devices[device].kind
       if kind.is_input { fail mistake("{name} is a {kind.name}, so it can't be set") }
       @set(device, wanted, none)
     }
     ["set", name, wanted, "over", length] =>
-      @set(find_light(known, name, "over"), wanted, parse_span(length))
+      @set(declared_light(known, name, "over"), wanted, parse_span(length))
     ["set", _, _, "over", ..] => fail mistake("expected a length of time after `over`")
     ["wait", length] => @waited += parse_span(length)
     ["run", name] => {
@@ -190,9 +190,9 @@ fn parse_trigger(known: Home, words: [Str]) -> Trigger {
   match words {
     ["time", "is", alarm] =>
       :timer(time.TimeOfDay.parse(alarm) else fail mistake("expected a time such as 06:30"))
-    [name, "changes"] => :watch(Watch { device: find_device(known, name), test: none })
+    [name, "changes"] => :watch(Watch { device: declared_device(known, name), test: none })
     [name, "is", ..] => {
-      device = find_device(known, name)
+      device = declared_device(known, name)
       rest = words[1..]
       end = rest.find("for") else return :watch(Watch { device, test: parse_test(rest) })
       [_, length] = rest[end..] else fail mistake("expected a length of time after `for`")
@@ -207,7 +207,7 @@ fn parse_condition(known: Home, words: [Str]) -> Condition {
     ["time", "is", window] =>
       :window(clock.Window.parse(window) else fail mistake("expected a range such as 22:00-06:00"))
     ["day", "is", _, ..] => :days(words[2..].map(name => parse_weekday(name)))
-    [name, "is", ..] => :state(find_device(known, name), parse_test(words[1..]))
+    [name, "is", ..] => :state(declared_device(known, name), parse_test(words[1..]))
     else => fail mistake("expected `DEVICE is VALUE`, `time is 22:00-06:00` or `day is sat sun`")
   }
 }
@@ -240,12 +240,12 @@ fn parse_span(text: Str) -> Span {
   fail mistake("expected a length of time such as 500ms, 2m or 1h30m, not {text}")
 }
 
-pub fn find_device(known: Home, name: Str) -> DeviceId {
+fn declared_device(known: Home, name: Str) -> DeviceId {
   known.find_device(name) else fail mistake("no device called {name} has been declared")
 }
 
-fn find_light(known: Home, name: Str, keyword: Str) -> DeviceId {
-  device = find_device(known, name)
+fn declared_light(known: Home, name: Str, keyword: Str) -> DeviceId {
+  device = declared_device(known, name)
   kind = known.devices[device].kind
   if kind is not :light {
     fail mistake("`{keyword}` is for lights, and {name} is a {kind.name}")

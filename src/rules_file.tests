@@ -16,7 +16,7 @@ test "devices, settings and a rule are read" {
   expect read.zone_name == "Europe/Oslo" and read.tolerance == 500ms
   expect read.devices.map(device => "{device.kind.name} {device.name}, {device.room}")
     == ["light lamp, Living room", "sensor pir, Hall"]
-  (lamp, pir) = (find_device(read, "lamp"), find_device(read, "pir"))
+  (lamp, pir) = (declared_device(read, "lamp"), declared_device(read, "pir"))
   rule = read.rules[0]
   expect rule.triggers == [:watch(Watch { device: pir, test: :equals(:word("off")), hold: 2m })]
   expect rule.conditions[0] == :state(lamp, :above(10.0))

@@ -208,7 +208,12 @@ fn Story.add_dropout(edit self, index: Size, dropout: Dropout, prefix: Str, bran
 fn route_text(study: Analysis, index: Size, cause: Cause) -> Text {
   effect = causes.effects_on(study.home, study.log, index)[cause.effect]
   fade = if effect.fade > 0s { " over {wording.span(effect.fade)}" } else { "" }
-  progress = if causes.arrives(study.home, study.log, index, effect) { "" } else { " (on the way)" }
+  progress = if causes.reaches_own_value(study.home, study.log, index, effect) {
+    ""
+  } else {
+    " (on the way)"
+  }
+
   "{wording.route(study.home, effect)} → set {effect.value.label()}{fade}{progress}"
 }
 
