@@ -5,8 +5,11 @@ import ./timeline { Timeline }
 import ./triggers { Triggering }
 
 pub type Why =
-  // It was triggered in time, but a condition didn't hold, or isn't known to have.
+  // It was triggered in time, but a condition is known not to have held.
   | stopped(Triggering)
+  // It was triggered in time, and no condition is known to have failed, but one isn't known to have
+  // held.
+  | may_have_fired(Triggering)
   // It fired in time, but sets another value.
   | sets_other(Triggering)
   // This triggering came closest, and was too early or too late.
@@ -14,6 +17,22 @@ pub type Why =
   | untriggered
 
 pub data Miss { effect: Effect, why: Why }
+
+// How close a miss came to making the change, from the closest to the furthest. A rule's closest
+// miss is its reason. The rules are listed in this order too, except that those whose conditions
+// are in question all come first.
+table Closeness        | is_listed_first: Bool {
+  // It can set the logged value, and may have fired.
+  may_have_made_it     | true
+  // It fired, but sets another value.
+  fired                | false
+  // It can set the logged value, but was stopped.
+  stopped              | true
+  // It sets another value, and was stopped or may have been.
+  held_back_from_other | true
+  mistimed             | false
+  untriggered          | false
+}
 
 // How far back to look for a triggering that's worth a mention.
 pub const look_back = 24h
@@ -53,7 +72,10 @@ spec fn is_true(known: Home, log: Timeline, index: Size, effect: Effect, why: Wh
   rule = known.rules.get(Int(effect.rule)) else return false
   match why {
     :stopped(event) =>
-      is_chance(known, log, index, effect, event) and not triggers.fires(known, log, rule, event)
+      is_chance(known, log, index, effect, event) and triggers.is_stopped(known, log, rule, event)
+    :may_have_fired(event) => is_chance(known, log, index, effect, event)
+      and not triggers.fires(known, log, rule, event)
+      and not triggers.is_stopped(known, log, rule, event)
     :sets_other(event) => is_chance(known, log, index, effect, event)
       and triggers.fires(known, log, rule, event)
       and not causes.is_settable(known, log, index, effect)
@@ -107,14 +129,17 @@ spec fn is_fair_to(known: Home, log: Timeline, index: Size, miss: Miss, other: E
   })
     and (if has_fired(known, log, index, other) {
       miss.why is :sets_other(_)
-        or (miss.why is :stopped(shown) and may_have_made(known, log, index, miss.effect, shown))
+        or (miss.why is :may_have_fired(shown)
+          and may_have_made(known, log, index, miss.effect, shown))
     })
     and (every event: Triggering {
-      if is_chance(known, log, index, other, event) { miss.why is :stopped(_) | :sets_other(_) }
+      if is_chance(known, log, index, other, event) {
+        miss.why is :stopped(_) | :may_have_fired(_) | :sets_other(_)
+      }
     })
     and every event: Triggering {
       if may_have_made(known, log, index, other, event) {
-        miss.why is :stopped(shown) and may_have_made(known, log, index, miss.effect, shown)
+        miss.why is :may_have_fired(shown) and may_have_made(known, log, index, miss.effect, shown)
       }
     }
 }
@@ -141,10 +166,8 @@ pub fn misses_of(known: Home, log: Timeline, index: Size) -> List<Miss> {
   // stopped.
   claim every miss in result {
     every other in causes.effects_on(known, log, index) {
-      if miss.effect.rule == other.rule
-          and has_fired(known, log, index, other)
-          and miss.why is :stopped(event) {
-        not triggers.is_stopped(known, log, known.rules[miss.effect.rule], event)
+      if miss.effect.rule == other.rule and has_fired(known, log, index, other) {
+        miss.why is not :stopped(_)
       }
     }
   }
@@ -169,7 +192,7 @@ pub fn misses_of(known: Home, log: Timeline, index: Size) -> List<Miss> {
     closer_is_fair(known, log, index, miss, other)
   }
 
-  kept.sorted_by(miss => miss.why is not :stopped(_))
+  kept.sorted_by(miss => not closeness(known, log, index, miss).is_listed_first)
 }
 
 // A miss that ranks no worse than another hides nothing that the other shows.
@@ -259,19 +282,21 @@ fn misses_by_effect(known: Home, log: Timeline, index: Size) -> List<Miss> {
   found
 }
 
-// The lower it is, the closer the rule came to making the change. Only a triggering that may have
-// made it comes ahead of a firing.
-fn rank(known: Home, log: Timeline, index: Size, miss: Miss) -> Int {
+fn closeness(known: Home, log: Timeline, index: Size, miss: Miss) -> Closeness {
   match miss.why {
-    :stopped(event) if causes.can_set(known, log, index, miss.effect) => {
-      rule = known.rules[miss.effect.rule]
-      if triggers.is_stopped(known, log, rule, event) { 2 } else { 0 }
-    }
-    :sets_other(_) => 1
-    :stopped(_) => 3
-    :mistimed(_) => 4
-    :untriggered => 5
+    :may_have_fired(_) | :stopped(_) if not causes.can_set(known, log, index, miss.effect) =>
+      :held_back_from_other
+    :may_have_fired(_) => :may_have_made_it
+    :sets_other(_) => :fired
+    :stopped(_) => :stopped
+    :mistimed(_) => :mistimed
+    :untriggered => :untriggered
   }
+}
+
+// The lower it is, the closer the miss.
+fn rank(known: Home, log: Timeline, index: Size, miss: Miss) -> Int {
+  Int(closeness(known, log, index, miss))
 }
 
 fn distance(log: Timeline, index: Size, miss: Miss) -> Duration {
@@ -302,15 +327,6 @@ fn why_not(known: Home, log: Timeline, index: Size, effect: Effect) -> Why? {
   claim if result is some(why) { is_fair_to(known, log, index, Miss { effect, why }, effect) }
   claim (result is not none) == is_relevant(known, log, index, effect)
 
-  // A rule is called stopped only if it was triggered in time, and a condition wasn't met.
-  claim if result is some(:stopped(event)) {
-    triggers.is_triggering(known, log, effect.trigger, event)
-      and causes.is_in_time(known, log, index, effect, event)
-      and any condition in known.rules[effect.rule].conditions {
-        not triggers.holds(known, log, condition, event)
-      }
-  }
-
   change = log.changes[index]
   rule = known.rules[effect.rule]
   in_time = causes.triggerings_in_time(known, log, index, effect)
@@ -318,8 +334,11 @@ fn why_not(known: Home, log: Timeline, index: Size, effect: Effect) -> Why? {
     return :sets_other(event)
   }
 
-  unsettled = in_time.last_where(event => not triggers.is_stopped(known, log, rule, event))
-  if (unsettled else in_time.last()) is some(event) { return :stopped(event) }
+  if in_time.last_where(event => not triggers.is_stopped(known, log, rule, event)) is some(event) {
+    return :may_have_fired(event)
+  }
+
+  if in_time.last() is some(event) { return :stopped(event) }
   if not causes.can_set(known, log, index, effect) { return none }
   from = change.at - effect.delay - effect.fade - look_back
   to = change.at + max(look_ahead, known.tolerance)

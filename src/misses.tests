@@ -9,6 +9,7 @@ fn excuses(rules: Str, events: Str) -> Text {
     .map(miss => {
       why = match miss.why {
         :stopped(event) => "stopped at {time.time_of_day(event.at)}"
+        :may_have_fired(event) => "may have fired at {time.time_of_day(event.at)}"
         :sets_other(_) => "sets {miss.effect.value.label()}"
         :mistimed(event) => "mistimed at {time.time_of_day(event.at)}"
         :untriggered => "untriggered"
@@ -79,6 +80,21 @@ test "the misses go from the nearest to the furthest, whatever the order of the 
 test "a rule that fired comes after one that was stopped, whatever value that one sets" {
   events = "start house home\n01:00 bell pressed\n01:00 pir on\n01:00 lamp {each("20", "dim")}"
   expect excuses("{ring}{away_walk}", events) == "walk stopped at 01:00:00, ring sets 50"
+}
+
+test "rules whose conditions are in question come first, and of those, the ones for this value" {
+  (unknown, failed) = ("if lux is below 30", "if house is away")
+  rules = [
+    "rule fired\nwhen pir is on\nset lamp 50",
+    "rule a\nwhen pir is on\n{failed}\nset lamp 50",
+    "rule b\nwhen pir is on\n{unknown}\nset lamp 50",
+    "rule c\nwhen pir is on\n{failed}\nset lamp 50",
+    "rule d\nwhen pir is on\n{failed}\nset lamp 20",
+    "rule e\nwhen pir is on\n{unknown}\nset lamp 20",
+  ]
+  told = excuses(rules.join("\n"), "start house home\n01:00 pir on\n01:00 lamp 20")
+  expect told.replace(" at 01:00:00", "")
+    == "e may have fired, d stopped, a stopped, b may have fired, c stopped, fired sets 50"
 }
 
 test "a trigger is looked for up to a day before it would have been needed" {

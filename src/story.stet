@@ -28,6 +28,8 @@ const drawn_rules = 6
 
 const time_columns = 17
 
+const was_stopped = "was stopped by a condition"
+const may_have_fired = "may have fired, but the log doesn't say if its conditions held"
 const still_waiting = "is still waiting when the log ends"
 
 type Story {
@@ -80,7 +82,7 @@ spec fn is_accounted_for(
 
 // If the miss is of a rule that was stopped, or may have been, that's shown in full.
 spec fn shows_miss(study: Analysis, lines: [Line], miss: Miss) -> Bool {
-  :stopped(event) = miss.why else return true
+  (:stopped(event) | :may_have_fired(event)) = miss.why else return true
   rule = study.home.rules.get(Int(miss.effect.rule)) else return false
   is_accounted_for(study, lines, rule, event, outcome(study, rule, event))
 }
@@ -265,7 +267,7 @@ fn Story.add_misses(edit self, index: Size) {
     rule = @study.home.rules[miss.effect.rule]
     verdict = @excuse(miss, @study.log.changes[index].at)
     match miss.why {
-      :stopped(event) | :sets_other(event) | :mistimed(event) =>
+      :stopped(event) | :may_have_fired(event) | :sets_other(event) | :mistimed(event) =>
         @add_attempt(rule, miss.effect.trigger, event, verdict, event.source)
       :untriggered => {
         @lines.push(Line { text: headline(rule, verdict), tone: :rule })
@@ -280,7 +282,8 @@ fn Story.add_misses(edit self, index: Size) {
 
 fn Story.excuse(self, miss: Miss, at: Moment) -> Text {
   match miss.why {
-    :stopped(event) => outcome(@study, @study.home.rules[miss.effect.rule], event)
+    :stopped(_) => was_stopped
+    :may_have_fired(_) => may_have_fired
     :sets_other(_) => "fired, but sets it to {miss.effect.value.label()}"
     :mistimed(event) => {
       gap = at - event.at
@@ -336,9 +339,9 @@ fn outcome(study: Analysis, rule: Rule, event: Triggering) -> Text {
     triggers.is_broken(study.home, study.log, condition, event)
   }
 
-  if triggers.is_stopped(study.home, study.log, rule, event) { return "was stopped by a condition" }
+  if triggers.is_stopped(study.home, study.log, rule, event) { return was_stopped }
   if triggers.fires(study.home, study.log, rule, event) { return "fired" }
-  "may have fired, but the log doesn't say if its conditions held"
+  may_have_fired
 }
 
 fn headline(rule: Rule, verdict: Str) -> Text { "rule {rule.name} {verdict}" }
