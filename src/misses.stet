@@ -40,8 +40,8 @@ pub const look_back = 24h
 // How far past the change to look for one, unless the tolerance is longer.
 const look_ahead = 1m
 
-// The effect's rule was triggered then, in time to have made the change.
-spec fn is_chance(
+// The effect's trigger went off then, in time to have made the change.
+spec fn is_triggered_in_time(
   known: Home,
   log: Timeline,
   index: Size,
@@ -52,8 +52,10 @@ spec fn is_chance(
     and causes.is_in_time(known, log, index, effect, event)
 }
 
-// The effect's rule was triggered then: at most a day before it would have been needed, and at most
-// a minute after the change, or the tolerance if that's longer.
+// The effect's trigger went off then: at most a day before it would have been needed, and at most a
+// minute after the change, or the tolerance if that's longer. The day and the minute are spelled
+// out on purpose. If this used `look_back` and `look_ahead`, a slip in one would change the claims
+// along with the code, and they'd still be proved.
 spec fn is_nearby(
   known: Home,
   log: Timeline,
@@ -68,19 +70,19 @@ spec fn is_nearby(
 }
 
 // What the miss says about the rule is so.
-spec fn is_true(known: Home, log: Timeline, index: Size, effect: Effect, why: Why) -> Bool {
+spec fn reason_holds(known: Home, log: Timeline, index: Size, effect: Effect, why: Why) -> Bool {
   rule = known.rules.get(Int(effect.rule)) else return false
   match why {
-    :stopped(event) =>
-      is_chance(known, log, index, effect, event) and triggers.is_stopped(known, log, rule, event)
-    :may_have_fired(event) => is_chance(known, log, index, effect, event)
+    :stopped(event) => is_triggered_in_time(known, log, index, effect, event)
+      and triggers.is_stopped(known, log, rule, event)
+    :may_have_fired(event) => is_triggered_in_time(known, log, index, effect, event)
       and not triggers.fires(known, log, rule, event)
       and not triggers.is_stopped(known, log, rule, event)
-    :sets_other(event) => is_chance(known, log, index, effect, event)
+    :sets_other(event) => is_triggered_in_time(known, log, index, effect, event)
       and triggers.fires(known, log, rule, event)
       and not causes.is_settable(known, log, index, effect)
     :mistimed(event) => triggers.is_triggering(known, log, effect.trigger, event)
-      and every other: Triggering { not is_chance(known, log, index, effect, other) }
+      and every other: Triggering { not is_triggered_in_time(known, log, index, effect, other) }
     :untriggered => every event: Triggering { not is_nearby(known, log, index, effect, event) }
   }
 }
@@ -97,7 +99,7 @@ spec fn is_blamed(known: Home, log: Timeline, index: Size, effect: Effect) -> Bo
 // The effect sets the value that was logged, or its rule was triggered in time.
 spec fn is_relevant(known: Home, log: Timeline, index: Size, effect: Effect) -> Bool {
   causes.is_settable(known, log, index, effect)
-    or any event: Triggering { is_chance(known, log, index, effect, event) }
+    or any event: Triggering { is_triggered_in_time(known, log, index, effect, event) }
 }
 
 // It sets the logged value, was triggered in time, and no condition is known to have failed.
@@ -110,7 +112,7 @@ spec fn may_have_made(
 ) -> Bool {
   rule = known.rules.get(Int(effect.rule)) else return false
   causes.is_settable(known, log, index, effect)
-    and is_chance(known, log, index, effect, event)
+    and is_triggered_in_time(known, log, index, effect, event)
     and not triggers.is_stopped(known, log, rule, event)
 }
 
@@ -118,37 +120,45 @@ spec fn may_have_made(
 spec fn has_fired(known: Home, log: Timeline, index: Size, effect: Effect) -> Bool {
   rule = known.rules.get(Int(effect.rule)) else return false
   any event: Triggering {
-    is_chance(known, log, index, effect, event) and triggers.fires(known, log, rule, event)
+    is_triggered_in_time(known, log, index, effect, event)
+      and triggers.fires(known, log, rule, event)
   }
 }
 
 // The miss's reason doesn't clear its rule of something that the rule's `other` effect shows.
 spec fn is_fair_to(known: Home, log: Timeline, index: Size, miss: Miss, other: Effect) -> Bool {
-  (if miss.why is :untriggered and causes.is_settable(known, log, index, other) {
-    is_true(known, log, index, other, :untriggered)
-  })
-    and (if has_fired(known, log, index, other) {
-      miss.why is :sets_other(_)
-        or (miss.why is :may_have_fired(shown)
-          and may_have_made(known, log, index, miss.effect, shown))
-    })
-    and (every event: Triggering {
-      if is_chance(known, log, index, other, event) {
-        miss.why is :stopped(_) | :may_have_fired(_) | :sets_other(_)
-      }
-    })
-    and every event: Triggering {
-      if may_have_made(known, log, index, other, event) {
-        miss.why is :may_have_fired(shown) and may_have_made(known, log, index, miss.effect, shown)
-      }
-    }
+  admits_trigger = miss.why is :stopped(_) | :may_have_fired(_) | :sets_other(_)
+  admits_change =
+    miss.why is :may_have_fired(shown) and may_have_made(known, log, index, miss.effect, shown)
+
+  // If the other could set the value, and had a trigger nearby, the rule isn't called untriggered.
+  keeps_nearby_trigger = if miss.why is :untriggered
+      and causes.is_settable(known, log, index, other) {
+    reason_holds(known, log, index, other, :untriggered)
+  }
+
+  // If it was triggered in time, the reason is a triggering that was in time too.
+  keeps_timely_trigger = every event: Triggering {
+    if is_triggered_in_time(known, log, index, other, event) { admits_trigger }
+  }
+
+  // If it fired in time, the reason is a firing, or says that the rule may have made the change.
+  keeps_firing = if has_fired(known, log, index, other) {
+    miss.why is :sets_other(_) or admits_change
+  }
+
+  // If it may have made the change, the reason says that the rule may have.
+  keeps_possible_cause = every event: Triggering {
+    if may_have_made(known, log, index, other, event) { admits_change }
+  }
+
+  keeps_nearby_trigger and keeps_timely_trigger and keeps_firing and keeps_possible_cause
 }
 
 // Returns a miss for each rule that isn't a cause of the change at `index`, if it can set that
-// value or was triggered in time to set another. Those that a condition may have stopped come
-// first, and then the nearest.
+// value or was triggered in time to set another. `Closeness` gives their order.
 pub fn misses_of(known: Home, log: Timeline, index: Size) -> List<Miss> {
-  claim every miss in result { is_true(known, log, index, miss.effect, miss.why) }
+  claim every miss in result { reason_holds(known, log, index, miss.effect, miss.why) }
   claim every miss in result { not is_blamed(known, log, index, miss.effect) }
 
   // A rule is given one reason, which holds whichever of its triggers and actions are looked at.
@@ -182,7 +192,7 @@ pub fn misses_of(known: Home, log: Timeline, index: Size) -> List<Miss> {
   found = misses_by_effect(known, log, index)
   kept = closest_of_each_rule(known, log, index, found)
 
-  // The miss that's kept for a rule is its nearest, so it hides nothing that the others show.
+  // The miss that's kept for a rule is its closest, so it hides nothing that the others show.
   prove every miss in kept {
     every other in found {
       if miss.effect.rule == other.effect.rule { is_fair_to(known, log, index, miss, other.effect) }
@@ -198,8 +208,8 @@ pub fn misses_of(known: Home, log: Timeline, index: Size) -> List<Miss> {
 // A miss that ranks no worse than another hides nothing that the other shows.
 proof fn closer_is_fair(known: Home, log: Timeline, index: Size, miss: Miss, other: Miss) {
   require index < log.changes.size, Int(log.changes[index].device) < known.devices.size
-  require is_true(known, log, index, miss.effect, miss.why)
-  require is_true(known, log, index, other.effect, other.why)
+  require reason_holds(known, log, index, miss.effect, miss.why)
+  require reason_holds(known, log, index, other.effect, other.why)
   require is_fair_to(known, log, index, other, other.effect)
 
   claim if rank(known, log, index, miss) <= rank(known, log, index, other) {
@@ -207,7 +217,7 @@ proof fn closer_is_fair(known: Home, log: Timeline, index: Size, miss: Miss, oth
   }
 }
 
-// Returns each rule's nearest miss, the nearest first.
+// Returns each rule's closest miss, the closest first.
 fn closest_of_each_rule(known: Home, log: Timeline, index: Size, found: [Miss]) -> List<Miss> {
   require index < log.changes.size, Int(log.changes[index].device) < known.devices.size
   proved require every miss in found { Int(miss.effect.rule) < known.rules.size }
@@ -231,11 +241,11 @@ fn closest_of_each_rule(known: Home, log: Timeline, index: Size, found: [Miss]) 
     }
   }
 
-  nearest_first =
+  closest_first =
     found.sorted_by(miss => (rank(known, log, index, miss), distance(log, index, miss)))
   var kept = List<Miss>()
-  for position, miss in nearest_first {
-    invariant every earlier in nearest_first[..position] {
+  for position, miss in closest_first {
+    invariant every earlier in closest_first[..position] {
       any told in kept { told.effect.rule == earlier.effect.rule }
     }
 
@@ -248,7 +258,7 @@ fn closest_of_each_rule(known: Home, log: Timeline, index: Size, found: [Miss]) 
 // Returns a miss for each relevant effect of the rules that aren't causes.
 fn misses_by_effect(known: Home, log: Timeline, index: Size) -> List<Miss> {
   claim every miss in result {
-    is_true(known, log, index, miss.effect, miss.why)
+    reason_holds(known, log, index, miss.effect, miss.why)
       and is_fair_to(known, log, index, miss, miss.effect)
       and not is_blamed(known, log, index, miss.effect)
   }
@@ -299,6 +309,7 @@ fn rank(known: Home, log: Timeline, index: Size, miss: Miss) -> Int {
   Int(closeness(known, log, index, miss))
 }
 
+// This puts mistimed misses in order among themselves.
 fn distance(log: Timeline, index: Size, miss: Miss) -> Duration {
   :mistimed(event) = miss.why else return 0s
   fading = causes.fading_time(log, index, miss.effect)
@@ -318,12 +329,12 @@ fn why_not(known: Home, log: Timeline, index: Size, effect: Effect) -> Why? {
   require index < log.changes.size, Int(effect.rule) < known.rules.size
   proved require if causes.is_settable(known, log, index, effect) {
     every event: Triggering {
-      not (is_chance(known, log, index, effect, event)
+      not (is_triggered_in_time(known, log, index, effect, event)
         and triggers.fires(known, log, known.rules[effect.rule], event))
     }
   }
 
-  claim if result is some(why) { is_true(known, log, index, effect, why) }
+  claim if result is some(why) { reason_holds(known, log, index, effect, why) }
   claim if result is some(why) { is_fair_to(known, log, index, Miss { effect, why }, effect) }
   claim (result is not none) == is_relevant(known, log, index, effect)
 
