@@ -47,3 +47,9 @@ pub fn dropout_of(known: Home, log: Timeline, index: Size) -> Dropout? {
   was_off = log.state(change.device, dropped) is some(earlier) and earlier.is_off()
   if was_off and change.value.is_lit() { :came_back_lit } else { :came_back }
 }
+
+// Returns the change at which a light that has come back dropped out, if that's in the log.
+pub fn start_of(log: Timeline, index: Size, dropout: Dropout) -> Size? {
+  if dropout is :dropped_out { return none }
+  log.last_change(log.changes[index].device, index)
+}

@@ -5,7 +5,7 @@ import ./analysis { Analysis }
 import ./causes { Cause }
 import ./clock
 import ./dropouts { Dropout }
-import ./home { Condition, DeviceId, Rule, Trigger }
+import ./home { Condition, DeviceId, Effect, Rule, Trigger }
 import ./misses { Miss }
 import ./triggers { Triggering }
 import ./wording
@@ -28,10 +28,6 @@ const drawn_rules = 6
 
 const time_columns = 17
 
-const was_stopped = "was stopped by a condition"
-const may_have_fired = "may have fired, but the log doesn't say if its conditions held"
-const still_waiting = "is still waiting when the log ends"
-
 type Story {
   study: read Analysis,
   lines: List<Line> = [],
@@ -42,9 +38,11 @@ type Story {
 
 // One line has the cause's rule, and another has its trigger and opens the change that set it off.
 spec fn is_drawn(study: Analysis, lines: [Line], index: Size, cause: Cause) -> Bool {
-  (any line in lines { line.text.ends_with(route_text(study, index, cause)) })
+  effect = causes.effects_on(study.home, study.log, index)[cause.effect]
+  (any line in lines { line.text.ends_with(wording.action(study, index, effect)) })
     and any line in lines {
-      line.text == trigger_text(study, index, cause) and line.opens == cause.triggering.source
+      line.text == wording.chain_trigger(study.home, effect.trigger)
+        and line.opens == cause.triggering.source
     }
 }
 
@@ -53,8 +51,8 @@ spec fn shows_dropout(study: Analysis, lines: [Line], index: Size) -> Bool {
   every dropout: Dropout {
     if dropouts.fits(study.home, study.log, index, dropout) {
       any line in lines {
-        line.text.ends_with(dropout_text(study, index, dropout))
-          and line.opens == dropout_start(study, index, dropout)
+        line.text.ends_with(wording.dropout_with_length(study, index, dropout))
+          and line.opens == dropouts.start_of(study.log, index, dropout)
       }
     }
   }
@@ -70,13 +68,14 @@ spec fn is_accounted_for(
   verdict: Str,
 ) -> Bool {
   if triggers.is_still_waiting(study.log, event) {
-    return any line in lines { line.text == headline(rule, still_waiting) }
+    return any line in lines { line.text == wording.headline(rule, wording.still_waiting) }
   }
 
   any at in 0..lines.size - rule.conditions.size {
-    lines[at].text == headline(rule, verdict) and every position, condition in rule.conditions {
-      lines[at + 1 + position].text == condition_line(study, condition, event, "  ").text
-    }
+    lines[at].text == wording.headline(rule, verdict)
+      and every position, condition in rule.conditions {
+        lines[at + 1 + position].text == condition_line(study, condition, event, "  ").text
+      }
   }
 }
 
@@ -84,7 +83,7 @@ spec fn is_accounted_for(
 spec fn shows_miss(study: Analysis, lines: [Line], miss: Miss) -> Bool {
   (:stopped(event) | :may_have_fired(event)) = miss.why else return true
   rule = study.home.rules.get(Int(miss.effect.rule)) else return false
-  is_accounted_for(study, lines, rule, event, outcome(study, rule, event))
+  is_accounted_for(study, lines, rule, event, wording.verdict(study, rule, event))
 }
 
 // If the change at `index` set off this trigger of the rule, that's shown in full.
@@ -98,7 +97,7 @@ spec fn shows_triggered(
   :watch(watch) = trigger else return true
   every event: Triggering {
     if event.source == index and triggers.is_set_off(study.home, study.log, watch, event) {
-      is_accounted_for(study, lines, rule, event, outcome(study, rule, event))
+      is_accounted_for(study, lines, rule, event, wording.verdict(study, rule, event))
     }
   }
 }
@@ -157,7 +156,14 @@ fn Story.add_change(edit self, index: Size, lead: Str, indent: Str, rules_left: 
   change = @study.log.changes[index]
   device = @study.home.devices[change.device]
   text = "{wording.change(@study, index)} ({device.kind.name}, {device.room})"
-  @lines.push(Line { text, tone: :change, time: @time(change.at), branches: lead, opens: index })
+  @lines.push(Line {
+    text,
+    tone: :change,
+    time: wording.weekday_and_time(@study.home, change.at),
+    branches: lead,
+    opens: index,
+  })
+
   if device.kind.is_input { return }
 
   found = causes.causes_of(@study.home, @study.log, index)
@@ -177,74 +183,53 @@ fn Story.add_change(edit self, index: Size, lead: Str, indent: Str, rules_left: 
       invariant every drawn in found[..position] { is_drawn(@study, @lines, index, drawn) }
 
       is_last = position == found.size - 1 and dropout is none
+      effect = causes.effects_on(@study.home, @study.log, index)[cause.effect]
       @add_route(
         index,
-        cause,
+        effect,
         if position == 0 { "" } else { "or " },
         if is_last { branches } else { "{indent}├ " },
       )
-      @add_trigger(index, cause, if is_last { "{indent}  " } else { "{indent}│ " }, rules_left - 1)
+      @add_trigger(
+        effect,
+        cause.triggering,
+        if is_last { "{indent}  " } else { "{indent}│ " },
+        rules_left - 1,
+      )
     }
 
     if dropout is some(last) { @add_dropout(index, last, "or ", branches) }
   }
 }
 
-// Returns the change at which a light that has come back dropped out, if that's in the log.
-fn dropout_start(study: Analysis, index: Size, dropout: Dropout) -> Size? {
-  if dropout is :dropped_out { return none }
-  study.log.last_change(study.log.changes[index].device, index)
-}
-
-fn dropout_text(study: Analysis, index: Size, dropout: Dropout) -> Text {
-  start = dropout_start(study, index, dropout) else return dropout.label
-  length = study.log.changes[index].at - study.log.changes[start].at
-  "{dropout.label} after {wording.rough_span(length)}"
-}
-
 fn Story.add_dropout(edit self, index: Size, dropout: Dropout, prefix: Str, branches: Str) {
-  text = "{prefix}{dropout_text(@study, index, dropout)}"
-  @lines.push(Line { text, tone: :rule, branches, opens: dropout_start(@study, index, dropout) })
+  text = "{prefix}{wording.dropout_with_length(@study, index, dropout)}"
+  @lines.push(Line {
+    text,
+    tone: :rule,
+    branches,
+    opens: dropouts.start_of(@study.log, index, dropout),
+  })
 }
 
-fn route_text(study: Analysis, index: Size, cause: Cause) -> Text {
-  effect = causes.effects_on(study.home, study.log, index)[cause.effect]
-  fade = if effect.fade > 0s { " over {wording.span(effect.fade)}" } else { "" }
-  progress = if causes.reaches_own_value(study.home, study.log, index, effect) {
-    ""
-  } else {
-    " (on the way)"
-  }
-
-  "{wording.route(study.home, effect)} → set {effect.value.label()}{fade}{progress}"
-}
-
-fn trigger_text(study: Analysis, index: Size, cause: Cause) -> Text {
-  effect = causes.effects_on(study.home, study.log, index)[cause.effect]
-  text = "when {wording.trigger(study.home, effect.trigger)}"
-  if effect.trigger is :timer(_) { "{text} (daily timer)" } else { text }
-}
-
-fn Story.add_route(edit self, index: Size, cause: Cause, prefix: Str, branches: Str) {
-  text = "{prefix}{route_text(@study, index, cause)}"
+fn Story.add_route(edit self, index: Size, effect: Effect, prefix: Str, branches: Str) {
+  text = "{prefix}{wording.action(@study, index, effect)}"
   @lines.push(Line { text, tone: :rule, branches })
 }
 
-fn Story.add_trigger(edit self, index: Size, cause: Cause, indent: Str, rules_left: Int) {
+fn Story.add_trigger(edit self, effect: Effect, event: Triggering, indent: Str, rules_left: Int) {
   claim identical(@study, old @study) and (old @lines).is_prefix_of(@lines)
   claim any line in @lines {
-    line.text == trigger_text(@study, index, cause) and line.opens == cause.triggering.source
+    line.text == wording.chain_trigger(@study.home, effect.trigger) and line.opens == event.source
   }
 
-  effect = causes.effects_on(@study.home, @study.log, index)[cause.effect]
   rule = @study.home.rules[effect.rule]
-  event = cause.triggering
   for condition in rule.conditions {
     @lines.push(condition_line(@study, condition, event, "{indent}│ "))
   }
 
-  text = trigger_text(@study, index, cause)
-  time = @time(event.at)
+  text = wording.chain_trigger(@study.home, effect.trigger)
+  time = wording.weekday_and_time(@study.home, event.at)
   if event.source is some(source) {
     @lines.push(Line { text, time, branches: "{indent}│ ", opens: source })
     @add_change(source, "{indent}└ ", "{indent}  ", rules_left)
@@ -265,47 +250,17 @@ fn Story.add_misses(edit self, index: Size) {
     invariant every shown in found[..position] { shows_miss(@study, @lines, shown) }
 
     rule = @study.home.rules[miss.effect.rule]
-    verdict = @excuse(miss, @study.log.changes[index].at)
+    verdict = wording.excuse(@study, index, miss)
     match miss.why {
       :stopped(event) | :may_have_fired(event) | :sets_other(event) | :mistimed(event) =>
         @add_attempt(rule, miss.effect.trigger, event, verdict, event.source)
       :untriggered => {
-        @lines.push(Line { text: headline(rule, verdict), tone: :rule })
+        @lines.push(Line { text: wording.headline(rule, verdict), tone: :rule })
         for trigger in rule.triggers {
           text = "when {wording.trigger(@study.home, trigger)}"
           @lines.push(Line { text, branches: "  " })
         }
       }
-    }
-  }
-}
-
-fn Story.excuse(self, miss: Miss, at: Moment) -> Text {
-  match miss.why {
-    :stopped(_) => was_stopped
-    :may_have_fired(_) => may_have_fired
-    :sets_other(_) => "fired, but sets it to {miss.effect.value.label()}"
-    :mistimed(event) => {
-      gap = at - event.at
-      if gap < 0s {
-        return "was triggered {wording.rough_span(-gap)} after the change"
-      }
-
-      if gap == 0s and miss.effect.delay <= @study.home.tolerance {
-        return "was triggered just after the change"
-      }
-
-      waits = if miss.effect.delay > 0s {
-        ", and waits {wording.span(miss.effect.delay)}"
-      } else {
-        ""
-      }
-
-      "was triggered {wording.rough_span(gap)} before the change{waits}"
-    }
-    :untriggered => {
-      hours = misses.look_back / 1h
-      "wasn't triggered in time, or in the {hours} hours before, as far as the log shows"
     }
   }
 }
@@ -328,23 +283,10 @@ fn Story.add_triggered(edit self, index: Size) {
       event = triggers.set_off_by(known, log, watch, index) else continue
       if not has_heading { @add_heading("Rules that it triggered") }
       has_heading = true
-      @add_attempt(rule, trigger, event, outcome(@study, rule, event), none)
+      @add_attempt(rule, trigger, event, wording.verdict(@study, rule, event), none)
     }
   }
 }
-
-fn outcome(study: Analysis, rule: Rule, event: Triggering) -> Text {
-  claim (result == "fired") == triggers.fires(study.home, study.log, rule, event)
-  claim (result == "was stopped by a condition") == any condition in rule.conditions {
-    triggers.is_broken(study.home, study.log, condition, event)
-  }
-
-  if triggers.is_stopped(study.home, study.log, rule, event) { return was_stopped }
-  if triggers.fires(study.home, study.log, rule, event) { return "fired" }
-  may_have_fired
-}
-
-fn headline(rule: Rule, verdict: Str) -> Text { "rule {rule.name} {verdict}" }
 
 // A rule that was triggered, with how each of its conditions came out. If its hold outlasts the
 // log, there's no verdict yet.
@@ -360,13 +302,13 @@ fn Story.add_attempt(
   claim is_accounted_for(@study, @lines, rule, event, verdict)
 
   if triggers.is_still_waiting(@study.log, event) {
-    @lines.push(Line { text: headline(rule, still_waiting), tone: :rule, opens })
+    @lines.push(Line { text: wording.headline(rule, wording.still_waiting), tone: :rule, opens })
     return
   }
 
-  @lines.push(Line { text: headline(rule, verdict), tone: :rule, opens })
+  @lines.push(Line { text: wording.headline(rule, verdict), tone: :rule, opens })
   for condition in rule.conditions { @lines.push(condition_line(@study, condition, event, "  ")) }
-  text = "when {wording.trigger(@study.home, trigger)} ({@time(event.at)})"
+  text = "when {wording.trigger(@study.home, trigger)} ({wording.weekday_and_time(@study.home, event.at)})"
   @lines.push(Line { text, branches: "  ", opens })
 }
 
@@ -432,8 +374,4 @@ fn condition_line(study: Analysis, condition: Condition, event: Triggering, bran
       none
     },
   }
-}
-
-fn Story.time(self, at: Moment) -> Text {
-  "{@study.home.zone.format("%a %T", at)}.{@study.home.zone.to_local(at).time.ms.zero_pad(3)}"
 }

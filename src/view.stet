@@ -67,7 +67,7 @@ fn group_item(study: Analysis, group: Group) {
 
 fn group_title(study: Analysis, reason: Reason) -> Text {
   match reason {
-    :chain(id) => wording.outcome(study, id)
+    :chain(id) => wording.chain_title(study, id)
     :unexplained => "Unexplained"
   }
 }

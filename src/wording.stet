@@ -1,11 +1,18 @@
-// Puts rules and chains into words.
+// Puts rules, chains and verdicts into words.
 import ./analysis { Analysis, ChainId, Link }
+import ./causes
 import ./clock
 import ./dropouts { Dropout }
-import ./home { Condition, DeviceId, Effect, Home, Step, Trigger }
+import ./home { Condition, DeviceId, Effect, Home, Rule, Step, Trigger }
+import ./misses { Miss }
+import ./triggers { Triggering }
 
 // How many rules back a one-line summary of a chain goes.
 const summary_rules = 4
+
+const was_stopped = "was stopped by a condition"
+const may_have_fired = "may have fired, but the log doesn't say if its conditions held"
+pub const still_waiting = "is still waiting when the log ends"
 
 // Leaves out the units that are 0, as in 2m and 1h30s.
 pub fn span(length: Duration) -> Text {
@@ -25,6 +32,10 @@ pub fn rough_span(length: Duration) -> Text {
 }
 
 pub fn date_and_time(known: Home, at: Moment) -> Text { known.zone.format("%a %F %T", at) }
+
+pub fn weekday_and_time(known: Home, at: Moment) -> Text {
+  "{known.zone.format("%a %T", at)}.{known.zone.to_local(at).time.ms.zero_pad(3)}"
+}
 
 pub fn device_name(study: Analysis, index: Size) -> Str {
   study.home.devices[study.log.changes[index].device].name
@@ -82,14 +93,71 @@ fn step(next: Step) -> Text {
 }
 
 // The rule, and then the scenes and waits on the way to its effect.
-pub fn route(known: Home, effect: Effect) -> Text {
+fn route(known: Home, effect: Effect) -> Text {
   var text = "rule {known.rules[effect.rule].name}"
   for next in effect.route { text.add(" → {step(next)}") }
   text
 }
 
+// The route of an effect that's a cause of the change at `index`, and what it sets.
+pub fn action(study: Analysis, index: Size, effect: Effect) -> Text {
+  fade = if effect.fade > 0s { " over {span(effect.fade)}" } else { "" }
+  has_arrived = causes.reaches_own_value(study.home, study.log, index, effect)
+  progress = if has_arrived { "" } else { " (on the way)" }
+  "{route(study.home, effect)} → set {effect.value.label()}{fade}{progress}"
+}
+
+// A trigger in a chain. A timer ends the chain, so it says what it is, as a device's change would.
+pub fn chain_trigger(known: Home, when: Trigger) -> Text {
+  text = "when {trigger(known, when)}"
+  if when is :timer(_) { "{text} (daily timer)" } else { text }
+}
+
+// The part that the change at `index` has in a dropout, with its length if that's in the log.
+pub fn dropout_with_length(study: Analysis, index: Size, dropout: Dropout) -> Text {
+  start = dropouts.start_of(study.log, index, dropout) else return dropout.label
+  length = study.log.changes[index].at - study.log.changes[start].at
+  "{dropout.label} after {rough_span(length)}"
+}
+
+pub fn headline(rule: Rule, outcome: Str) -> Text { "rule {rule.name} {outcome}" }
+
+// What came of a rule that was triggered.
+pub fn verdict(study: Analysis, rule: Rule, event: Triggering) -> Text {
+  claim (result == "fired") == triggers.fires(study.home, study.log, rule, event)
+  claim (result == "was stopped by a condition")
+    == any needed in rule.conditions { triggers.is_broken(study.home, study.log, needed, event) }
+
+  if triggers.is_stopped(study.home, study.log, rule, event) { return was_stopped }
+  if triggers.fires(study.home, study.log, rule, event) { "fired" } else { may_have_fired }
+}
+
+// Why a rule didn't make the change at `index`.
+pub fn excuse(study: Analysis, index: Size, miss: Miss) -> Text {
+  match miss.why {
+    :stopped(_) => was_stopped
+    :may_have_fired(_) => may_have_fired
+    :sets_other(_) => "fired, but sets it to {miss.effect.value.label()}"
+    :mistimed(event) => mistiming(study.home, miss.effect, study.log.changes[index].at - event.at)
+    :untriggered => {
+      hours = misses.look_back / 1h
+      "wasn't triggered in time, or in the {hours} hours before, as far as the log shows"
+    }
+  }
+}
+
+// `gap` is the time from the trigger to the change.
+fn mistiming(known: Home, effect: Effect, gap: Duration) -> Text {
+  if gap < 0s { return "was triggered {rough_span(-gap)} after the change" }
+
+  // This would have been in time, so the trigger must come after the change in the log.
+  if gap == 0s and effect.delay <= known.tolerance { return "was triggered just after the change" }
+  waits = if effect.delay > 0s { ", and waits {span(effect.delay)}" } else { "" }
+  "was triggered {rough_span(gap)} before the change{waits}"
+}
+
 // The device at the end of a chain, and what the chain sets it to.
-pub fn outcome(study: Analysis, id: ChainId) -> Text {
+pub fn chain_title(study: Analysis, id: ChainId) -> Text {
   chain = study.chains[id]
   device = study.home.devices[chain.device]
   if chain.links.is_empty() { return device.name }

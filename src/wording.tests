@@ -57,7 +57,7 @@ test "a group's title has each value that its causes set" {
   levels = ["on", "20", "on"].map(level => "when bell is pressed\nset lamp {level}")
   text = List.filled_by(3, number => "rule r{number}\n{levels[number]}").join("\n")
   study = analyze(text, "01:00 bell pressed\n01:00 lamp 20")
-  expect study.chain_of.map(id => outcome(study, id)) == ["bell", "lamp → on or 20"]
+  expect study.chain_of.map(id => chain_title(study, id)) == ["bell", "lamp → on or 20"]
   expect study.chain_of.map(id => culprits(study, id)) == ["(button)", "r0 or r1 or r2"]
 }
 
