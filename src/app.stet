@@ -2,7 +2,8 @@
 import ./analysis { Analysis }
 import ./filter { Filter }
 import ./groups { Group, Reason }
-import ./story { Line }
+import ./story
+import ./story_line { Line }
 
 // The changes that pass the filter, in order of time: one group's, or with no reason, all of them.
 // They're cut into rows, one for each of a group's incidents, or else one for each change.

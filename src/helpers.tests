@@ -95,3 +95,22 @@ pub const walk_and_follow = "{walk_to_25}\nrule follow\nwhen lamp is on\nset spo
 pub fn lit_after(line: Str) -> Text {
   "start lamp off\n02:00:00 lamp unavailable\n{line}\n02:00:20 lamp 25\n02:00:21 spot on"
 }
+
+// The sensor or a timer turns the spot on, and the lamp follows it.
+pub const spot_rules = """
+  scene glow
+    set lamp 20
+  rule walk
+    when pir is on
+    if house is away
+    if time is 22:00-06:00
+    set spot on
+  rule alarm
+    when time is 01:00
+    if day is sat sun
+    set spot on
+  rule follow
+    when spot is on
+    wait 2s
+    run glow
+  """

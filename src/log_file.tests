@@ -4,6 +4,7 @@ import ./app { App }
 import ./helpers { analyze, device_id, load, load_home, walk_to_on }
 import ./screen_helpers { down, screen_of }
 import ./story
+import ./story_line { Line }
 
 const devices = "light lamp in Hall\nsensor pir in Hall\nbutton bell in Porch\nsensor idle in Hall"
 
@@ -172,7 +173,7 @@ test "a log is read from the bottom just when more of its lines go back than for
     == if back > forward { [lower, upper] } else { [upper, lower] }
 }
 
-fn pages(study: Analysis) -> List<List<story.Line>> {
+fn pages(study: Analysis) -> List<List<Line>> {
   List.filled_by(study.log.changes.size, index => story.tell(study, index))
 }
 

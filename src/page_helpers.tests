@@ -1,6 +1,7 @@
 // Reads a change's page back, for the tests.
 import ./helpers { analyze }
-import ./story { Line, tell }
+import ./story { tell }
+import ./story_line { Line }
 
 pub const no_rule = "unexplained: no rule fits"
 

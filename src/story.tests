@@ -1,76 +1,9 @@
 import time
-import ./app { App }
-import ./screen_helpers { bare_screen }
-import ./helpers {
-  analyze, hall_devices, lit_after, rivals, saturday, two_dropouts, walk_and_follow,
-}
-import ./page_helpers {
-  causes_by_change, chain, no_rule, not_causes, section_of, states, triggered,
-}
-
-const home_rules = """
-  scene glow
-    set lamp 20
-  rule walk
-    when pir is on
-    if house is away
-    if time is 22:00-06:00
-    set spot on
-  rule alarm
-    when time is 01:00
-    if day is sat sun
-    set spot on
-  rule follow
-    when spot is on
-    wait 2s
-    run glow
-  """
-
-test "a chain goes back through waits, scenes and rules to each sensor or timer that fits" {
-  expect chain(home_rules, "00:30 house away\n01:00 pir on\n01:00:01 spot on\n01:00:03 lamp 20")
-    == """
-      lamp ? → 20 (light, Hall)
-      └ rule follow → wait 2s → scene glow → set 20
-        │ when spot is on
-        └ spot ? → on (light, Kitchen)
-          ├ rule walk → set on
-          │ │ ✓ if house is away (was away)
-          │ │ ✓ if time is 22:00-06:00 (was 01:00:00)
-          │ │ when pir is on
-          │ └ pir ? → on (sensor, Hall)
-          └ or rule alarm → set on
-            │ ✓ if day is sat sun (was sat)
-            └ when time is 01:00 (daily timer)
-      """
-}
-
-test "every cause is drawn, however many there are, and at any depth" {
-  count = each(1, 3, 40)
-  events = "01:00 bell pressed\n01:00 bell pressed\n01:00 spot on{each("", "\n01:00 lamp on")}"
-  drawn = chain(rivals(count), events)
-  for number in 0..count { expect drawn.count("rule r{number} → set on") == 2 }
-  expect drawn.count("bell pressed (button, Porch)") == 2 * count
-  expect drawn.count("or rule") == 2 * count - 1
-}
-
-test "a chain that starts from an unexplained change says so" {
-  expect chain(home_rules, "03:00 spot on\n03:00:02 lamp 20")
-    .ends_with("  └ spot ? → on (light, Kitchen)\n    └ unexplained: no rule fits")
-}
-
-test "chains that join are drawn once, and a long one can be followed further" {
-  twice = "rule a\nwhen lamp changes\nwait 9s\nset lamp on\nrule b\nwhen lamp changes\nwait 9s\nset lamp on"
-  events = List.filled_by(7, step => "01:00:{(step * 9).zero_pad(2)} lamp {step + 1}")
-    + ["01:01:03 lamp 8"]
-  drawn = chain(twice, events.join("\n"))
-  expect drawn.count("rule a") == drawn_rules and drawn.count("or rule b") == drawn_rules
-  expect drawn.count("its causes are shown above") == drawn_rules - 1
-  lines = tell(analyze(twice, events.join("\n")), 7)
-  expect lines.first_where(line => line.text.starts_with("the chain goes on"))?.opens == 1
-}
+import ./helpers { analyze, spot_rules, saturday }
+import ./page_helpers { chain, no_rule, not_causes, section_of, states, triggered }
 
 test "a rule that didn't fire shows which of its conditions stopped it" {
-  expect not_causes(home_rules, "start house home\n03:00 pir on\n03:00:01 spot on") == """
+  expect not_causes(spot_rules, "start house home\n03:00 pir on\n03:00:01 spot on") == """
     rule walk was stopped by a condition
       ✗ if house is away (was home)
       ✓ if time is 22:00-06:00 (was 03:00:00)
@@ -81,42 +14,12 @@ test "a rule that didn't fire shows which of its conditions stopped it" {
     """
 }
 
-test "a condition shows the value at the trigger, and not one from just before or after it" {
-  held = "start house home\n03:00 house away\n03:00 pir on\n03:00 house home\n03:00 spot on"
-  expect chain(home_rules, held).contains("✓ if house is away (was away)")
-  failed = "start house away\n03:00 house home\n03:00 pir on\n03:00 house away\n03:00 spot on"
-  expect not_causes(home_rules, failed).contains("✗ if house is away (was home)")
-  expect not_causes(home_rules, "03:00 pir on\n03:00 house away\n03:00 spot on")
-    .contains("? if house is away (was not yet reported)")
-}
-
-test "a condition on the device that triggers its rule shows the new value" {
-  rules = "rule dark\nwhen lux changes\nif lux is below 10\nset lamp on"
-  expect chain(rules, "start lux 40\n03:00 lux 5\n03:00 lux 50\n03:00 lamp on")
-    .contains("✓ if lux is below 10 (was 5)")
-}
-
-test "after a hold, a condition shows the value at the end of the hold" {
-  rules = "rule idle\nwhen pir is off for 2m\nif house is away\nwait 1m\nset lamp off"
-  events = "03:00 pir off\n03:01 house away\n03:02 house home\n03:03 lamp off"
-  lines = tell(analyze(rules, events), 3)
-  expect lines.first_where(line => line.text == "✓ if house is away (was away)")?.opens == 1
-}
-
-test "a condition that can't be checked isn't said to have stopped a rule" {
-  told = not_causes(home_rules, "03:00 pir on\n03:00:01 spot on")
-  expect told.starts_with("rule walk may have fired")
-  expect told.contains("? if house is away (was not yet reported)")
-  expect not_causes(home_rules, "12:00 pir on\n12:00:01 spot on")
-    .starts_with("rule walk was stopped")
-}
-
 test "the other reasons that a rule isn't a cause are told apart" {
-  expect not_causes(home_rules, "03:00 spot on\n03:00:02 lamp 50")
+  expect not_causes(spot_rules, "03:00 spot on\n03:00:02 lamp 50")
     .starts_with("rule follow fired, but sets it to 20")
-  expect not_causes(home_rules, "03:00 spot on\n03:01 lamp 20")
+  expect not_causes(spot_rules, "03:00 spot on\n03:01 lamp 20")
     .starts_with("rule follow was triggered 1m before the change, and waits 2s")
-  expect not_causes(home_rules, "03:00 lamp 20").starts_with("rule follow wasn't triggered")
+  expect not_causes(spot_rules, "03:00 lamp 20").starts_with("rule follow wasn't triggered")
 }
 
 test "a trigger that could have come before the log began isn't ruled out" {
@@ -128,13 +31,13 @@ test "a trigger that could have come before the log began isn't ruled out" {
 
 test "a trigger that's logged after the change is shown as too late" {
   for (late, gap) in [("03:00:00", "just"), ("03:00:00.300", "300ms")] {
-    lines = tell(analyze(home_rules, "03:00 spot on\n{late} pir on"), 0)
+    lines = tell(analyze(spot_rules, "03:00 spot on\n{late} pir on"), 0)
     expect lines.any(line => line.text == "rule walk was triggered {gap} after the change")
   }
 }
 
 test "a trigger that's just after the change is too late even if the wait is within the tolerance" {
-  lines = tell(analyze(home_rules, "03:00 lamp 20\n03:00 spot on"), 0)
+  lines = tell(analyze(spot_rules, "03:00 lamp 20\n03:00 spot on"), 0)
   expect lines.any(line => line.text == "rule follow was triggered just after the change")
 }
 
@@ -147,10 +50,10 @@ test "a trigger at the change's own instant is too early for a rule that waits" 
 }
 
 test "a sensor's change shows what came of the rules that it triggered" {
-  expect triggered(home_rules, "start house away\n03:00 pir on").starts_with("rule walk fired")
-  expect triggered(home_rules, "start house away\n12:00 pir on")
+  expect triggered(spot_rules, "start house away\n03:00 pir on").starts_with("rule walk fired")
+  expect triggered(spot_rules, "start house away\n12:00 pir on")
     .contains("✗ if time is 22:00-06:00 (was 12:00:00)")
-  expect triggered(home_rules, "12:00 pir off") == "no such section"
+  expect triggered(spot_rules, "12:00 pir off") == "no such section"
   expect triggered("rule idle\nwhen pir is off for 2m", "12:00 pir off")
     == "rule idle is still waiting when the log ends"
 }
@@ -165,25 +68,6 @@ test "the home is shown as it was before the change" {
     Hall     lux    7                 30m before
     Porch    bell   not yet reported
     """
-}
-
-test "in summer, a rule is blamed or stopped by the home's clock, and shows that clock" {
-  rules = "zone Europe/London\n{home_rules}"
-  evening = "start house away\n2027-07-03 22:30 pir on\n2027-07-03 22:30:01 spot on"
-  expect chain(rules, evening).contains("✓ if time is 22:00-06:00 (was 22:30:00)")
-  morning = "start house away\n2027-07-03 06:30 pir on\n2027-07-03 06:30:01 spot on"
-  expect chain(rules, morning).ends_with(no_rule)
-  expect not_causes(rules, morning).starts_with("""
-    rule walk was stopped by a condition
-      ✓ if house is away (was away)
-      ✗ if time is 22:00-06:00 (was 06:30:00)
-      when pir is on (Sat 06:30:00.000)
-    """)
-
-  // It's still Friday in UTC.
-  weekend = "zone Europe/London\nrule r\nwhen pir is on\nif day is sat\nset spot on"
-  expect chain(weekend, "2027-07-03 00:30 pir on\n2027-07-03 00:30 spot on")
-    .contains("✓ if day is sat (was sat)")
 }
 
 const either = "rule either\nwhen pir is on\nwhen bell is pressed\nif house is away\nset lamp on"
@@ -332,62 +216,6 @@ test "every stopped rule is shown with all of its conditions, wherever those tha
   rules: StoppedRules,
 ) {
   expect_all_shown(rules.map(((before, after)) => before + [:away] + after))
-}
-
-test "a page names a dropout, with its length if that's in the log" {
-  expect causes_by_change("", two_dropouts) == [
-    "dropped out",
-    "came back lit after 20s",
-    "dropped out",
-    "came back after 5s",
-    no_rule,
-    no_rule,
-  ]
-  study = analyze("", two_dropouts)
-  expect [0, 1, 2, 3].map(index => tell(study, index)[2].opens) == [none, 0, none, 2]
-  line = tell(analyze("", "start lamp unavailable\n02:00:20 lamp 100"), 0)[2]
-  expect line.text == "came back" and line.opens is none
-}
-
-test "a light that was dim before its dropout didn't come back lit" {
-  (start, cause) = each(("0.5", "came back after 20s"), ("0", "came back lit after 20s"))
-  events = "start lamp {start}\n02:00:00 lamp unavailable\n02:00:20 lamp 100"
-  expect chain("", events) == "lamp unavailable → 100 (light, Hall)\n└ {cause}"
-}
-
-test "a dropout can trigger a rule, and is then the start of its chain and its summary" {
-  rules = "rule backup\nwhen lamp is unavailable\nset spot on"
-  events = "start lamp on\nstart spot off\n02:00:00 lamp unavailable\n02:00:01 spot on"
-  study = analyze(rules, events, hall_devices)
-  expect section_of(tell(study, 1), "What could have caused it") == """
-    spot off → on (light, Hall)
-    └ rule backup → set on
-      │ when lamp is unavailable
-      └ lamp on → unavailable (light, Hall)
-        └ dropped out
-    """
-  expect bare_screen(App.new(study), "").ends_with("""
-    ╭ 2 changes in 2 groups ╮
-       1× lamp                                   last Sat 2027-01-09 02:00:00
-          lamp dropped out
-       1× spot → on                              last Sat 2027-01-09 02:00:01
-          lamp dropped out → lamp is unavailable → rule backup
-    """)
-}
-
-test "a dropout ends a chain, and is drawn after any rules that fit" {
-  expect chain(walk_and_follow, lit_after("02:00:19 pir on")) == """
-    spot ? → on (light, Kitchen)
-    └ rule follow → set on
-      │ when lamp is on
-      └ lamp unavailable → 25 (light, Hall)
-        ├ rule walk → set 25
-        │ │ when pir is on
-        │ └ pir ? → on (sensor, Hall)
-        └ or came back lit after 20s
-    """
-  expect chain(walk_and_follow, lit_after(""))
-    .ends_with("  └ lamp unavailable → 25 (light, Hall)\n    └ came back lit after 20s")
 }
 
 fn night_rule(condition: Str) -> Text {

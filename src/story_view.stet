@@ -2,7 +2,7 @@
 import extra/term_ui as ui
 import extra/tui { Style }
 import ./app { App, Opened }
-import ./story { Line, Tone }
+import ./story_line { Line, Tone }
 import ./wording
 
 const dim = Style { dim: true }
