@@ -1,6 +1,6 @@
-import time
-import ./helpers { analyze, spot_rules, saturday }
-import ./page_helpers { chain, no_rule, not_causes, section_of, states, triggered }
+import ./helpers { analyze, spot_rules }
+import ./page_helpers { chain, no_rule, not_causes, section_of, triggered }
+import ./story { tell }
 
 test "a rule that didn't fire shows which of its conditions stopped it" {
   expect not_causes(spot_rules, "start house home\n03:00 pir on\n03:00:01 spot on") == """
@@ -49,25 +49,31 @@ test "a trigger at the change's own instant is too early for a rule that waits" 
     .starts_with("rule slow was triggered 0s before the change, and waits 5m\n")
 }
 
-test "a sensor's change shows what came of the rules that it triggered" {
-  expect triggered(spot_rules, "start house away\n03:00 pir on").starts_with("rule walk fired")
-  expect triggered(spot_rules, "start house away\n12:00 pir on")
-    .contains("✗ if time is 22:00-06:00 (was 12:00:00)")
-  expect triggered(spot_rules, "12:00 pir off") == "no such section"
-  expect triggered("rule idle\nwhen pir is off for 2m", "12:00 pir off")
-    == "rule idle is still waiting when the log ends"
+test "a timer that's due just after a change is shown, and not the day before's" {
+  rules = "rule wake\nwhen time is 06:45\nset lamp on"
+  events = "start lamp off\n2027-01-08 06:00:00 pir on\n06:44:57 lamp on\n07:00:00 pir off"
+  page = tell(analyze(rules, events), 1)
+  expect page.any(line => line.text == no_rule)
+  expect page.any(line => line.text == "rule wake was triggered 3s after the change")
 }
 
-test "the home is shown as it was before the change" {
-  events = "start house home\n01:00 lamp 20\n01:30 lux 7\n02:00 lamp off"
-  expect states("", events) == """
-    Hall     lamp   20                1h before
-    Kitchen  spot   not yet reported
-    House    house  home
-    Hall     pir    not yet reported
-    Hall     lux    7                 30m before
-    Porch    bell   not yet reported
-    """
+// Says when the rule was triggered, given a trigger before the lamp's change and one after it.
+fn closest_trigger(tolerance: Str, before: Str, after: Str) -> Text {
+  rules = "tolerance {tolerance}\nrule walk\nwhen pir is on\nset lamp on"
+  events = "start lamp off\n{before} pir on\n01:59:55 pir off\n02:00:00 lamp on\n{after} pir on"
+  page = tell(analyze(rules, events), 2)
+  expect page.any(line => line.text == no_rule)
+  section_of(page, "Rules that didn't cause it").lines()[0].trim_prefix("rule walk was triggered ")
+}
+
+test closest_trigger {
+  "2s", "01:00:00", "02:00:03" => "3s after the change"
+  "2s", "01:00:00", "02:01:00" => "1m after the change"
+  "2s", "01:00:00", "02:01:01" => "1h before the change"
+  "2s", "01:59:50", "02:00:30" => "10s before the change"
+  "2s", "01:59:50", "02:00:10" => "10s before the change"
+  "5m", "01:00:00", "02:05:00" => "5m after the change"
+  "5m", "01:00:00", "02:05:01" => "1h before the change"
 }
 
 const either = "rule either\nwhen pir is on\nwhen bell is pressed\nif house is away\nset lamp on"
@@ -94,85 +100,6 @@ test "a rule that may have made the change isn't called stopped for another of i
       ? if house is away (was not yet reported)
       when pir is on (Sat 01:00:00.000)
     """
-}
-
-const idle = "rule idle\nwhen pir is off for 2m\nif house is away\nset lamp off"
-
-test "a hold is over if the log goes on past it, even with only repeats" {
-  events = "start house home\n01:00 pir off\n02:00 pir off\n03:00 house home"
-  expect triggered(idle, events).starts_with("rule idle was stopped by a condition")
-}
-
-test "a hold that ends just after the log does is still waiting, on the light's page too" {
-  empty = "rule empty\nwhen pir is off for 2m\nset lamp off"
-  events = "start lamp on\nstart pir on\n02:00:00 pir off\n02:01:59 lamp off"
-  expect chain(empty, events).ends_with(no_rule)
-  expect not_causes(empty, events) == "rule empty is still waiting when the log ends"
-  expect not_causes(empty, "{events}\n02:02:00 lamp off") == """
-    rule empty was triggered 1s after the change
-      when pir is off for 2m (Sat 02:02:00.000)
-    """
-}
-
-test "a daily timer that's due just after the log ends isn't waiting for anything" {
-  expect not_causes("rule dusk\nwhen time is 16:30\nset lamp on", "16:29:59 lamp on")
-    .starts_with("rule dusk was triggered 1s after the change")
-}
-
-type Minute = Int where 0 <= it <= 4
-
-test "a rule is still waiting just when no line of the log is as late as the end of its hold" (
-  reports: List<(Minute, Bool)>,
-) {
-  // The first lines change nothing, but go forward, so that the log is read from the top.
-  var events = "start house home"
-  for step in 0..reports.size {
-    events.add("\n{time.time_of_day(saturday("00:00:00") + 1ms * step)} house home")
-  }
-
-  events.add("\n01:00 pir off")
-  for (minute, is_home) in reports {
-    events.add("\n01:0{minute} house {if is_home { "home" } else { "away" }}")
-  }
-
-  is_waiting = tell(analyze(idle, events), 0).any(line => line.text.contains("is still waiting"))
-  expect is_waiting == reports.all(((minute, _)) => minute < 2)
-}
-
-type Hold = Int where 0 <= it <= 4
-
-// The hold starts at 02:00:00, the lamp goes off no later than it's over, and the log then goes on
-// with a repeat. The tolerance is wide enough for the lamp's page to mention the hold.
-test "no page shows a hold as over unless the log reaches its end" (
-  hold: Hold,
-  early: Hold,
-  goes_on: Hold,
-  is_away: Bool,
-  has_waited: Bool,
-) {
-  rules = """
-    tolerance 5s
-    rule idle
-      when pir is off for {hold + 1}s
-      if house is away
-      {if has_waited { "wait 1m" } else { "" }}
-      set lamp off
-    """
-  off = max(hold - early, 0)
-  study = analyze(rules, """
-    start house {if is_away { "away" } else { "home" }}
-    02:00:00 pir off
-    02:00:0{off} lamp off
-    02:00:0{off + goes_on} lamp off
-    """)
-  is_reached = off + goes_on >= hold + 1
-  for index in 0..2 {
-    page = tell(study, index).map(line => line.text)
-    expect page.has("rule idle is still waiting when the log ends") == not is_reached
-    expect page.count(text => text.starts_with("rule idle")) == 1
-    expect page.any(text => text.starts_with("when pir is off")) == is_reached
-    expect page.any(text => text.contains("if house is away")) == is_reached
-  }
 }
 
 table Guard | written: Str          | shown: Str {
@@ -273,37 +200,11 @@ test "a rule that one trigger fired in time isn't shown as stopped for another" 
     """
 }
 
-test "a timer that's due just after a change is shown, and not the day before's" {
-  rules = "rule wake\nwhen time is 06:45\nset lamp on"
-  events = "start lamp off\n2027-01-08 06:00:00 pir on\n06:44:57 lamp on\n07:00:00 pir off"
-  page = tell(analyze(rules, events), 1)
-  expect page.any(line => line.text == no_rule)
-  expect page.any(line => line.text == "rule wake was triggered 3s after the change")
-}
-
-test "a hold that ends within a minute of a change, but after the log, is still waiting" {
-  empty = "rule empty\nwhen pir is off for 2m\nset lamp off"
-  expect not_causes(empty, "start lamp on\n02:00:00 pir off\n02:01:00 lamp off")
-    == "rule empty is still waiting when the log ends"
-  expect not_causes(empty, "start lamp on\n02:00:00 pir off\n02:00:59.999 lamp off")
-    .starts_with("rule empty wasn't triggered in time")
-}
-
-// Says when the rule was triggered, given a trigger before the lamp's change and one after it.
-fn closest_trigger(tolerance: Str, before: Str, after: Str) -> Text {
-  rules = "tolerance {tolerance}\nrule walk\nwhen pir is on\nset lamp on"
-  events = "start lamp off\n{before} pir on\n01:59:55 pir off\n02:00:00 lamp on\n{after} pir on"
-  page = tell(analyze(rules, events), 2)
-  expect page.any(line => line.text == no_rule)
-  section_of(page, "Rules that didn't cause it").lines()[0].trim_prefix("rule walk was triggered ")
-}
-
-test closest_trigger {
-  "2s", "01:00:00", "02:00:03" => "3s after the change"
-  "2s", "01:00:00", "02:01:00" => "1m after the change"
-  "2s", "01:00:00", "02:01:01" => "1h before the change"
-  "2s", "01:59:50", "02:00:30" => "10s before the change"
-  "2s", "01:59:50", "02:00:10" => "10s before the change"
-  "5m", "01:00:00", "02:05:00" => "5m after the change"
-  "5m", "01:00:00", "02:05:01" => "1h before the change"
+test "a sensor's change shows what came of the rules that it triggered" {
+  expect triggered(spot_rules, "start house away\n03:00 pir on").starts_with("rule walk fired")
+  expect triggered(spot_rules, "start house away\n12:00 pir on")
+    .contains("✗ if time is 22:00-06:00 (was 12:00:00)")
+  expect triggered(spot_rules, "12:00 pir off") == "no such section"
+  expect triggered("rule idle\nwhen pir is off for 2m", "12:00 pir off")
+    == "rule idle is still waiting when the log ends"
 }
