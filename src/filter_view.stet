@@ -3,10 +3,10 @@ import extra/term_ui as ui
 import extra/tui { Run, Style }
 import ./app { App }
 import ./filter { Filter, Hours }
+import ./styles { dim }
 
 const bars: [Str; 9] = [" ", "▁", "▂", "▃", "▄", "▅", "▆", "▇", "█"]
 const chosen = Style { color: :cyan, bold: true }
-const dim = Style { dim: true }
 
 pub fn show(edit app: App) {
   ui.column(padding: (1, 0), () => {

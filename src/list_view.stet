@@ -5,9 +5,8 @@ import extra/term_ui as ui
 import extra/tui { Style }
 import ./analysis { Analysis }
 import ./app { Listing }
+import ./styles { warning }
 import ./wording
-
-const warning = Style { color: :yellow, bold: true }
 
 // The table has a column between each two of ours, and one for its scroll bar.
 const table_gaps = 4

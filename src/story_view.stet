@@ -3,18 +3,17 @@ import extra/term_ui as ui
 import extra/tui { Style }
 import ./app { App, Opened }
 import ./story_line { Line, Tone }
+import ./styles { bold, dim, warning }
 import ./wording
-
-const dim = Style { dim: true }
 
 table style_of(tone: Tone) -> Style {
   :heading     => Style { bold: true, underline: true }
-  :change      => Style { bold: true }
+  :change      => bold
   :rule        => Style { color: :cyan }
   :plain       => Style {}
   :held        => Style { color: :green }
   :failed      => Style { color: :red, bold: true }
-  :unexplained => Style { color: :yellow, bold: true }
+  :unexplained => warning
 }
 
 pub fn show(edit app: App, opened: Opened) {

@@ -1,17 +1,13 @@
 // What the screen shows, and what each key does.
 import extra/term_ui as ui
-import extra/tui { Style }
 import ./analysis { Analysis }
 import ./app { App, Listing }
 import ./filter_view
 import ./groups { Group, Reason }
 import ./list_view
 import ./story_view
+import ./styles { bold, dim, warning }
 import ./wording
-
-const bold = Style { bold: true }
-const dim = Style { dim: true }
-const warning = Style { color: :yellow, bold: true }
 
 // This runs again after every key, so change the state only inside a handler.
 pub fn show(edit app: App) {
