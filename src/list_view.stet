@@ -16,112 +16,141 @@ const most_room = 12
 // A name is shortened as far as its first letter, a … and its last.
 const least_name = 3
 
-// How much of a fade's cause comes ahead of its name, and how much of any comes ahead of values.
+// Where rows have counts, Change has to leave this much of each cause, and shortens names to do so.
 const cause_start = 8
+
+// To keep values and counts whole, Change may cut each cause down to this.
 const least_cause = 5
 
-// The Time and Room columns only ever widen while a list is open. They start at their titles.
-data Margins { time: Size = 4, room: Size = 4 }
+table Column | title: Str {
+  time       | "Time"
+  room       | "Room"
+  change     | "Change"
+  cause      | "Cause"
+}
+
+// The words of a row, before any are shortened. The Change column has `name` and then `values`.
+data Row { time: Text, room: Text, name: Text, values: Text, cause: Text, is_unexplained: Bool }
+
+// How wide each column has to be for some rows. `least_change` is with every name at its shortest.
+data Needs {
+  time: Int = 0,
+  room: Int = 0,
+  change: Int = 0,
+  least_change: Int = 0,
+  cause: Int = least_cause,
+}
+
+// The widths of Time and Room are kept while a list is open. They start at their titles and only
+// ever grow, so that those columns don't move back and forth as it scrolls.
+data KeptWidths { time: Size = 4, room: Size = 4 }
 
 // A widget's state is kept as bytes. `is Bytes` would make this one of the program's saved types.
-fn write_margins(margins: Margins, edit kept: List<u8>) {
-  kept.extend([u8(margins.time), u8(margins.room)])
+fn write_widths(widths: KeptWidths, edit bytes: List<u8>) {
+  bytes.extend([u8(widths.time), u8(widths.room)])
 }
 
-fn read_margins(kept: [u8]) -> Margins? {
-  [time, room] = kept else return none
-  Margins { time, room }
+fn read_widths(bytes: [u8]) -> KeptWidths? {
+  [time, room] = bytes else return none
+  KeptWidths { time, room }
 }
-
-// The widest Change and Cause on the screen, and the widest Change once its name is shortened.
-data Needs { change: Int = 0, least_change: Int = 0, cause: Int = least_cause }
 
 // Returns the row that's selected.
 pub fn show(study: Analysis, listing: Listing) -> Size {
   var selected = listing.selected
-  ui.with_state("list", "margins", Margins {}, read_margins, write_margins, (edit margins) => {
-    ui.with_size((columns, _) => { selected = draw_table(study, listing, columns, edit margins) })
+  ui.with_state("list", "widths", KeptWidths {}, read_widths, write_widths, (edit kept) => {
+    ui.with_size((columns, _) => { selected = draw_table(study, listing, columns, edit kept) })
   })
 
   selected
 }
 
-fn draw_table(study: Analysis, listing: Listing, columns: Size, edit margins: Margins) -> Size {
+fn draw_table(study: Analysis, listing: Listing, columns: Size, edit kept: KeptWidths) -> Size {
   count = listing.row_count()
-  has_fades = count < listing.changes.value.size
+
+  // A row for several changes ends with their count, as in "(3 changes)".
+  has_counts = count < listing.changes.value.size
 
   // This is what was on the screen last time, so the list may have got shorter since.
   (first, end) = ui.visible_items("changes")
-  needs = needs_of(study, listing, first, min(end, count))
-  spare = Size(max(columns - margins.time - margins.room - table_gaps, 0))
-  width = change_width(spare, needs, has_fades)
-  layout = [
-    ui.TableColumn { title: "Time", width: :fixed(margins.time) },
-    ui.TableColumn { title: "Room", width: :fixed(margins.room) },
-    ui.TableColumn {
-      title: "Change",
-      width: if has_fades { :at_most(width) } else { :fixed(width) },
+  var on_screen = Needs {}
+  for position in first..min(end, count) { on_screen.measure(row_at(study, listing, position)) }
+  spare = Size(max(columns - kept.time - kept.room - table_gaps, 0))
+  width = change_width(spare, on_screen, has_counts)
+  layout = Column.all.map(column => ui.TableColumn {
+    title: column.title,
+    width: match column {
+      :time => :fixed(kept.time)
+      :room => :fixed(kept.room)
+      :change => if has_counts { :at_most(width) } else { :fixed(width) }
+      :cause => :fill
     },
-    ui.TableColumn { title: "Cause", width: :fill },
-  ]
-  ui.table_list("changes", layout, count, listing.selected, (row, column) => {
-    cell(study, listing.row(row), column, width, edit margins)
   })
-}
 
-fn needs_of(study: Analysis, listing: Listing, first: Size, end: Size) -> Needs {
+  var drawn = Map<Size, Row>()
+  selected = ui.table_list("changes", layout, count, listing.selected, (position, column) => {
+    row = drawn.get_or_insert_by(position, () => row_at(study, listing, position))
+    draw_cell(row, Column.all[column], width)
+  })
+
+  // The table also draws a few rows that are just off the screen, and Time and Room go by those
+  // too.
   var needs = Needs {}
-  for row in first..end {
-    changes = listing.row(row)
-    name = tui.display_width(wording.device_name(study, changes[0]))
-    values = tui.display_width(wording.values(study, changes))
-    cause = tui.display_width(wording.culprits(study, study.chain_of[changes[0]]))
-    needs.change = max(needs.change, name + 1 + values)
-    needs.least_change = max(needs.least_change, min(name, least_name) + 1 + values)
-    needs.cause = max(needs.cause, cause)
-  }
-
-  needs
-}
-
-// Returns how many of the `spare` columns Change may have, which leaves the rest to Cause. Without
-// fades that's three fifths, and more if it needs what Cause doesn't.
-fn change_width(spare: Size, needs: Needs, has_fades: Bool) -> Size {
-  share = spare * 3 / 5
-  for_names = if has_fades {
-    spare - min(needs.cause, cause_start)
-  } else {
-    max(share, min(needs.change, spare - needs.cause))
-  }
-
-  for_values = min(needs.least_change, spare - least_cause)
-  Size(max(max(for_names, for_values), 0))
+  for _, row in drawn { needs.measure(row) }
+  kept.time = max(kept.time, needs.time)
+  kept.room = max(kept.room, min(needs.room, most_room))
+  selected
 }
 
 // A row's changes all have one device and one chain, so the first can stand for them.
-fn cell(study: Analysis, row: [Size], column: Size, width: Size, edit margins: Margins) {
-  index = row[0]
-  change = study.log.changes[index]
+fn row_at(study: Analysis, listing: Listing, position: Size) -> Row {
+  changes = listing.row(position)
+  first = study.log.changes[changes[0]]
+  Row {
+    time: wording.date_and_time(study.home, first.at),
+    room: study.home.devices[first.device].room,
+    name: wording.device_name(study, changes[0]),
+    values: wording.values(study, changes),
+    cause: wording.culprits(study, study.chain_of[changes[0]]),
+    is_unexplained: study.is_unexplained(changes[0]),
+  }
+}
+
+// Widens these needs to take in the row.
+fn Needs.measure(edit self, row: Row) {
+  (name, values) = (tui.display_width(row.name), tui.display_width(row.values))
+  @time = max(@time, tui.display_width(row.time))
+  @room = max(@room, tui.display_width(row.room))
+  @change = max(@change, name + 1 + values)
+  @least_change = max(@least_change, min(name, least_name) + 1 + values)
+  @cause = max(@cause, tui.display_width(row.cause))
+}
+
+// Change and Cause share the `spare` columns that Time and Room leave. This returns how many Change
+// may have, and Cause gets the rest.
+fn change_width(spare: Size, needs: Needs, has_counts: Bool) -> Size {
+  share = if has_counts {
+    // Counts make it long, so it may have all but the start of the causes.
+    spare - min(needs.cause, cause_start)
+  } else {
+    // It has three fifths, and can borrow whatever the causes don't need.
+    max(spare * 3 / 5, min(needs.change, spare - needs.cause))
+  }
+
+  // If its share can't hold the values even beside the shortest of names, it takes more from Cause.
+  for_values = min(needs.least_change, spare - least_cause)
+  Size(max(max(share, for_values), 0))
+}
+
+fn draw_cell(row: Row, column: Column, change_columns: Size) {
   match column {
-    0 => {
-      time = wording.date_and_time(study.home, change.at)
-      margins.time = max(margins.time, tui.display_width(time))
-      ui.label(time)
+    :time => ui.label(row.time)
+    :room => ui.label(row.room)
+    :change => {
+      name_columns = max(change_columns - 1 - tui.display_width(row.values), least_name)
+      ui.label("{shortened(row.name, name_columns)} {row.values}")
     }
-    1 => {
-      room = study.home.devices[change.device].room
-      margins.room = max(margins.room, min(tui.display_width(room), most_room))
-      ui.label(room)
-    }
-    2 => {
-      values = wording.values(study, row)
-      columns = max(width - 1 - tui.display_width(values), least_name)
-      ui.label("{shortened(wording.device_name(study, index), columns)} {values}")
-    }
-    else => {
-      style = if study.is_unexplained(index) { warning } else { Style {} }
-      ui.label(wording.culprits(study, study.chain_of[index]), style: style)
-    }
+    :cause => ui.label(row.cause, style: if row.is_unexplained { warning } else { Style {} })
   }
 }
 

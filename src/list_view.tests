@@ -39,15 +39,15 @@ test shortened {
   "\x01\x01_lamp", 5 => "\u{fffd}\u{fffd}…mp"
 }
 
-fn width_for(change: Int, least_change: Int, cause: Int, has_fades: Bool) -> Size {
-  change_width(40, Needs { change, least_change, cause }, has_fades)
+fn width_for(change: Int, least_change: Int, cause: Int, has_counts: Bool) -> Size {
+  change_width(40, Needs { change, least_change, cause }, has_counts)
 }
 
-test "without fades, a long name gets only the columns that the causes don't need" {
+test "without counts, a long name gets only the columns that the causes don't need" {
   expect [5, 12, 30].map(cause => width_for(32, 12, cause, false)) == [32, 28, 24]
 }
 
-test "the start of a cause comes ahead of a fade's name, and values ahead of most of it" {
+test "the start of a cause comes ahead of a name that has a count, and values ahead of most of it" {
   expect [25, 34, 50].map(least => width_for(60, least, 30, true)) == [32, 34, 35]
 }
 
@@ -195,11 +195,11 @@ fn show_plain_list(edit app: App) {
   filter_view.show(edit app)
   listing = app.listing else panic("a list is open")
   study = app.study.value
-  has_fades = listing.row_count() < listing.changes.value.size
+  has_counts = listing.row_count() < listing.changes.value.size
   columns = [
     ui.TableColumn { title: "Time", width: :fit },
     ui.TableColumn { title: "Room", width: :at_most(12) },
-    ui.TableColumn { title: "Change", width: if has_fades { :fit } else { :weighted(3) } },
+    ui.TableColumn { title: "Change", width: if has_counts { :fit } else { :weighted(3) } },
     ui.TableColumn { title: "Cause", width: :weighted(2) },
   ]
   var selected = listing.selected
