@@ -1,7 +1,7 @@
 // Reads an event log. README.md describes the format.
 import time
 import zone
-import ./home { DeviceId, Home, Kind }
+import ./home { DeviceId, Home }
 import ./syntax { mistake }
 import ./timeline { Change, Timeline }
 import ./value { Value, is_malformed_number }
@@ -15,44 +15,77 @@ type Written = (time.Date, time.TimeOfDay, Int)
 // A line's time. If the clocks showed it twice, `at` is its first pass.
 data Stamp { written: Written, at: Moment, second_pass: Moment? }
 
+// Counts the timed lines that go forward from the one above, and those that go back.
+type Direction { above: Written? = none, forward: Int = 0, back: Int = 0 }
+
+type Reader {
+  home: read Home,
+  ids: Map<Text, DeviceId>,
+  // The devices that a rule tests with `above` or `below`.
+  limited: Set<DeviceId>,
+  starts: Map<DeviceId, Value> = Map(),
+  // In the file's order, and each at its time's first pass.
+  reports: List<Change> = [],
+  // By line, the second pass of each time that the clocks showed twice.
+  second_passes: Map<Int, Moment> = Map(),
+  direction: Direction = Direction {},
+}
+
 pub fn parse(known: Home, text: Str) -> Timeline {
-  var ids = Map<Text, DeviceId>(), starts = Map<DeviceId, Value>(), reports = List<Change>()
-  var second_passes = Map<Int, Moment>(), above: Written? = none, forward = 0, back = 0
-  for id: DeviceId, device in known.devices { ids[device.name] = id }
-  limited = known.devices_with_limits()
-  syntax.each_line(text, syntax.keeps_none, (line, words) => {
-    if words.size < 3 or words.size > 4 {
-      fail mistake("expected `DATE TIME DEVICE VALUE` or `start DEVICE VALUE`")
-    }
-
-    (name, reading) = (words[words.size - 2], words[words.size - 1])
-    device = ids.get(name) else fail mistake("the rules don't declare a device called {name}")
-
-    // As a word it would be neither above nor below a limit, which would wrongly clear the rule.
-    if limited.has(device) and is_malformed_number(reading) {
-      fail mistake("{reading} isn't a number, and a rule tests {name} with `above` or `below`")
-    }
-
-    reported = parse_value(known.devices[device].kind, reading)
-    stamp = words[..words.size - 2].join(" ")
-    if stamp == "start" {
-      if starts.has(device) { fail mistake("{name} already has a starting value") }
-      starts[device] = reported
-    } else {
-      Stamp { written, at, second_pass } = parse_stamp(known, stamp)
-      if above is some(last) and written > last { forward += 1 }
-      if above is some(last) and written < last { back += 1 }
-      above = written
-      if second_pass is some(later) { second_passes[line] = later }
-      reports.push(Change { at, device, value: reported, line })
-    }
-  })
+  var reader = Reader.new(known)
+  syntax.each_line(text, syntax.keeps_none, (line, words) => reader.read(line, words))
 
   // Ties and the repeated hour both go by the order of the lines, so that's settled first.
-  if back > forward { reports.reverse() }
-  guess_passes(edit reports, second_passes)
-  in_order(known, starts, reports)
+  if reader.direction.is_newest_first() { reader.reports.reverse() }
+  guess_passes(edit reader.reports, reader.second_passes)
+  in_order(known, take reader.starts, take reader.reports)
 }
+
+fn Reader.new(known: Home) -> Reader {
+  var ids = Map<Text, DeviceId>()
+  for id: DeviceId, device in known.devices { ids[device.name] = id }
+  Reader { home: known, ids, limited: known.devices_with_limits() }
+}
+
+fn Reader.read(edit self, line: Int, words: [Str]) {
+  ([_, name, reading] | [_, _, name, reading]) =
+    words else fail mistake("expected `DATE TIME DEVICE VALUE` or `start DEVICE VALUE`")
+  device = @ids.get(name) else fail mistake("the rules don't declare a device called {name}")
+  reported = @parse_value(device, reading)
+  stamp = words[..words.size - 2].join(" ")
+  if stamp == "start" {
+    if @starts.has(device) { fail mistake("{name} already has a starting value") }
+    @starts[device] = reported
+  } else {
+    @add_report(line, parse_stamp(@home, stamp), device, reported)
+  }
+}
+
+fn Reader.parse_value(self, id: DeviceId, reading: Str) -> Value {
+  device = @home.devices[id]
+
+  // As a word it would be neither above nor below a limit, which would wrongly clear the rule.
+  if @limited.has(id) and is_malformed_number(reading) {
+    fail mistake("{reading} isn't a number, and a rule tests {device.name} with `above` or `below`")
+  }
+
+  reported = Value.parse(reading)
+  if device.kind is :light and reported == :number(0.0) { :word("off") } else { reported }
+}
+
+fn Reader.add_report(edit self, line: Int, stamp: Stamp, device: DeviceId, take reported: Value) {
+  @direction.add(stamp.written)
+  if stamp.second_pass is some(later) { @second_passes[line] = later }
+  @reports.push(Change { at: stamp.at, device, value: reported, line })
+}
+
+fn Direction.add(edit self, written: Written) {
+  if @above is some(last) and written > last { @forward += 1 }
+  if @above is some(last) and written < last { @back += 1 }
+  @above = written
+}
+
+fn Direction.is_newest_first(self) -> Bool { @back > @forward }
 
 // Moves a report to its time's second pass if the one before it suggests that the clocks have gone
 // back. `second_passes` has those times by line.
@@ -82,11 +115,6 @@ fn in_order(
   }
 
   log
-}
-
-fn parse_value(kind: Kind, text: Str) -> Value {
-  reported = Value.parse(text)
-  if kind is :light and reported == :number(0.0) { :word("off") } else { reported }
 }
 
 fn parse_stamp(known: Home, stamp: Str) -> Stamp {
