@@ -220,7 +220,6 @@ proof fn closer_is_fair(known: Home, log: Timeline, index: Size, miss: Miss, oth
 // Returns each rule's closest miss, the closest first.
 fn closest_of_each_rule(known: Home, log: Timeline, index: Size, found: [Miss]) -> List<Miss> {
   require index < log.changes.size, Int(log.changes[index].device) < known.devices.size
-  proved require every miss in found { Int(miss.effect.rule) < known.rules.size }
   claim every miss in result {
     any other in found { identical(miss, other) }
   }
@@ -328,10 +327,7 @@ fn timing_error(at: Moment, effect: Effect, fading: Span, event: Triggering) -> 
 fn why_not(known: Home, log: Timeline, index: Size, effect: Effect) -> Why? {
   require index < log.changes.size, Int(effect.rule) < known.rules.size
   proved require if causes.is_settable(known, log, index, effect) {
-    every event: Triggering {
-      not (is_triggered_in_time(known, log, index, effect, event)
-        and triggers.fires(known, log, known.rules[effect.rule], event))
-    }
+    not has_fired(known, log, index, effect)
   }
 
   claim if result is some(why) { reason_holds(known, log, index, effect, why) }

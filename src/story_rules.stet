@@ -120,7 +120,7 @@ fn add_attempt(
   }
 
   lines.push(Line { text: wording.headline(rule, verdict), tone: :rule, opens })
-  for condition in rule.conditions { lines.push(condition_line(study, condition, event, "  ")) }
+  lines.append(rule.conditions.map(condition => condition_line(study, condition, event, "  ")))
   time = wording.weekday_and_time(study.home, event.at)
   text = "when {wording.trigger(study.home, trigger)} ({time})"
   lines.push(Line { text, branches: "  ", opens })
