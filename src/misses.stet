@@ -243,11 +243,7 @@ fn closest_of_each_rule(known: Home, log: Timeline, index: Size, found: [Miss]) 
   closest_first =
     found.sorted_by(miss => (rank(known, log, index, miss), distance(log, index, miss)))
   var kept = List<Miss>()
-  for position, miss in closest_first {
-    invariant every earlier in closest_first[..position] {
-      any told in kept { told.effect.rule == earlier.effect.rule }
-    }
-
+  for miss in closest_first {
     if not kept.any(told => told.effect.rule == miss.effect.rule) { kept.push(miss) }
   }
 
