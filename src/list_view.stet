@@ -29,9 +29,6 @@ table Column | title: Str {
   cause      | "Cause"
 }
 
-// The words of a row, before any are shortened. The Change column has `name` and then `values`.
-data Row { time: Text, room: Text, name: Text, values: Text, cause: Text, is_unexplained: Bool }
-
 // How wide each column has to be for some rows. `least_change` is with every name at its shortest.
 data Needs {
   time: Int = 0,
@@ -39,6 +36,17 @@ data Needs {
   change: Int = 0,
   least_change: Int = 0,
   cause: Int = least_cause,
+}
+
+// The words of a row, before any are shortened. The Change column has `name` and then `values`.
+data Row {
+  time: Text,
+  room: Text,
+  name: Text,
+  values: Text,
+  cause: Text,
+  is_unexplained: Bool,
+  needs: Needs,
 }
 
 // The widths of Time and Room are kept while a list is open. They start at their titles and only
@@ -73,8 +81,12 @@ fn draw_table(study: Analysis, listing: Listing, columns: Size, edit kept: KeptW
 
   // This is what was on the screen last time, so the list may have got shorter since.
   (first, end) = ui.visible_items("changes")
-  var on_screen = Needs {}
-  for position in first..min(end, count) { on_screen.measure(row_at(study, listing, position)) }
+  var rows = Map<Size, Row>(), on_screen = Needs {}
+  for position in first..min(end, count) {
+    rows[position] = row_at(study, listing, position)
+    on_screen.include(rows[position].needs)
+  }
+
   spare = Size(max(columns - kept.time - kept.room - table_gaps, 0))
   width = change_width(spare, on_screen, has_counts)
   layout = Column.all.map(column => ui.TableColumn {
@@ -87,43 +99,47 @@ fn draw_table(study: Analysis, listing: Listing, columns: Size, edit kept: KeptW
     },
   })
 
-  var drawn = Map<Size, Row>()
+  // The table also draws a few rows that are just off the screen. Time and Room go by those too.
+  var drawn = Needs {}
   selected = ui.table_list("changes", layout, count, listing.selected, (position, column) => {
-    row = drawn.get_or_insert_by(position, () => row_at(study, listing, position))
+    row = rows.get_or_insert_by(position, () => row_at(study, listing, position))
+    drawn.include(row.needs)
     draw_cell(row, Column.all[column], width)
   })
 
-  // The table also draws a few rows that are just off the screen, and Time and Room go by those
-  // too.
-  var needs = Needs {}
-  for _, row in drawn { needs.measure(row) }
-  kept.time = max(kept.time, needs.time)
-  kept.room = max(kept.room, min(needs.room, most_room))
+  kept.time = max(kept.time, drawn.time)
+  kept.room = max(kept.room, min(drawn.room, most_room))
   selected
 }
 
-// A row's changes all have one device and one chain, so the first can stand for them.
+// Words a row and measures it. Its changes all have one device and one chain, so the first can
+// stand for them.
 fn row_at(study: Analysis, listing: Listing, position: Size) -> Row {
   changes = listing.row(position)
   first = study.log.changes[changes[0]]
-  Row {
-    time: wording.date_and_time(study.home, first.at),
-    room: study.home.devices[first.device].room,
-    name: wording.device_name(study, changes[0]),
-    values: wording.values(study, changes),
-    cause: wording.culprits(study, study.chain_of[changes[0]]),
-    is_unexplained: study.is_unexplained(changes[0]),
+  time = wording.date_and_time(study.home, first.at)
+  room = study.home.devices[first.device].room
+  name = wording.device_name(study, changes[0])
+  values = wording.values(study, changes)
+  cause = wording.culprits(study, study.chain_of[changes[0]])
+  (name_width, values_width) = (tui.display_width(name), tui.display_width(values))
+  needs = Needs {
+    time: tui.display_width(time),
+    room: tui.display_width(room),
+    change: name_width + 1 + values_width,
+    least_change: min(name_width, least_name) + 1 + values_width,
+    cause: tui.display_width(cause),
   }
+
+  Row { time, room, name, values, cause, is_unexplained: study.is_unexplained(changes[0]), needs }
 }
 
-// Widens these needs to take in the row.
-fn Needs.measure(edit self, row: Row) {
-  (name, values) = (tui.display_width(row.name), tui.display_width(row.values))
-  @time = max(@time, tui.display_width(row.time))
-  @room = max(@room, tui.display_width(row.room))
-  @change = max(@change, name + 1 + values)
-  @least_change = max(@least_change, min(name, least_name) + 1 + values)
-  @cause = max(@cause, tui.display_width(row.cause))
+fn Needs.include(edit self, other: Needs) {
+  @time = max(@time, other.time)
+  @room = max(@room, other.room)
+  @change = max(@change, other.change)
+  @least_change = max(@least_change, other.least_change)
+  @cause = max(@cause, other.cause)
 }
 
 // Change and Cause share the `spare` columns that Time and Room leave. This returns how many Change
@@ -146,6 +162,7 @@ fn draw_cell(row: Row, column: Column, change_columns: Size) {
   match column {
     :time => ui.label(row.time)
     :room => ui.label(row.room)
+    :change if row.needs.change <= change_columns => ui.label("{row.name} {row.values}")
     :change => {
       name_columns = max(change_columns - 1 - tui.display_width(row.values), least_name)
       ui.label("{shortened(row.name, name_columns)} {row.values}")
