@@ -48,11 +48,14 @@ fn Reader.new(known: Home) -> Reader {
 }
 
 fn Reader.read(edit self, line: Int, words: [Str]) {
-  ([_, name, reading] | [_, _, name, reading]) =
-    words else fail mistake("expected `DATE TIME DEVICE VALUE` or `start DEVICE VALUE`")
+  (stamp, name, reading) = match words {
+    [stamp, name, reading] => ("{stamp}", name, reading)
+    [date, clock, name, reading] => ("{date} {clock}", name, reading)
+    else => fail mistake("expected `DATE TIME DEVICE VALUE` or `start DEVICE VALUE`")
+  }
+
   device = @ids.get(name) else fail mistake("the rules don't declare a device called {name}")
   reported = @parse_value(device, reading)
-  stamp = words[..words.size - 2].join(" ")
   if stamp == "start" {
     if @starts.has(device) { fail mistake("{name} already has a starting value") }
     @starts[device] = reported
