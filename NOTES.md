@@ -29,7 +29,6 @@ None.
 These are the ones that neither SPEC.md nor README.md gives.
 
 ### Reading the files
-- It reads only its own two formats, and no hub's export.
 - It exits with 1 if a file can't be read or has a mistake, or if there's no terminal.
 - Capitals don't count in a value. They do in the name of a device, a room, a scene or a rule.
 - A whole number of 16 digits or more is a code even with a sign, and its leading zeros count among

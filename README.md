@@ -1,13 +1,23 @@
 # Why the Light Came On
 
-Opens any change in a home's lighting log into the chain of sensors, scenes and timers that could
-have caused it. It's a full-screen terminal program, which only reads its two files.
+This program is for the installer of a smart home, whose customer says that a light turns itself on.
+It reads the home's automation rules and its event log, and opens any change in that log into the
+chain of sensors, scenes and timers that could have caused it. Changes with the same chain are
+folded into one group, so a fault that comes back every night stands out.
+
+It's a full-screen terminal program. It reads a rules file and a log, in the two formats that are
+described below, and changes neither. It can't read a hub's own export.
+
+## Finding out why a light came on
+Build the program in this folder, and give it the demo's rules and log:
 
     stet build
     tmp/main demo/home.rules demo/events.log
 
-The demo's customer says that the hall light comes on at night. Press `r` twice for the hall, `n`
-for the night, and Enter twice to open the first incident of the top group. It's the cat:
+The demo's customer says that the hall light comes on at night. Press `r` twice to choose the hall,
+and `n` to choose the night. The group at the top is now `5× hall_light → 20`. Press Enter to list
+its five incidents, and Enter again to open the first. Its chain reads from the light back to the
+first cause, which is the cat:
 
     Mon 02:20:21.566 hall_light off → 20 (light, Hall)
                      └ rule follow_kitchen → wait 2s → scene night_path → set 20
@@ -19,8 +29,10 @@ for the night, and Enter twice to open the first incident of the top group. It's
     Mon 02:20:19.105       │ when cat_flap is open
     Mon 02:20:19.105       └ cat_flap closed → open (sensor, Kitchen)
 
-Below the chain are the rules that didn't cause the change and what stopped them, the rules that it
-triggered, and the state of every device just before it.
+Below the chain, the page has any rules that didn't cause the change and why not, any rules that it
+triggered, and the state of every device just before it. Press `q` to quit.
+
+## The keys
 
 | Key | What it does |
 |-|-|
@@ -39,6 +51,7 @@ name is shortened in the middle, as in `living_…r_lamp`, so that its values, i
 of its cause stay. Those are cut only if they still don't fit.
 
 ## The rules file
+The rules file declares the home's devices, its scenes and its rules. Here is a small one:
 
     zone Europe/London          # Optional. Without it, the clocks never change.
     tolerance 2s                # Optional. How far from its due time an effect may be logged.
@@ -68,26 +81,27 @@ of its cause stay. Those are cut only if they still don't fit.
       when wall is on
       set lamp on
 
-- **Triggers:** `when DEVICE TEST`, `when DEVICE TEST for 2m`, `when DEVICE changes` and
+- **Triggers** are written `when DEVICE TEST`, `when DEVICE TEST for 2m`, `when DEVICE changes` or
   `when time is 06:30`. A test triggers when it starts to pass, or for a button, at each press.
-- **Conditions:** `if DEVICE TEST`, `if time is 22:00-06:00` and `if day is sat sun`.
-- **Tests:** `is VALUE`, `is not VALUE`, `is above N` and `is below N`. A value is one word or a
-  number. Any level above 0 counts as `on`, and 0 as `off`. If the log only says `on`, a condition
-  that needs the level is marked `?`.
+- **Conditions** are written `if DEVICE TEST`, `if time is 22:00-06:00` or `if day is sat sun`.
+  They're judged when the trigger goes off, and not again after a wait.
+- **Tests** are written `is VALUE`, `is not VALUE`, `is above N` or `is below N`. A value is one
+  word or a number. Any level above 0 counts as `on`, and 0 as `off`. If the log only says `on`, a
+  condition that needs the level is marked `?`.
   - A value in a trigger or a condition can't have any of `<`, `>`, `=`, `!`, `,`, `|` or `"`. So
     `if lux is <30` stops the program, with the line's number and the value. Any other word is taken
     as written, even if it's misspelled. `set` and the log accept those characters.
-- **Codes:** here and in the log, a whole number of 16 digits or more is a code, such as a key fob's
-  ID. So are digits around an `E` with nothing else, as in `00E1` or `1e3`. A code is a word like any
-  other, and isn't a number. But `1e-05` is a number, and `0042` is the number `42`.
-- **Actions,** in a rule or a scene: `set DEVICE VALUE`, `wait TIME` and `run SCENE`. Only lights
-  and modes can be set. Declare each device and scene before it's used.
-- **Rounding:** with `rounding LIGHT N`, a logged level fits a rule's if both are above 0 and they
-  differ by N or less, to the nearest thousandth. Triggers, conditions and states still go by the
-  level as logged. A light may have one such line, anywhere below its declaration.
-- **Fades:** `fade LIGHT TIME` applies to every action on that light, and may be given once,
-  anywhere below its declaration. `set LIGHT VALUE over TIME` gives one action its own fade instead,
-  and `over 0s` means none. A fade doesn't delay the next action.
+- **Codes** are IDs, such as a key fob's. Here and in the log, a whole number of 16 digits or more
+  is a code. So are digits around an `E` with nothing else, as in `00E1` or `1e3`. A code is a word
+  like any other, and isn't a number. But `1e-05` is a number, and `0042` is the number `42`.
+- **Actions,** in a rule or a scene, are `set DEVICE VALUE`, `wait TIME` and `run SCENE`. Only
+  lights and modes can be set. Declare each device and scene before it's used.
+- **Rounding** is given by `rounding LIGHT N`. A logged level then fits a rule's if both are above 0
+  and they differ by N or less, to the nearest thousandth. Triggers, conditions and states still go
+  by the level as logged. A light may have one such line, anywhere below its declaration.
+- **Fades** are given by `fade LIGHT TIME`, which applies to every action on that light, and may be
+  given once, anywhere below its declaration. `set LIGHT VALUE over TIME` gives one action its own
+  fade instead, and `over 0s` means none. A fade doesn't delay the next action.
   - An action with a fade may be logged as late as its fade plus the tolerance after it's due. It
     also fits its *steps*, which are shown as "(on the way)": the levels strictly between the
     light's level just before and the one being set, or for `on`, every rise. `off` is 0, and no
@@ -98,6 +112,7 @@ of its cause stay. Those are cut only if they still don't fit.
   followed only by digits is part of the name, as in `light lamp in Bedroom #2`.
 
 ## The log
+Each line of the log has a time, a device and the value that it reported:
 
     start house home            # Optional: a value from just before the log began.
     start lamp off
@@ -105,13 +120,8 @@ of its cause stay. Those are cut only if they still don't fit.
     2027-01-09 02:13:07.410 lamp 20%
 
 Times are the home's local time. If the rules give a zone, they may also have a UTC offset, as in
-`2027-01-09T02:13:07+00:00`. When the clocks go back, the pass of the repeated hour that a line is
-in is guessed from the line before it. Unless the times have offsets, that guess can be wrong, with
-no warning, and can leave a device in the wrong state.
-
-A line that can't be read, or that names an undeclared device, stops the program with the line's
-number. A million lines load in about a second, in under 300 MB. Each step of a fade is compared
-with the steps before it, so a single fade of 20,000 steps takes about as long.
+`2027-01-09T02:13:07+00:00`. A line that can't be read, or that names an undeclared device, stops
+the program with the line's number.
 
 If a trigger or a condition tests a device with `above` or `below`, the log can't give that device a
 value that begins with a digit, or a minus and a digit, but isn't a number. So `12lx`, `12,5`, `-3C`
@@ -124,6 +134,29 @@ start from a `start` value, however early its trigger was.
 The oldest line or the newest may come first. Each timed line is compared with the timed line above
 it, by its date and time as written, whatever its offset. If more go back than forward, the log is
 read as if its lines were reversed. Line numbers are always the file's.
+
+### Logs that can mislead
+The program believes the log, and gives no warning of any of these:
+
+- **Exports that overlap** have some lines twice, and both copies are believed. That can add changes
+  that never happened, count one fade twice and double a button's presses. Remove the overlap first.
+- **A log that's cut inside its last value** is read as it stands. If `lamp 25` is cut to `lamp 2`,
+  the lamp is taken to have gone to 2.
+- **A `start` line holds from the log's beginning, wherever it stands.** If you join two exports,
+  remove the second one's `start` lines, or a rule in the first may be judged by a later value.
+- **When the clocks go back,** the pass of the repeated hour that a line is in is guessed from the
+  line before it. Unless the times have offsets, that guess can be wrong, and can leave a device in
+  the wrong state.
+
+### What makes a log slow
+A million lines load in about a second, and in under 300 MB, if each light is set by only a few
+rules. Two things make a log slower:
+
+- **Many rules set the same light.** Each change is checked against every trigger and action that
+  can set its device, and an action with a fade takes longer to check. With 96 timers that each fade
+  20 lights in 10 steps, a million lines take over 6 seconds.
+- **A fade has very many steps.** Each step is compared with the steps before it, so a single fade
+  of 20,000 steps takes about as long as a million plain lines.
 
 ## Dropouts
 A light, and no other device, has three causes that need no rule:
@@ -152,8 +185,8 @@ the chosen hours.
 
 ## What's proved
 The proofs hold for any home and log, but don't rule out a panic. They begin once the two files have
-been read, and end before anything is drawn. They also trust the code that reads and compares
-values, which is only tested.
+been read, and end before anything is drawn. They take on trust the time zone's own data, and the
+jobs that are listed under "What's only tested". `stet prove` checks them.
 
 - **Causes.** A rule is a cause of a change just when its trigger came first, its conditions are
   known to have held at the trigger, and it can set that value at that time. That time is when the
@@ -166,7 +199,7 @@ values, which is only tested.
   a light came back lit just when it was off, dropped out, and returned lit. No other device has
   these causes, nor does a light that's never unavailable.
 - **Local time.** A daily timer goes off at just the instants when the home's clock shows its time.
-  `if time is` and `if day is` go by that clock too. The time zone's own data is trusted.
+  `if time is` and `if day is` go by that clock too.
 - **Chains.** A change's chain has a link for each of its causes, and no others. A light's or a
   mode's change is unexplained just when no rule or dropout fits it.
 - **Groups.** Each change that passes the filter is in exactly one group. Two are in the same group
@@ -177,49 +210,55 @@ values, which is only tested.
   itself, as is every change in a home with no fade.
 - **Counts and rows.** A group's list has one row for each incident that has a change in the group,
   and its count is that number of rows. The list by time has a row for each change. Groups are
-  sorted with the highest count first. That they reach the screen in that order is only tested.
+  sorted with the highest count first.
 - **Narrowing.** The filter passes just the changes in its room and hours, leaving out sensors,
   switches and buttons while they're hidden. It alters no chain. The groups and the open list always
   match it, and a group's list has each of its changes once, in order.
 - **Every cause is shown.** The page of a light's or a mode's change has the rule and the trigger of
-  each of its causes, and its dropout. A group's summary has a line for each different cause. The
-  rest of the chain on the page is only tested: its times, that it lists each cause's conditions,
-  how it goes further back, and that it names no other cause.
+  each of its own causes, and its dropout. A group's summary has a line for each different cause.
 - **Other rules.** A rule that sets the device but isn't a cause is always found, if it can set that
   value or was triggered in time. It's given one reason, which is true, and it isn't called stopped
   if it may have made the change, or fired in time by any of its triggers and actions. If it fired
   in time, its reason is a firing, or else a triggering that may have made the change. If its reason
   is that it was stopped, or may have fired, the page says so and lists all of its conditions.
-  Putting the other reasons on the page is only tested.
 - **Triggers that weren't in time.** A rule that can set the value is called untriggered only if it
   had no trigger from a day before one was needed until a minute after the change, or the tolerance
-  if that's longer. That the closest of those is the one that's shown is only tested.
+  if that's longer.
 - **Rules that a change triggered.** Each is on the change's page, with what came of it and all of
   its conditions. Here and among the other rules, one that's "still waiting when the log ends" gets
-  just those words. Telling which are still waiting is only tested.
+  just those words.
 - **Conditions.** A condition is marked ✓ just when it held at the trigger that's shown, and ✗ just
   when it's known to have failed then. A device's "(was …)" is the value that it was judged by. A
   rule is called stopped only if one of its conditions is known to have failed.
 - **States.** A device's state at a point in the log is its last change before that point, or else
   its `start` value. No condition is judged by a `start` value for a trigger more than the tolerance
-  before the log begins. Finding when the log begins, and putting the states in a page's table, are
-  only tested.
+  before the log begins.
 
 ## What's only tested
-- Reading the log, with its direction, its order, its repeats, its local times and the readings that
-  it refuses, and reading the rules, with their scenes, waits, fades, rounding and the values that
-  they refuse. The log's order and the scenes are also compared with plain models, and drawn logs
-  with their reverses.
-- Comparing a value with a test, as when a level of 20 counts as `on`, or `on` doesn't say
-  whether a light is below 50. So is telling whether a value is off, lit or unavailable, within a
-  rounding of another, or between two others, and telling codes from numbers and from each other.
-- Marking a step as "(on the way)", the length of a dropout, and which change its line opens.
-- Gathering a row's changes, its words, such as `off → 25 (3 changes)`, which change it opens, and
-  the order of groups that have the same count.
-- The words for rules, times and summaries, the chart of the day, the order of the rules that didn't
-  cause a change, and which trigger is shown for one that was triggered several times.
-- That a page lists no rule as triggered that wasn't.
-- The keys, and all that's drawn on the screen, such as fitting a list's rows to its width.
+Nothing in this list is proved. `stet test --scripts` runs its tests.
+
+- **Reading the log.** That covers its direction, its order, its repeats, its local times, the
+  readings that it refuses, and when it begins and ends. Its order is compared with a plain model,
+  and drawn logs are compared with their reverses.
+- **Reading the rules.** That covers their triggers, scenes, waits, fades and rounding, and the
+  values that they refuse. The scenes are compared with a plain model.
+- **Comparing values.** The tests check that a level of 20 counts as `on`, for instance, and that
+  `on` doesn't say whether a light is below 50. They also check whether a value is off, lit or
+  unavailable, within a rounding of another or between two others, and that codes are told from
+  numbers and from each other.
+- **The rest of a chain on the page.** That covers its times, that it lists each cause's conditions,
+  how it goes further back, and that it names no other cause. It also covers marking a step as
+  "(on the way)", the length of a dropout, and which change a dropout's line opens.
+- **The rest of what a page says of other rules.** The tests check their order, that the closest of
+  a rule's triggers is the one that's shown, and which rules are still waiting. They check that
+  reasons other than "stopped" and "may have fired" reach the page, and that it lists no rule as
+  triggered that wasn't.
+- **The table of states.** The tests check that a page's table has the right state for each device.
+- **Groups and rows on the screen.** That covers the order in which groups reach the screen, and the
+  order of those with the same count. It also covers gathering a row's changes, its words, such as
+  `off → 25 (3 changes)`, and which change it opens.
+- **The words and the screen.** That covers the words for rules, times and summaries, the chart of
+  the day, the keys, and all that's drawn, such as fitting a list's rows to its width.
 
 The tests also compare the causes with those of a simulated hub, with and without fades, the groups
 with chains that are spelled out in full, and the incidents with that hub's and with a plain search.
