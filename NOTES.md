@@ -65,7 +65,8 @@ These are the ones that neither SPEC.md nor README.md gives.
   `set LIGHT on`, but ends its fade if it comes after the tolerance.
 
 ### Groups and lists
-- A sensor's, a switch's or a button's changes are one group for each device, and aren't unexplained.
+- A sensor's, a switch's or a button's changes are one group for each device, and aren't
+  unexplained.
 - A chain's times and exact levels don't count in folding. Its length does, so rules that trigger
   each other in a circle make a group for each turn.
 - Of two groups with as many incidents, the one whose first change is earlier comes first, however
@@ -77,8 +78,8 @@ These are the ones that neither SPEC.md nor README.md gives.
 - A row for an incident that's partly outside the chosen hours has the time of the first change
   that's shown, and opens that change.
 - In a list where a row has several changes, the Change column is as wide as it needs to be, so long
-  as eight columns of the cause stay. In other lists it has three fifths of what Time and Room leave,
-  and more if the causes on the screen don't need it.
+  as eight columns of the cause stay. In other lists it has three fifths of what Time and Room
+  leave, and more if the causes on the screen don't need it.
 - A name in a list is shortened as far as three columns. If the values and the count still don't
   fit, the Cause column gives way down to five, and only then are they cut. The Room column never
   gives way, and is cut at twelve.
